@@ -1,0 +1,79 @@
+// The truth that the player can't see: every bird in a town, and where its flock is.
+import random { Rng }
+import ./birds { Bird, Plumage }
+import ./character { Character }
+import ./squares { Square }
+
+const fewest_birds = 120
+const most_birds = 420
+const flock_count = 16
+
+pub const last_number = 99_999
+
+// A town's number seeds all of its luck, so two people who share one count the same birds.
+pub type TownNumber = Int where 1 <= it <= last_number
+
+pub type Town {
+  pub readonly number: TownNumber,
+  pub readonly character: Character,
+  // A bird's position in this list is its id.
+  pub readonly birds: List<Bird>,
+  // The square that each flock is in today.
+  roosts: List<Square>,
+  rng: Rng,
+}
+  // The population stays fixed: it depends on the town's number and on nothing that happens there.
+  claim @birds.size == population(@number)
+  claim every bird in @birds { bird.flock < @roosts.size }
+
+pub fn population(number: TownNumber) -> Int {
+  claim fewest_birds <= result <= most_birds
+
+  var rng = random.stream(number, 0)
+  fewest_birds + rng.below(most_birds - fewest_birds + 1)
+}
+
+pub fn Town.new(number: TownNumber) -> Town {
+  claim result.number == number
+  claim every bird in result.birds { bird.bands.is_empty() }
+
+  var rng = random.stream(number, 1)
+  character = Character.draw(edit rng)
+
+  // Every square begins with a flock, and a few have a second.
+  var squares: List<Square> = Square.all
+  rng.shuffle(edit squares)
+  roosts = List.filled_by(flock_count, flock => squares[flock % squares.size])
+
+  var birds = List<Bird>()
+  for _ in 0..population(number) { birds.push(hatch(character, edit rng)) }
+  Town { number, character, birds, roosts, rng }
+}
+
+fn hatch(character: Character, edit rng: Rng) -> Bird {
+  Bird {
+    flock: rng.below(flock_count),
+    temper: character.draw_temper(edit rng),
+    plumage: plumage_for(rng.below(100)),
+  }
+}
+
+table plumage_for(roll: Int) -> Plumage {
+  0..=57  => :slate
+  58..=79 => :charcoal
+  80..=91 => :ginger
+  else    => :white
+}
+
+// Each flock either stays where it is or moves one street over.
+pub fn Town.pass_night(edit self) {
+  claim identical(@birds, old @birds) and @number == old @number
+
+  for edit roost in @roosts {
+    if @rng.below(100) < @character.wander_percent() { roost = step_from(roost, edit @rng) }
+  }
+}
+
+fn step_from(square: Square, edit rng: Rng) -> Square {
+  rng.choice(square.neighbors()) else panic("every square has a neighbor")
+}
