@@ -1,12 +1,14 @@
 // The truth that the player can't see: every bird in a town, and where its flock is.
 import random { Rng }
-import ./birds { Bird, Plumage }
+import ./birds { Bird, Plumage, entry_percent }
+import ./catches { Capture, Day, Plan }
 import ./character { Character }
 import ./squares { Square }
 
 const fewest_birds = 120
 const most_birds = 420
 const flock_count = 16
+const stray_percent = 25
 
 pub const last_number = 99_999
 
@@ -63,6 +65,54 @@ table plumage_for(roll: Int) -> Plumage {
   58..=79 => :charcoal
   80..=91 => :ginger
   else    => :white
+}
+
+// Springs the day's traps, and bands every bird that's in them.
+pub fn Town.trap(edit self, plan: Plan) -> Day {
+  claim @number == old @number and result.plan == plan
+
+  // Each bird keeps its bands, and gains the day's band only if it was caught.
+  claim every id in 0..@birds.size {
+    @birds[id].bands
+      == if result.has_caught(id) {
+        (old @birds)[id].bands + [plan.band]
+      } else {
+        (old @birds)[id].bands
+      }
+  }
+
+  // What's written down is true: a real bird, in a baited square, with the bands that it had.
+  claim every capture in result.captures {
+    capture.bird < @birds.size
+      and plan.squares.has(capture.square)
+      and capture.worn == (old @birds)[capture.bird].bands
+  }
+
+  var day = Day(plan)
+  for id in 0..@birds.size {
+    bird = @birds[id]
+    square = forage(bird, @roosts[bird.flock], plan.squares, edit @rng) else continue
+    day.record(Capture { bird: id, square, plumage: bird.plumage, worn: bird.bands })
+    @birds[id].bands.push(plan.band)
+  }
+
+  day
+}
+
+// Follows a bird through its day, and returns the square whose trap it ends up in, if any.
+fn forage(bird: Bird, roost: Square, baited: [Square], edit rng: Rng) -> Square? {
+  claim if result is some(square) { baited.has(square) }
+
+  knows_traps = not bird.bands.is_empty()
+  var place = if rng.below(100) < stray_percent { step_from(roost, edit rng) } else { roost }
+
+  // A greedy bird that has had one free meal will cross the street for another.
+  if bird.temper == :greedy and knows_traps and not baited.has(place) {
+    place = rng.choice(place.neighbors().filter(next => baited.has(next))) else place
+  }
+
+  enters = baited.has(place) and rng.below(100) < entry_percent(bird.temper, knows_traps)
+  if enters { place } else { none }
 }
 
 // Each flock either stays where it is or moves one street over.

@@ -1,3 +1,5 @@
+import ./birds { Band, Temper }
+
 test "a number always gives the same town, and the next number gives another" {
   expect Town(7).birds == Town(7).birds and Town(7).roosts == Town(7).roosts
   expect Town(7).birds != Town(8).birds
@@ -31,4 +33,44 @@ test "flocks move far more often in a restless town" {
 
   expect 10 <= 100 * moves[0] / flocks[0] <= 20
   expect 55 <= 100 * moves[1] / flocks[1] <= 65
+}
+
+// On how many days in a hundred a bird that lives at the Town Hall ends up in a trap.
+fn percent_caught(temper: Temper, bands: List<Band>, baited: [Square]) -> Int {
+  bird = Bird { flock: 0, temper, plumage: :slate, bands }
+  var rng = random.new(1), caught = 0
+  for _ in 0..2000 {
+    if forage(bird, :hall, baited, edit rng) is not none { caught += 1 }
+  }
+
+  caught / 20
+}
+
+test "being caught makes a greedy bird keener and a wary one shy" {
+  everywhere = Square.all
+  expect 61 <= percent_caught(:greedy, [], everywhere) <= 69
+  expect 81 <= percent_caught(:greedy, [:red], everywhere) <= 89
+  expect 46 <= percent_caught(:ordinary, [], everywhere) <= 54
+  expect 46 <= percent_caught(:ordinary, [:red], everywhere) <= 54
+  expect 41 <= percent_caught(:wary, [], everywhere) <= 49
+  expect 3 <= percent_caught(:wary, [:red], everywhere) <= 7
+}
+
+test "only a greedy bird that knows the traps crosses the street for bait" {
+  expect percent_caught(:greedy, [:red], [:bakery]) >= 60
+  expect percent_caught(:greedy, [], [:bakery]) <= 6
+  expect percent_caught(:ordinary, [:red], [:bakery]) <= 6
+}
+
+test "a bird that's caught again arrives in yesterday's band and leaves in two" {
+  var town = Town(7)
+  first = town.trap(Plan { squares: [:hall, :market], band: :red })
+  second = town.trap(Plan { squares: [:hall, :market], band: :blue })
+  expect not first.captures.any(capture => capture.is_recapture())
+
+  again = second.captures.filter(capture => first.has_caught(capture.bird))
+  expect 0 < again.size < second.captures.size
+  for capture in again {
+    expect capture.worn == [:red] and town.birds[capture.bird].bands == [:red, :blue]
+  }
 }

@@ -1,0 +1,28 @@
+// All that the player decides and finds in a day.
+import ./birds { Band, Plumage }
+import ./squares { Square }
+
+pub const trap_count = 4
+
+pub data Plan { squares: List<Square>, band: Band } where 1 <= squares.size <= trap_count
+
+// `worn` has the bands that the bird arrived with, and so leaves out the day's own.
+pub data Capture { bird: Size, square: Square, plumage: Plumage, worn: List<Band> }
+
+pub fn Capture.is_recapture(self) -> Bool { not @worn.is_empty() }
+
+pub type Day { pub readonly plan: Plan, pub readonly captures: List<Capture> }
+  // No bird is caught twice in one day.
+  claim every later in 0..@captures.size {
+    every earlier in 0..later { @captures[earlier].bird != @captures[later].bird }
+  }
+
+pub fn Day.new(plan: Plan) -> Day { Day { plan, captures: [] } }
+
+pub fn Day.record(edit self, take capture: Capture) {
+  proved require not @has_caught(capture.bird)
+
+  @captures.push(capture)
+}
+
+pub fn Day.has_caught(self, bird: Int) -> Bool { @captures.any(capture => capture.bird == bird) }
