@@ -1,0 +1,26 @@
+// Days that are written by hand, for other tests.
+import ./birds { Band }
+import ./catches { Capture, Day, Plan }
+
+// Each entry has a day's band and the ids of the birds that were caught.
+pub fn days_of(catches: List<(Band, List<Size>)>) -> List<Day> {
+  var days = List<Day>()
+  for (band, birds) in catches {
+    var day = Day(Plan { squares: [:hall], band })
+    for bird in birds {
+      if day.has_caught(bird) { continue }
+      worn = days.filter(earlier => earlier.has_caught(bird)).map(earlier => earlier.plan.band)
+      day.record(Capture { bird, square: :hall, plumage: :slate, worn })
+    }
+
+    days.push(day)
+  }
+
+  days
+}
+
+pub fn ids(first: Size, last: Size) -> List<Size> {
+  var found = List<Size>()
+  for id in first..=last { found.push(id) }
+  found
+}
