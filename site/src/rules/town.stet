@@ -9,6 +9,7 @@ const fewest_birds = 120
 const most_birds = 420
 const flock_count = 16
 const stray_percent = 25
+const sighting_count = 3
 
 pub const last_number = 99_999
 
@@ -126,4 +127,10 @@ pub fn Town.pass_night(edit self) {
 
 fn step_from(square: Square, edit rng: Rng) -> Square {
   rng.choice(square.neighbors()) else panic("every square has a neighbor")
+}
+
+pub fn Town.busiest_squares(self) -> List<Square> {
+  var ranked = Square.all.sorted_by(square => -@birds.count(bird => @roosts[bird.flock] == square))
+  ranked.truncate(sighting_count)
+  ranked
 }

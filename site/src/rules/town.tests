@@ -74,3 +74,10 @@ test "a bird that's caught again arrives in yesterday's band and leaves in two" 
     expect capture.worn == [:red] and town.birds[capture.bird].bands == [:red, :blue]
   }
 }
+
+test "no square has more birds than one of the three busiest" (number: TownNumber) {
+  town = Town(number)
+  crowds = Square.all.map(square => town.birds.count(bird => town.roosts[bird.flock] == square))
+  expect town.busiest_squares().map(square => crowds[Int(square)])
+    == crowds.sorted().reversed()[..3]
+}

@@ -1,0 +1,70 @@
+// A whole game: up to six days of trapping, and then one report.
+import ./birds { Band }
+import ./catches { Day, Plan }
+import ./scoring { Report }
+import ./squares { Square }
+import ./town { Town, TownNumber }
+
+pub const week_length = 6
+
+pub type Census {
+  pub readonly town: Town,
+  pub readonly days: List<Day> = [],
+  // The squares that were busiest yesterday, before the flocks had a night to wander.
+  pub readonly sightings: List<Square>,
+  pub readonly report: Report? = none,
+}
+  claim @days.size <= week_length
+
+  // Each bird keeps its bands: it wears the band of every day that caught it, in order, and no
+  // other.
+  claim every id in 0..@town.birds.size { @town.birds[id].bands == bands_given(@days, id) }
+
+spec fn bands_given(days: [Day], bird: Int) -> [Band] {
+  days.filter(day => day.has_caught(bird)).map(day => day.plan.band)
+}
+
+pub fn Census.new(number: TownNumber) -> Census {
+  claim result.town.number == number and result.days.is_empty() and result.report is none
+
+  var new_town = Town(number)
+  sightings = new_town.busiest_squares()
+  new_town.pass_night()
+  Census { town: new_town, sightings }
+}
+
+pub fn Census.can_trap(self) -> Bool { @report is none and @days.size < week_length }
+
+// Does nothing once the week is over or the report is in.
+pub fn Census.run_day(edit self, plan: Plan) {
+  claim @town.number == old @town.number and @town.birds.size == old @town.birds.size
+  claim @report == old @report
+  claim if old @report is none and old @days.size < week_length {
+    @days.size == old @days.size + 1
+      and @days[..old @days.size] == old @days
+      and @days[old @days.size].plan == plan
+  } else {
+    identical(self, old self)
+  }
+
+  if not @can_trap() { return }
+  @days.push(@town.trap(plan))
+  @sightings = @town.busiest_squares()
+  @town.pass_night()
+}
+
+// The first report stands, since filing it reveals the answer.
+pub fn Census.file(edit self, report: Report) {
+  claim identical(self, Census { ..old self, report: (old @report) else report })
+
+  if @report is none { @report = report }
+}
+
+pub fn Census.points(self) -> Int? {
+  claim (result is none) == (@report is none)
+  claim if (@report, result) is (some(report), some(points)) {
+    (points > 0) == (report.low <= town.population(@town.number) <= report.high)
+  }
+
+  scoring.score(try @report, @town.birds.size)
+}
