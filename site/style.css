@@ -44,6 +44,25 @@ main {
 
 .stage canvas { position: absolute; inset: 0; width: 100%; height: 100% }
 
+.desk { display: grid; grid-template-columns: minmax(0, 1fr); gap: 0.75rem }
+
+.paper {
+  display: grid;
+  grid-template-columns: minmax(0, 1fr);
+  gap: 0.65rem;
+  padding: 1rem 1.1rem;
+  border: 1px solid var(--rule);
+  border-radius: 8px;
+  outline: none;
+  background: var(--paper);
+  box-shadow: 0 2px 0 var(--rule);
+}
+
+.paper p, .paper h2 { margin: 0 }
+.paper h2 { font-size: 1.4rem; line-height: 1.15 }
+.paper footer { display: flex; flex-wrap: wrap; align-items: center; justify-content: start; gap: 0.6rem; margin: 0 }
+.orders { border-top: 4px solid var(--seal) }
+
 @media (max-width: 940px) {
   main { grid-template-columns: minmax(0, 48rem); gap: 0.75rem; padding: 0.75rem }
   .stage { position: relative; top: 0 }

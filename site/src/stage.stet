@@ -3,6 +3,7 @@ import browser
 import ./art/brush { Pen }
 import ./art/geometry { Shape }
 import ./art/scenery
+import ./signs { Signs }
 
 // The style sheet decides the stage's size and shape, and these follow it.
 var shape = Shape.wide
@@ -35,5 +36,6 @@ pub view Stage() {
 
   <div class="stage" on.mount={ResizeObserver(_ => measure(element)).observe(element)}>
     <canvas id="backdrop" width={@pixel_width} height={@pixel_height} aria-hidden="true"></canvas>
+    <Signs/>
   </div>
 }

@@ -26,3 +26,7 @@ pub fn Day.record(edit self, take capture: Capture) {
 }
 
 pub fn Day.has_caught(self, bird: Int) -> Bool { @captures.any(capture => capture.bird == bird) }
+
+pub fn Day.captures_in(self, square: Square) -> List<Capture> {
+  @captures.filter(capture => capture.square == square)
+}

@@ -1,0 +1,17 @@
+.bands { display: flex; flex-direction: row; gap: 0.8rem; margin: 0; padding: 0 0 0.3rem; border: 0 }
+.bands legend { margin-bottom: 0.6rem; padding: 0; font-size: inherit; font-weight: 400 }
+
+/* Each choice is drawn as the ring that goes on the bird's leg. */
+.bands input {
+  appearance: none;
+  width: 2.3rem;
+  height: 2.3rem;
+  margin: 0;
+  border: 0.6rem solid;
+  border-radius: 50%;
+  background: none;
+  cursor: pointer;
+}
+
+.bands input:checked { box-shadow: 0 0 0 2px var(--paper), 0 0 0 4px var(--ink) }
+.bands input:focus-visible { outline: 2px solid var(--seal); outline-offset: 5px }

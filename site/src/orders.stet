@@ -1,0 +1,70 @@
+// The card that says what to do next.
+import ./rules/birds { Band }
+import ./rules/catches { Day, trap_count }
+import ./session
+import ./words { weekdays }
+
+pub view Orders() {
+  <section class="paper orders" id="orders" tabindex="-1">
+    match session.scene {
+      :morning(day) => <Morning day={day}/>
+      :evening(day) => <Evening day={day}/>
+    }
+  </section>
+}
+
+table advice(day: Int) -> Str {
+  0    => "Pick squares on the map to bait. Every bird you catch gets a band and goes free. The more bands you meet later, the fewer pigeons there are."
+  1    => "Old squares bring back banded birds, and new ones find hidden flocks. You need some of each."
+  else => "Circling birds mark yesterday's busiest squares, but a flock can move next door overnight."
+}
+
+view Morning(day: Int) {
+  <h2>"{weekdays[day]} morning"</h2>
+  <p>{advice(day)}</p>
+  <fieldset class="bands">
+    <legend>"Today's band: " <b>{session.band.title}</b></legend>
+    for band in Band.all {
+      <input
+        type="radio"
+        name="band"
+        aria-label="{band.title} band"
+        style.border-color={band.color}
+        checked={session.band == band}
+        on.change={session.choose_band(band)}
+      />
+    }
+  </fieldset>
+  <footer>
+    <button class="primary" disabled={session.baited.is_empty()} on.click={session.spring_traps()}>
+      "Spring the traps"
+    </button>
+    <span class="muted" id="traps-set" role="status">
+      "{session.baited.size} of {trap_count} set"
+    </span>
+  </footer>
+}
+
+view Evening(day: Int) {
+  today = session.game.days.get(day) else return
+
+  <h2>"{weekdays[day]} evening"</h2>
+  <p id="summary" role="status">{summary(today)}</p>
+  <footer>
+    if session.game.can_trap() {
+      // The second half of a double click on "Spring the traps" mustn't skip the evening.
+      <button class="primary" autofocus on.click={if event.click_count < 2 { session.wake() }}>
+        "On to {weekdays[day + 1]}"
+      </button>
+    }
+  </footer>
+}
+
+fn summary(day: Day) -> Text {
+  caught = day.captures.size
+  if caught == 0 { return "The traps are empty. Not one pigeon came." }
+
+  again = day.captures.count(capture => capture.is_recapture())
+  known = if again == 0 { "none" } else { "{again} ({words.percent(again, caught)})" }
+  "You caught {caught.with_noun("pigeon", "pigeons")}, and {known} had been caught before. Each leaves with a new {day.plan.band.name} band."
+}

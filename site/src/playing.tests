@@ -1,0 +1,48 @@
+// Steps that the page tests share.
+import test_tabs { BrowserTab, css, open_blank_tab }
+import ./rules/catches { Plan }
+import ./rules/census { Census }
+import ./words { weekdays }
+
+pub const week: List<Plan> = [
+  Plan { squares: [:hall, :statue, :market, :church], band: :red },
+  Plan { squares: [:hall, :statue, :bakery, :park], band: :blue },
+  Plan { squares: [:mill, :school, :market, :cinema], band: :red },
+  Plan { squares: [:hall, :observatory, :station, :lighthouse], band: :green },
+  Plan { squares: [:church, :statue, :park, :bakery], band: :pink },
+  Plan { squares: [:hall, :school, :market, :cinema], band: :violet },
+]
+
+// Opens town 7, with few enough frames that waiting is quick.
+pub fn open_town() -> BrowserTab {
+  tab = open_blank_tab()
+  tab.visit("/?town=7")
+  tab.set_frame_rate(4)
+  tab
+}
+
+pub fn spring(tab: BrowserTab, plan: Plan) {
+  for square in plan.squares { tab.click(square.title) }
+  tab.click("{plan.band.title} band")
+  tab.click("Spring the traps")
+}
+
+// Plays the first days of the week, and stops on the last one's evening.
+pub fn play(days: Int) -> BrowserTab {
+  tab = open_town()
+  for i, plan in week[..days] {
+    if i > 0 { tab.click("On to {weekdays[i]}") }
+    spring(tab, plan)
+  }
+
+  tab
+}
+
+// The same days, played by the rules with no page.
+pub fn played(days: Int) -> Census {
+  var game = Census(7)
+  for plan in week[..days] { game.run_day(plan) }
+  game
+}
+
+pub fn text_of(tab: BrowserTab, selector: Str) -> Text { tab.texts(css(selector)).join(" | ") }

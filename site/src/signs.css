@@ -1,0 +1,41 @@
+/* This grid matches the cells in art/geometry.stet, and --unit is one of the picture's units. */
+.squares {
+  --unit: calc(100cqw / 960);
+  position: absolute;
+  inset: calc(60 * var(--unit)) 0 0;
+  display: grid;
+  grid-template: repeat(3, 1fr) / repeat(4, 1fr);
+  font-size: max(10.5px, 14.5 * var(--unit));
+}
+
+.square { position: relative; width: 100%; height: 100%; padding: 0; border-radius: 12px; background: none; font: inherit }
+.square:focus-visible { outline: 3px solid var(--ink); outline-offset: -3px }
+
+.sign {
+  position: absolute;
+  bottom: 2%;
+  left: 50%;
+  translate: -50%;
+  padding: 0.1em 0.7em;
+  border: 1.5px solid var(--paper);
+  border-radius: 5px;
+  background: #2f4670;
+  color: var(--paper);
+  font-weight: 700;
+  line-height: 1.3;
+  white-space: nowrap;
+}
+
+[aria-pressed="true"] .sign, .tally { border-color: var(--ink); background: var(--gold); color: var(--ink) }
+
+.notes { position: absolute; inset: 48% 0 14%; display: grid; place-content: center; color: #54482f; text-align: left; line-height: 1.3 }
+.notes:has(.visit:nth-child(4)) { font-size: calc(13 * var(--unit)); line-height: 1.05 }
+
+@media (hover: hover) {
+  button.square:hover { background: rgb(255 250 240 / 0.25) }
+}
+
+@media (max-width: 560px) {
+  .squares { --unit: calc(100cqw / 720); grid-template: repeat(4, 1fr) / repeat(3, 1fr); grid-auto-flow: column }
+  .notes { font-size: calc(17 * var(--unit)) }
+}

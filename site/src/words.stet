@@ -1,0 +1,30 @@
+// Names and phrases that several parts of the page share.
+import ./rules/catches { Capture }
+import ./rules/town { TownNumber }
+
+pub const weekdays: List<Text> = [
+  "Monday", "Tuesday", "Wednesday", "Thursday", "Friday", "Saturday",
+]
+
+const town_prefixes = ["Great", "Little", "Nether", "Upper", "Much", "Old", "Chipping"]
+
+const town_stems = [
+  "Coo", "Crumb", "Peck", "Dove", "Flap", "Strut", "Squab", "Roost", "Ledge", "Perch", "Crust",
+]
+
+const town_endings = ["bury", "wick", "ford", "minster", "field"]
+
+pub fn town_name(number: TownNumber) -> Text {
+  prefix = town_prefixes[number % town_prefixes.size]
+  "{prefix} {town_stems[number % town_stems.size]}{town_endings[number % town_endings.size]}"
+}
+
+pub fn short_tally(captures: [Capture]) -> Text {
+  "{captures.size} caught, {captures.count(capture => capture.is_recapture())} again"
+}
+
+pub fn percent(part: Int, whole: Int) -> Text {
+  require whole > 0
+
+  "{(200 * part + whole) / (2 * whole)}%"
+}
