@@ -1,9 +1,12 @@
-// The canvas that the town is painted on.
+// The picture, on two canvases: a backdrop that seldom changes, and the action in front of it.
 import browser
 import ./art/brush { Pen }
 import ./art/geometry { Shape }
 import ./art/scenery
+import ./art/trapping
+import ./session
 import ./signs { Signs }
+import ./timeline
 
 // The style sheet decides the stage's size and shape, and these follow it.
 var shape = Shape.wide
@@ -25,6 +28,17 @@ fn fresh_pen(canvas: HTMLCanvasElement) -> Pen? {
   pen
 }
 
+fn paint_scene(pen: Pen) {
+  game = session.game
+  match session.scene {
+    :morning(_) => {
+      trapping.paint_set_traps(pen, @shape, session.baited, session.band)
+      trapping.paint_morning_birds(pen, @shape, game.sightings, game.days, timeline.seconds)
+    }
+    :evening(day) => trapping.paint_evening(pen, @shape, game.days[day], timeline.seconds)
+  }
+}
+
 pub view Stage() {
   task paint_backdrop {
     restart on @shape, @pixel_width
@@ -34,8 +48,16 @@ pub view Stage() {
     scenery.paint_town(pen, @shape)
   }
 
+  task paint_action {
+    restart on @shape, @pixel_width, timeline.seconds, session.scene, session.baited, session.band
+
+    await next_draw()
+    paint_scene(fresh_pen(document.element("canvas#action")) else return)
+  }
+
   <div class="stage" on.mount={ResizeObserver(_ => measure(element)).observe(element)}>
     <canvas id="backdrop" width={@pixel_width} height={@pixel_height} aria-hidden="true"></canvas>
+    <canvas id="action" width={@pixel_width} height={@pixel_height} aria-hidden="true"></canvas>
     <Signs/>
   </div>
 }

@@ -1,0 +1,32 @@
+// How long the present scene has been playing. Every animation is a function of that.
+import ./session { Scene }
+
+// Someone who has asked for less motion sees each scene at this time, when all of it has settled.
+const settled_time = 60.0
+
+var is_still = prefers_stillness()
+var timed_scene: Scene? = none
+var elapsed = 0.0
+
+pub live seconds = if @is_still {
+  settled_time
+} else if @timed_scene == session.scene {
+  @elapsed
+} else {
+  0.0
+}
+
+fn prefers_stillness() -> Bool { Window.matches_media("(prefers-reduced-motion: reduce)") }
+
+task keep_time {
+  restart on session.scene
+
+  @is_still = prefers_stillness()
+  @timed_scene = session.scene
+  @elapsed = 0.0
+  start = await Window.next_frame()
+  while not @is_still {
+    now = await Window.next_frame()
+    @elapsed = (now - start) / 1000.0
+  }
+}
