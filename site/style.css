@@ -63,6 +63,19 @@ main {
 .paper footer { display: flex; flex-wrap: wrap; align-items: center; justify-content: start; gap: 0.6rem; margin: 0 }
 .orders { border-top: 4px solid var(--seal) }
 
+.hint { color: var(--muted-foreground); font-size: 0.8rem; line-height: 1.35 }
+.portrait { width: 4.5rem; height: 4.5rem }
+.masthead .portrait { width: 3.6rem; height: 3.6rem }
+
+.figures { display: flex; gap: 1.5rem; margin: 0 }
+.figures > div { display: block }
+.figures dt { color: var(--muted-foreground); font-size: 0.68rem; font-weight: 700; letter-spacing: 0.07em; text-transform: uppercase; white-space: nowrap }
+.figures dd { margin: 0; font: 700 1.9rem / 1.15 var(--font-heading); font-variant-numeric: lining-nums }
+.figures small { display: inline-block; color: inherit; font: 0.82rem / 1.25 var(--font-sans) }
+
+.paper :is(th, td) { height: auto; padding: 0.25rem 0.35rem; background: none; white-space: nowrap }
+.paper tr { height: auto; --row-background: var(--paper) }
+
 @media (max-width: 940px) {
   main { grid-template-columns: minmax(0, 48rem); gap: 0.75rem; padding: 0.75rem }
   .stage { position: relative; top: 0 }

@@ -1,5 +1,7 @@
 import widgets/toasts
+import ./notebook { Notebook }
 import ./orders { Orders }
+import ./portrait { Portrait }
 import ./session
 import ./stage { Stage }
 import ./words
@@ -7,6 +9,7 @@ import ./words
 view Page() {
   <main class="light">
     <header class="masthead">
+      <Portrait plumage={:slate} bands={session.game.days.map(day => day.plan.band)}/>
       <hgroup>
         <h1>"The Official Pigeon Count"</h1>
         <p>
@@ -17,6 +20,7 @@ view Page() {
     <Stage/>
     <div class="desk">
       <Orders/>
+      <Notebook/>
     </div>
     <toasts.ToastList/>
   </main>

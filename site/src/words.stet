@@ -28,3 +28,19 @@ pub fn percent(part: Int, whole: Int) -> Text {
 
   "{(200 * part + whole) / (2 * whole)}%"
 }
+
+const bird_titles = [
+  "Sir", "Dame", "Major", "Little", "Big", "Doctor", "Auntie", "Uncle", "Captain", "Lady", "Lord",
+  "Old", "Young", "Judge", "Bishop", "Baron", "Madam", "Sergeant", "Cousin",
+]
+
+const bird_surnames = [
+  "Crumb", "Bagel", "Waddle", "Biscuit", "Gutter", "Muffin", "Pickle", "Barley", "Scone", "Puddle",
+  "Millet", "Cobble", "Pretzel", "Toast", "Bobbin", "Dumpling", "Soot", "Waffle", "Lentil", "Gravy",
+  "Noodle", "Fry", "Kevin",
+]
+
+// The two lists' sizes have no common factor, so every pair is used before any is repeated.
+pub fn bird_name(id: Int) -> Text {
+  "{bird_titles[id % bird_titles.size]} {bird_surnames[id % bird_surnames.size]}"
+}

@@ -1,0 +1,88 @@
+// The notebook's two tables.
+import fields
+import extra/data_table
+import ./rules/birds { Band }
+import ./rules/catches { Day }
+import ./rules/clues { ColorShare }
+import ./rules/textbook
+import ./swatch { Swatch }
+import ./words
+
+pub fn figures(field: Str, label: Str) -> data_table.Column {
+  data_table.column(field, label, sortable: false, numeric: true)
+}
+
+data DayRow { day: Text, band: Band, caught: Int, again: Int, estimate: Text }
+DayRow is fields.Fields
+
+fn day_row(days: [Day], index: Int) -> DayRow {
+  day = days[index]
+  DayRow {
+    day: words.weekdays[index],
+    band: day.plan.band,
+    caught: day.captures.size,
+    again: textbook.recapture_count([day]),
+    estimate: textbook.estimate(days[..=index]).map(found => "{found.best}") else "–",
+  }
+}
+
+pub view DayLedger(days: List<Day>) {
+  live columns = [
+    data_table.column("day", "Day", sortable: false),
+    figures("caught", "Caught"),
+    figures("again", "Again"),
+    figures("estimate", "Textbook"),
+  ]
+  live rows = List.filled_by(days.size, i => day_row(days, i))
+  live table = data_table.table(@rows, row => row.day, @columns)
+
+  <data_table.Table table={@table} label="Catches by day" cards={false}>
+    view cell(row, field) {
+      if field == "day" { <Swatch band={row.band}/> }
+      " {@table.cell_text(row, field)}"
+    }
+  </data_table.Table>
+}
+
+data ColorRow { band: Band, wearers: Int, seen: Text, share: Text }
+ColorRow is fields.Fields
+
+fn color_row(color: ColorShare) -> ColorRow {
+  is_new = color.later_catches == 0
+  ColorRow {
+    band: color.band,
+    wearers: color.wearers,
+    seen: if is_new { "–" } else { "{color.seen} of {color.later_catches}" },
+    share: if is_new { "–" } else { words.percent(color.seen, color.later_catches) },
+  }
+}
+
+pub view ColorLedger(days: List<Day>) {
+  live columns = [
+    data_table.column("band", "Color", sortable: false),
+    figures("wearers", "Worn by"),
+    figures("seen", "Seen since"),
+    figures("share", "Share"),
+  ]
+  live rows = clues.color_shares(days).map(color_row)
+  live table = data_table.table(@rows, row => row.band.name, @columns)
+
+  <data_table.Table
+    table={@table}
+    label="Catches by color"
+    empty="No bird has a band yet."
+    cards={false}
+  >
+    view cell(row, field) {
+      if field == "band" {
+        <span aria-hidden="true"><Swatch band={row.band}/></span>
+        " {row.band.title}"
+      } else {
+        {@table.cell_text(row, field)}
+      }
+    }
+  </data_table.Table>
+  <p class="hint">
+    "If 40 birds wear a color and it's on 20% of later catches, there are about 200 birds. When the colors disagree, the flocks aren't mixing."
+  </p>
+}
