@@ -1,5 +1,6 @@
 // All that the player has learned so far.
 import widgets/tabs
+import ./hearsay { Hearsay }
 import ./ledgers { ColorLedger, DayLedger }
 import ./portrait { Portrait }
 import ./rules/catches { Day }
@@ -14,6 +15,7 @@ table Topic | title: Str {
   days      | "Days"
   colors    | "Colors"
   regulars  | "Regulars"
+  gossip    | "Gossip"
 }
 
 pub view Notebook() {
@@ -37,6 +39,7 @@ pub view Notebook() {
           :days => <DayLedger days={@days}/>
           :colors => <ColorLedger days={@days}/>
           :regulars => <Regulars days={@days}/>
+          :gossip => for rumor in session.rumors { <Hearsay rumor={rumor}/> }
         }
       </tabs.Panel>
     }

@@ -30,3 +30,11 @@ test "the notebook adds up a whole week" {
   expect text_of(tab, "#frequencies") == "Caught once: 134. Twice: 68. More often: 27."
   expect text_of(tab, ".regulars li:first-child") == "Big Gravy 5 times"
 }
+
+test "the evening brings a rumor, and the notebook keeps those that have been heard" {
+  tab = play(3)
+  vicar = "They are very forgiving creatures. Or dim."
+  expect text_of(tab, "#orders q") == vicar
+  tab.click("Gossip")
+  expect text_of(tab, ".topic q") == "Same birds, same gutters, year after year. | {vicar}"
+}

@@ -15,3 +15,8 @@
 
 .bands input:checked { box-shadow: 0 0 0 2px var(--paper), 0 0 0 4px var(--ink) }
 .bands input:focus-visible { outline: 2px solid var(--seal); outline-offset: 5px }
+
+.beads { display: flex; flex-wrap: wrap; gap: 3px }
+.beads p { flex-basis: 100% }
+.bead { display: flex; flex-direction: column; width: 13px; height: 13px; overflow: hidden; border-radius: 50%; background: #ddd6c6 }
+.bead span { flex: 1 }

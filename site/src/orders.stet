@@ -1,4 +1,5 @@
 // The card that says what to do next.
+import ./hearsay { Hearsay }
 import ./rules/birds { Band }
 import ./rules/catches { Day, trap_count }
 import ./session
@@ -50,6 +51,10 @@ view Evening(day: Int) {
 
   <h2>"{weekdays[day]} evening"</h2>
   <p id="summary" role="status">{summary(today)}</p>
+  if not today.captures.is_empty() { <Beads day={today}/> }
+  for rumor in session.rumors {
+    if rumor.day == day { <Hearsay rumor={rumor}/> }
+  }
   <footer>
     if session.game.can_trap() {
       // The second half of a double click on "Spring the traps" mustn't skip the evening.
@@ -58,6 +63,21 @@ view Evening(day: Int) {
       </button>
     }
   </footer>
+}
+
+// One bead for each bird, so that the banded share of the catch can be seen at a glance.
+view Beads(day: Day) {
+  <div class="beads" aria-hidden="true">
+    for capture in day.captures.sorted_by(
+      caught => (-caught.worn.size, caught.worn.map(band => Int(band)))
+    )
+        key capture.bird {
+      <span class="bead">
+        for i, band in capture.worn key i { <span style.background-color={band.color}></span> }
+      </span>
+    }
+    <p class="hint">"One dot for each bird, in the colors that it arrived wearing."</p>
+  </div>
 }
 
 fn summary(day: Day) -> Text {

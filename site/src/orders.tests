@@ -48,3 +48,9 @@ test "a day can be played with the keyboard" {
   tab.press("enter")
   expect tab.is_visible(role(:heading, "Tuesday morning"))
 }
+
+test "the evening has a bead for each bird, in the colors that it arrived wearing" {
+  tab = play(3)
+  expect tab.count(css(".bead")) == 43 and tab.count(css(".bead:has(span)")) == 10
+  expect tab.count(css(".bead [style*='rgb(31, 116, 232)']")) == 4
+}

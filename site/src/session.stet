@@ -3,6 +3,7 @@ import router
 import ./rules/birds { Band }
 import ./rules/catches { Plan, trap_count }
 import ./rules/census { Census }
+import ./rules/gossip
 import ./rules/squares { Square }
 import ./rules/town { TownNumber }
 
@@ -26,6 +27,8 @@ pub live scene: Scene = if @woken_day == @game.days.size {
 pub live band = @chosen_band
   else Band.all.first_where(band => @game.days.all(day => day.plan.band != band))
   else :red
+
+pub live rumors = gossip.heard(@game.town.character, @game.days.size)
 
 fn requested_town() -> TownNumber? { TownNumber.of(try (try router.query("town")).to_int()) }
 
