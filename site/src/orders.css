@@ -20,3 +20,5 @@
 .beads p { flex-basis: 100% }
 .bead { display: flex; flex-direction: column; width: 13px; height: 13px; overflow: hidden; border-radius: 50%; background: #ddd6c6 }
 .bead span { flex: 1 }
+
+#orders { outline: none }

@@ -1,17 +1,25 @@
 // The card that says what to do next.
 import ./hearsay { Hearsay }
+import ./report_form { ReportForm }
 import ./rules/birds { Band }
 import ./rules/catches { Day, trap_count }
 import ./session
+import ./verdict { Verdict }
 import ./words { weekdays }
 
 pub view Orders() {
-  <section class="paper orders" id="orders" tabindex="-1">
+  var is_reporting = false
+
+  <div id="orders" tabindex="-1">
     match session.scene {
-      :morning(day) => <Morning day={day}/>
-      :evening(day) => <Evening day={day}/>
+      :morning(day) => <section class="paper orders"><Morning day={day}/></section>
+      :evening(_) if @is_reporting => <ReportForm on.cancel={@is_reporting = false}/>
+      :evening(day) => <section class="paper orders">
+        <Evening day={day} on.report={@is_reporting = true}/>
+      </section>
+      :parade => <Verdict/>
     }
-  </section>
+  </div>
 }
 
 table advice(day: Int) -> Str {
@@ -46,7 +54,7 @@ view Morning(day: Int) {
   </footer>
 }
 
-view Evening(day: Int) {
+view Evening(day: Int, on.report) {
   today = session.game.days.get(day) else return
 
   <h2>"{weekdays[day]} evening"</h2>
@@ -61,6 +69,9 @@ view Evening(day: Int) {
       <button class="primary" autofocus on.click={if event.click_count < 2 { session.wake() }}>
         "On to {weekdays[day + 1]}"
       </button>
+      <button class="ghost" on.click={on.report()}>"Report early"</button>
+    } else {
+      <button class="primary" autofocus on.click={on.report()}>"Write the report"</button>
     }
   </footer>
 }

@@ -38,6 +38,13 @@ pub fn play(days: Int) -> BrowserTab {
   tab
 }
 
+pub fn file(tab: BrowserTab, low: Int, high: Int) {
+  tab.click(if tab.is_visible("Report early") { "Report early" } else { "Write the report" })
+  tab.type("At least", "{low}")
+  tab.type("At most", "{high}")
+  tab.click("File the report")
+}
+
 // The same days, played by the rules with no page.
 pub fn played(days: Int) -> Census {
   var game = Census(7)

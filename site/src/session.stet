@@ -4,11 +4,12 @@ import ./rules/birds { Band }
 import ./rules/catches { Plan, trap_count }
 import ./rules/census { Census }
 import ./rules/gossip
+import ./rules/scoring { Report }
 import ./rules/squares { Square }
 import ./rules/town { TownNumber }
 
 // Days count from 0, which is Monday.
-pub type Scene = morning(day: Int) | evening(day: Int)
+pub type Scene = morning(day: Int) | evening(day: Int) | parade
 
 pub var game = Census(requested_town() else (1 + Random.below(town.last_number)))
 pub var baited: List<Square> = []
@@ -17,7 +18,9 @@ var chosen_band: Band? = none
 // The latest day that the player has got up for. Until they do, last evening's catch stays on show.
 var woken_day = 0
 
-pub live scene: Scene = if @woken_day == @game.days.size {
+pub live scene: Scene = if @game.report is not none {
+  :parade
+} else if @woken_day == @game.days.size {
   :morning(@woken_day)
 } else {
   :evening(@game.days.size - 1)
@@ -56,3 +59,5 @@ pub fn spring_traps() {
 pub fn wake() {
   if @game.can_trap() { @woken_day = @game.days.size }
 }
+
+pub fn file(report: Report) { @game.file(report) }

@@ -12,6 +12,7 @@ pub view Signs() {
       match session.scene {
         :morning(_) => <BaitButton square={square}/>
         :evening(day) => <CatchSign square={square} day={day}/>
+        :parade => {}
       }
     }
   </div>

@@ -36,6 +36,7 @@ fn paint_scene(pen: Pen) {
       trapping.paint_morning_birds(pen, @shape, game.sightings, game.days, timeline.seconds)
     }
     :evening(day) => trapping.paint_evening(pen, @shape, game.days[day], timeline.seconds)
+    :parade => {}
   }
 }
 

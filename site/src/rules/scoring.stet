@@ -10,6 +10,12 @@ pub data Report { low: Answer, high: Answer } where low <= high
 
 pub fn Report.width(self) -> Int { @high - @low }
 
+// This is none if an end is missing, or they're the wrong way round.
+pub fn Report.between(first: Answer?, last: Answer?) -> Report? {
+  (low, high) = (try first, try last)
+  if low <= high { Report { low, high } } else { none }
+}
+
 // The report that comes nearest to a range that may not fit on the council's form.
 pub fn Report.nearest(low: Int, high: Int) -> Report {
   first = low.clamp(1, largest_answer)

@@ -1,0 +1,55 @@
+// The form on which the player gives the council a range.
+import widgets/range_slider { Range, Slider }
+import ./rules/scoring { Answer, Report, largest_answer }
+import ./rules/textbook
+import ./session
+
+pub view ReportForm(on.cancel) {
+  live banded = textbook.banded_count(session.game.days)
+
+  // The fields may be blank or out of order while they're typed in, which the slider can't be.
+  var low: Answer? = @banded.clamp(1, largest_answer)
+  var high: Answer? = largest_answer
+  var slid = Range { low: @low else 1, high: largest_answer }
+  live report = Report.between(@low, @high)
+
+  fn follow_fields() {
+    if @report is some(typed) { @slid = Range { low: typed.low, high: typed.high } }
+  }
+
+  fn follow_slider() {
+    @low = Answer.of(@slid.low)
+    @high = Answer.of(@slid.high)
+  }
+
+  <form class="paper orders" on.submit={if @report is some(ready) { session.file(ready) }}>
+    <h2>"Your report to the council"</h2>
+    <p>"How many pigeons are there? A narrower range earns more, but a miss earns nothing."</p>
+    <div class="ends" on.input={follow_fields()}>
+      <label>"At least" <input inputmode="numeric" value={edit @low}/></label>
+      <label>"At most" <input inputmode="numeric" value={edit @high}/></label>
+    </div>
+    <Slider
+      aria-label="Your range"
+      min={1}
+      max={largest_answer}
+      value={edit @slid}
+      on.input={follow_slider()}
+    />
+    <p id="stake" role="status">
+      match @report {
+        none => "Give two numbers from 1 to {largest_answer}, with the smaller first."
+        some(range) if range.high < @banded => <span class="danger">
+          "That can't be right. You've banded {@banded} yourself."
+        </span>
+        some(range) => {
+          "Worth " <b>{range.stake().with_noun("point", "points")}</b> " if you're right."
+        }
+      }
+    </p>
+    <footer>
+      <button class="primary" disabled={@report is none}>"File the report"</button>
+      <button type="button" class="ghost" on.click={on.cancel()}>"Not yet"</button>
+    </footer>
+  </form>
+}

@@ -1,0 +1,66 @@
+// Town 7 has 330 pigeons.
+import test_tabs { role }
+import ./playing { file, play, text_of }
+
+with test_tabs
+
+test "the fields and the slider follow each other, and the stake follows both" {
+  tab = play(1)
+  tab.click("Report early")
+  expect tab.value("At least") == "51" and tab.value("At most") == "500"
+  tab.type("At least", "200")
+  expect tab.value("Minimum") == "200"
+  tab.type("Maximum", "300")
+  expect tab.value("At most") == "300"
+  expect text_of(tab, "#stake") == "Worth 656 points if you're right."
+}
+
+test "a range that's blank, backward or off the form can't be filed" {
+  tab = play(1)
+  tab.click("Report early")
+  for mistake in ["", "50", "501", "lots", "-3", "300.5"] {
+    tab.type("At most", mistake)
+    expect tab.is_disabled("File the report")
+    tab.press("enter")
+    expect text_of(tab, "#stake") == "Give two numbers from 1 to 500, with the smaller first."
+  }
+
+  tab.type("Maximum", "400")
+  expect tab.value("At most") == "400" and tab.is_enabled("File the report")
+}
+
+test "a range below the number banded gets a warning" {
+  tab = play(1)
+  tab.click("Report early")
+  tab.type("At least", "10")
+  tab.type("At most", "50")
+  expect text_of(tab, "#stake") == "That can't be right. You've banded 51 yourself."
+}
+
+test "an early report can be put away, and the week goes on" {
+  tab = play(1)
+  tab.click("Report early")
+  tab.click("Not yet")
+  tab.click("On to Tuesday")
+  expect tab.is_visible(role(:heading, "Tuesday morning"))
+}
+
+test "a right report earns its stake, and is compared with the textbook's" {
+  tab = play(2)
+  file(tab, 230, 330)
+  expect text_of(tab, "#verdict h2") == "There are 330 pigeons."
+  expect text_of(tab, "#points, #rank") == "656 points | Inspector of Pigeons"
+  expect text_of(tab, "#yours") == "You said 230 to 330, and you were right."
+  expect text_of(tab, "#textbooks")
+    == "The textbook said 243. Its range of 142 to 416 would have scored 272."
+}
+
+test "a narrow miss earns nothing, and the textbook still declines" {
+  (low, high, miss) = each((328, 329, "1 too low"), (332, 335, "2 too high"))
+  tab = play(1)
+  file(tab, low, high)
+  expect text_of(tab, "#points") == "0 points"
+  expect text_of(tab, "#yours") == "You said {low} to {high}, which is {miss}."
+  expect text_of(tab, "#textbooks")
+    == "The textbook gave no number, since no bird was caught again."
+}

@@ -1,0 +1,33 @@
+// The truth, and how the player and the textbook each did.
+import ./rules/scoring { Report }
+import ./rules/textbook { Estimate }
+import ./session
+
+pub view Verdict() {
+  game = session.game
+  report = game.report else return
+  points = game.points() else return
+  truth = game.town.birds.size
+
+  <section class="paper orders" id="verdict" tabindex="-1" autofocus>
+    <h2>"There are {truth} pigeons."</h2>
+    <p class="stamp" class.missed={points == 0}>
+      <b id="points">{points.with_noun("point", "points")}</b>
+      <span id="rank">{scoring.rank(points)}</span>
+    </p>
+    <p id="yours">"You said {report.low} to {report.high}, {outcome(report, truth)}."</p>
+    <p id="textbooks">{textbook_outcome(textbook.estimate(game.days), truth)}</p>
+  </section>
+}
+
+fn outcome(report: Report, truth: Int) -> Text {
+  if truth < report.low { return "which is {report.low - truth} too high" }
+  if truth > report.high { return "which is {truth - report.high} too low" }
+  "and you were right"
+}
+
+fn textbook_outcome(estimate: Estimate?, truth: Int) -> Text {
+  found = estimate else return "The textbook gave no number, since no bird was caught again."
+  points = scoring.score(Report.nearest(found.low, found.high), truth)
+  "The textbook said {found.best}. Its range of {found.low} to {found.high} would have scored {points}."
+}
