@@ -1,9 +1,11 @@
 // The card that says what to do next.
+import ./art/parade
 import ./hearsay { Hearsay }
 import ./report_form { ReportForm }
 import ./rules/birds { Band }
 import ./rules/catches { Day, trap_count }
 import ./session
+import ./timeline
 import ./verdict { Verdict }
 import ./words { weekdays }
 
@@ -17,6 +19,7 @@ pub view Orders() {
       :evening(day) => <section class="paper orders">
         <Evening day={day} on.report={@is_reporting = true}/>
       </section>
+      :parade if timeline.seconds < parade.duration => <RollCall/>
       :parade => <Verdict/>
     }
   </div>
@@ -98,4 +101,12 @@ fn summary(day: Day) -> Text {
   again = day.captures.count(capture => capture.is_recapture())
   known = if again == 0 { "none" } else { "{again} ({words.percent(again, caught)})" }
   "You caught {caught.with_noun("pigeon", "pigeons")}, and {known} had been caught before. Each leaves with a new {day.plan.band.name} band."
+}
+
+view RollCall() {
+  <section class="paper orders">
+    <h2>"Sunday parade"</h2>
+    <p>"By order of the mayor, every pigeon will now stand still and be counted."</p>
+    <footer><button on.click={timeline.skip()}>"Skip to the result"</button></footer>
+  </section>
 }

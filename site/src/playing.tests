@@ -38,11 +38,12 @@ pub fn play(days: Int) -> BrowserTab {
   tab
 }
 
-pub fn file(tab: BrowserTab, low: Int, high: Int) {
+pub fn file(tab: BrowserTab, low: Int, high: Int, skips_parade: Bool = true) {
   tab.click(if tab.is_visible("Report early") { "Report early" } else { "Write the report" })
   tab.type("At least", "{low}")
   tab.type("At most", "{high}")
   tab.click("File the report")
+  if skips_parade { tab.click("Skip to the result") }
 }
 
 // The same days, played by the rules with no page.

@@ -2,6 +2,7 @@
 import browser
 import ./art/brush { Pen }
 import ./art/geometry { Shape }
+import ./art/parade
 import ./art/scenery
 import ./art/trapping
 import ./session
@@ -36,17 +37,23 @@ fn paint_scene(pen: Pen) {
       trapping.paint_morning_birds(pen, @shape, game.sightings, game.days, timeline.seconds)
     }
     :evening(day) => trapping.paint_evening(pen, @shape, game.days[day], timeline.seconds)
-    :parade => {}
+    :parade => parade.paint(pen, @shape, game, :catches, timeline.seconds)
   }
 }
 
 pub view Stage() {
+  live is_parade = session.scene == :parade
+
   task paint_backdrop {
-    restart on @shape, @pixel_width
+    restart on @shape, @pixel_width, @is_parade
 
     await next_draw()
     pen = fresh_pen(document.element("canvas#backdrop")) else return
-    scenery.paint_town(pen, @shape)
+    if @is_parade {
+      scenery.paint_parade_ground(pen, @shape)
+    } else {
+      scenery.paint_town(pen, @shape)
+    }
   }
 
   task paint_action {
@@ -59,6 +66,6 @@ pub view Stage() {
   <div class="stage" on.mount={ResizeObserver(_ => measure(element)).observe(element)}>
     <canvas id="backdrop" width={@pixel_width} height={@pixel_height} aria-hidden="true"></canvas>
     <canvas id="action" width={@pixel_width} height={@pixel_height} aria-hidden="true"></canvas>
-    <Signs/>
+    if not @is_parade { <Signs/> }
   </div>
 }

@@ -1,5 +1,5 @@
 import test_tabs { wait }
-import ./playing { color_at, open_town, play }
+import ./playing { color_at, file, open_town, play }
 
 with test_tabs
 
@@ -19,4 +19,36 @@ test "dusk falls on the squares that weren't baited, and cages on those that wer
   wait(3s)
   expect color_at(tab, 360, 340) == "clear" and color_at(tab, 120, 100) != "clear"
   expect color_at(tab, 277, 366) == "#1f74e8"
+}
+
+// Where a number is, on a ruler that ends at 400.
+fn along(number: F64) -> F64 { 40.0 + 2.2 * number }
+
+test "the parade marks the truth, the report and the textbook on one ruler" {
+  tab = play(2)
+  file(tab, 280, 380, skips_parade: false)
+  wait(3s)
+  expect not tab.is_visible("There are 330 pigeons.")
+  wait(4s)
+  expect tab.is_visible("There are 330 pigeons.")
+
+  flag = [327.0, 330.0, 333.0].map(number => color_at(tab, along(number), 215))
+  expect flag == ["clear", "#252c42", "clear"]
+  report = [277.0, 281.0, 379.0, 383.0].map(number => color_at(tab, along(number), 604))
+  expect report == ["clear", "#b23f2c", "#b23f2c", "clear"]
+  textbook = [139.0, 143.0, 243.0, 415.0].map(number => color_at(tab, along(number), 660))
+  expect textbook == ["clear", "#2c5fa8", "#fffaf0", "#2c5fa8"]
+
+  // 13 birds were caught twice, and 87 once. These are tiles in the back row.
+  tiles = [12.0, 22.0, 92.0, 102.0, 272.0].map(number => color_at(tab, along(number), 224))
+  expect tiles == ["#f7c877", "#f9e6a8", "#f9e6a8", "#cfdde3", "#cfdde3"]
+}
+
+test "with reduced motion, the cages and the verdict are there at once" {
+  tab = open_town()
+  tab.set_reduced_motion(true)
+  playing.spring(tab, playing.week[0])
+  expect color_at(tab, 277, 366) == "#e23b32"
+  file(tab, 280, 380, skips_parade: false)
+  expect tab.is_visible("There are 330 pigeons.") and color_at(tab, along(330), 215) == "#252c42"
 }

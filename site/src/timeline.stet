@@ -18,6 +18,9 @@ pub live seconds = if @is_still {
 
 fn prefers_stillness() -> Bool { Window.matches_media("(prefers-reduced-motion: reduce)") }
 
+// Jumps to the end of the present scene.
+pub fn skip() { @is_still = true }
+
 task keep_time {
   restart on session.scene
 

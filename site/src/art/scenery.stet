@@ -1,5 +1,6 @@
 // The parts of the town that never move.
 import browser
+import ../rules/birds { Band }
 import ../rules/squares { Square }
 import ./brush { Pen, at, block, brick, dot, fill, grass, oval, paper, slate, timber }
 import ./geometry { Point, Shape, jitter }
@@ -17,7 +18,30 @@ pub fn paint_town(pen: Pen, shape: Shape) {
   }
 }
 
-pub fn paint_sky(pen: Pen, shape: Shape, bottom: F64) {
+pub fn paint_parade_ground(pen: Pen, shape: Shape) {
+  paint_sky(pen, shape, 140)
+  block(pen, "#f1e7d0", 0, 140, shape.width, shape.height - 140.0)
+  block(pen, grass, 0, 132, shape.width, 26)
+  for i, square in Square.all {
+    place = Point { x: shape.width * (F64(i) + 0.5) / F64(Square.all.size), y: 144 }
+    at(pen, place, shape.width / 1450.0, () => landmarks.paint(pen, square))
+  }
+
+  for swag in 0..4 {
+    at(pen, Point { x: 240.0 * F64(swag), y: 2 }, 1, () => paint_bunting(pen))
+  }
+}
+
+fn paint_bunting(pen: Pen) {
+  brush.line(pen, slate, 1.5, "M0 0q120 56 240 0")
+  for i in 0..12 {
+    along = (F64(i) + 0.5) / 12.0
+    color = Band.all[i % Band.all.size].color
+    fill(pen, color, "M{240.0 * along - 7.0} {112.0 * along * (1.0 - along)}h14l-7 17z")
+  }
+}
+
+fn paint_sky(pen: Pen, shape: Shape, bottom: F64) {
   sky = pen.create_linear_gradient(0, 0, 0, bottom)
   sky.add_color_stop(0, "#9fd0e3")
   sky.add_color_stop(1, "#e9f2e4")

@@ -1,0 +1,54 @@
+// The parade's layout. The birds stand in columns along a ruler, so the line ends at their number.
+import ../rules/birds { Bird }
+import ../rules/roll_call { Sorting }
+import ./figure { Figure, idling }
+import ./geometry { Point, Shape }
+
+pub const margin = 40.0
+pub const top = 222.0
+
+// A wild estimate runs off the ruler, so that it doesn't shrink the birds to specks.
+const longest_ruler = 600
+
+pub data Formation { shape: Shape, ruler_end: Int }
+
+// Makes the ruler long enough for all of `numbers`.
+pub fn Formation.new(shape: Shape, numbers: [Int]) -> Formation {
+  Formation { shape, ruler_end: min(longest_ruler, 50 * (numbers.max() else 1).ceil_div(50)) }
+}
+
+fn Formation.depth(self) -> Int {
+  if @shape == :wide { 10 } else { 20 }
+}
+
+pub fn Formation.bottom(self) -> F64 {
+  @shape.height - if @shape == :wide { 165.0 } else { 215.0 }
+}
+
+pub fn Formation.column_width(self) -> F64 { @x_of(@depth()) - margin }
+pub fn Formation.row_height(self) -> F64 { (@bottom() - top) / F64(@depth()) }
+
+pub fn Formation.x_of(self, number: Int) -> F64 {
+  margin + (@shape.width - 2.0 * margin) * F64(number) / F64(@ruler_end)
+}
+
+// The top left corner of the tile that the bird at `position` in the line stands on.
+pub fn Formation.tile(self, position: Int) -> Point {
+  row = position % @depth()
+  Point { x: @x_of(position - row), y: top + F64(row) * @row_height() }
+}
+
+pub fn Formation.figures(self, birds: [Bird], sorting: Sorting, seconds: F64) -> List<Figure> {
+  ids = roll_call.line_up(birds, sorting)
+  List.filled_by(ids.size, position => {
+    id = ids[position]
+    Figure {
+      id,
+      place: @tile(position).moved(@column_width() / 2.0, @row_height() * 0.88),
+      size: min(@column_width() / 29.0, @row_height() / 38.0),
+      plumage: birds[id].plumage,
+      bands: birds[id].bands,
+      pose: idling(id, seconds),
+    }
+  })
+}

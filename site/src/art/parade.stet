@@ -1,0 +1,56 @@
+// The last scene, in which every bird in town comes down to be counted.
+import ../rules/census { Census }
+import ../rules/roll_call { Sorting, group_of }
+import ../rules/textbook
+import ./brush { Pen, block }
+import ./figure { progress }
+import ./formation { Formation }
+import ./geometry { Point, Shape, jitter }
+import ./pigeon
+import ./ruler
+
+// The last bird lands after this many seconds, however many there are.
+pub const duration = 6.0
+const flight_time = 1.2
+
+// They land more and more slowly, which draws out the finish.
+fn landing_time(position: Int, count: Int) -> F64 {
+  still_to_come = F64(count - 1 - position) / F64(count)
+  duration - (duration - flight_time) * still_to_come.pow(0.6)
+}
+
+pub fn paint(pen: Pen, shape: Shape, game: Census, sorting: Sorting, seconds: F64) {
+  report = game.report else return
+  birds = game.town.birds
+  estimate = textbook.estimate(game.days)
+  layout = Formation(shape, [birds.size, report.high, estimate?.best else 0])
+  figures = layout.figures(birds, sorting, seconds)
+
+  var landed = 0
+  for position, bird in figures {
+    if seconds < landing_time(position, birds.size) { break }
+    tile = layout.tile(position)
+    color = group_of(birds[bird.id], sorting).color
+    block(
+      pen,
+      color,
+      tile.x,
+      tile.y,
+      layout.column_width() - 1.0,
+      layout.row_height() - 1.0,
+      rounding: 3,
+    )
+    landed += 1
+  }
+
+  ruler.paint(pen, layout)
+  ruler.paint_report(pen, layout, report)
+  for position, bird in figures {
+    done = 1.0 - progress(landing_time(position, birds.size), seconds, flight_time)
+    sky = Point { x: shape.width * jitter(bird.id, 11), y: -40 }
+    if done > 0.0 { pigeon.paint(pen, bird.arriving(sky, done, seconds)) }
+  }
+
+  ruler.paint_estimate(pen, layout, estimate)
+  ruler.paint_count(pen, layout, landed)
+}

@@ -1,0 +1,109 @@
+// The parade's ruler, and the answers that are marked along it.
+import browser
+import ../rules/scoring { Report }
+import ../rules/textbook { Estimate }
+import ./brush { Pen, block, ink, line, paper }
+import ./formation { Formation, margin, top }
+
+const player_color = "#b23f2c"
+const textbook_color = "#2c5fa8"
+
+// A phone shows the picture at about half size, so its lettering has to be larger.
+fn letter_size(layout: Formation) -> F64 {
+  if layout.shape == :wide { 17.0 } else { 24.0 }
+}
+
+pub fn paint(pen: Pen, layout: Formation) {
+  bottom = layout.bottom()
+  size = letter_size(layout)
+  line(pen, ink, 2, "M{margin} {bottom}H{layout.x_of(layout.ruler_end)}")
+  for number in 0..=layout.ruler_end by 10 {
+    is_major = number % 50 == 0
+    line(pen, ink, 1.5, "M{layout.x_of(number)} {bottom}v{if is_major { 10 } else { 5 }}")
+    if is_major {
+      write(pen, layout, "{number}", ink, number, bottom + 1.4 * size, 0.85 * size)
+    }
+  }
+}
+
+pub fn paint_report(pen: Pen, layout: Formation, report: Report) {
+  left = layout.x_of(report.low)
+  block(
+    pen,
+    "rgb(178 63 44 / 0.2)",
+    left - 1.0,
+    top,
+    layout.x_of(report.high) - left + 2.0,
+    layout.bottom() - top,
+  )
+  y = layout.bottom() + 2.9 * letter_size(layout)
+  paint_span(
+    pen,
+    layout,
+    "You: {report.low} to {report.high}",
+    player_color,
+    (report.low, report.high),
+    y,
+  )
+}
+
+pub fn paint_estimate(pen: Pen, layout: Formation, estimate: Estimate?) {
+  size = letter_size(layout)
+  y = layout.bottom() + 6.2 * size
+  found = estimate else {
+    write(
+      pen,
+      layout,
+      "Textbook: no recapture, so no number",
+      textbook_color,
+      layout.ruler_end / 2,
+      y,
+      size,
+    )
+    return
+  }
+
+  arrow = if found.high > layout.ruler_end { " →" } else { "" }
+  label = "Textbook: {found.best}, or {found.low} to {found.high}{arrow}"
+  paint_span(pen, layout, label, textbook_color, (found.low, found.high), y)
+
+  x = layout.x_of(found.best)
+  pen.set_line_dash([7, 7])
+  line(pen, textbook_color, 3, "M{x} {top}V{layout.bottom()}")
+  pen.set_line_dash(List<F64>())
+  brush.dot(pen, textbook_color, x, y, 10)
+  brush.dot(pen, paper, x, y, 5)
+}
+
+// The flag that moves along the ruler as the birds land, and ends at the truth.
+pub fn paint_count(pen: Pen, layout: Formation, count: Int) {
+  x = layout.x_of(count)
+  line(pen, ink, 4, "M{x} {top - 14.0}V{layout.bottom() + 10.0}")
+  block(pen, ink, x - 38.0, top - 52.0, 76, 42, rounding: 9)
+  write(pen, layout, "{count}", paper, count, top - 29.0, 30)
+}
+
+fn paint_span(pen: Pen, layout: Formation, label: Str, color: Str, span: (Int, Int), y: F64) {
+  (low, high) = span
+  size = letter_size(layout)
+  block(
+    pen,
+    color,
+    layout.x_of(low) - 2.0,
+    y - 5.0,
+    layout.x_of(high) - layout.x_of(low) + 4.0,
+    10,
+    rounding: 3,
+  )
+  write(pen, layout, label, color, (low + high) / 2, y + 1.4 * size, size)
+}
+
+// Centers text on one of the ruler's numbers, or as near to it as the picture's edges allow.
+fn write(pen: Pen, layout: Formation, text: Str, color: Str, number: Int, y: F64, size: F64) {
+  pen.font = "bold {size}px system-ui, sans-serif"
+  pen.text_align = :center
+  pen.text_baseline = :middle
+  pen.fill_style = color
+  room = pen.measure_text(text).width / 2.0 + 6.0
+  pen.fill_text(text, max(room, min(layout.x_of(number), layout.shape.width - room)), y)
+}
