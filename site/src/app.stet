@@ -1,9 +1,11 @@
 import widgets/toasts
+import ./inquiry { Inquiry }
 import ./notebook { Notebook }
 import ./orders { Orders }
 import ./portrait { Portrait }
 import ./session
 import ./stage { Stage }
+import ./timeline
 import ./words
 
 view Page() {
@@ -20,7 +22,7 @@ view Page() {
     <Stage/>
     <div class="desk">
       <Orders/>
-      <Notebook/>
+      if timeline.is_counted { <Inquiry/> } else { <Notebook/> }
     </div>
     <toasts.ToastList/>
   </main>

@@ -1,5 +1,4 @@
 // The card that says what to do next.
-import ./art/parade
 import ./hearsay { Hearsay }
 import ./report_form { ReportForm }
 import ./rules/birds { Band }
@@ -19,7 +18,7 @@ pub view Orders() {
       :evening(day) => <section class="paper orders">
         <Evening day={day} on.report={@is_reporting = true}/>
       </section>
-      :parade if timeline.seconds < parade.duration => <RollCall/>
+      :parade if not timeline.is_counted => <RollCall/>
       :parade => <Verdict/>
     }
   </div>

@@ -4,6 +4,7 @@ import ./rules/birds { Band }
 import ./rules/catches { Plan, trap_count }
 import ./rules/census { Census }
 import ./rules/gossip
+import ./rules/roll_call { Sorting }
 import ./rules/scoring { Report }
 import ./rules/squares { Square }
 import ./rules/town { TownNumber }
@@ -13,6 +14,7 @@ pub type Scene = morning(day: Int) | evening(day: Int) | parade
 
 pub var game = Census(requested_town() else (1 + Random.below(town.last_number)))
 pub var baited: List<Square> = []
+pub var sorting = Sorting.catches
 var chosen_band: Band? = none
 
 // The latest day that the player has got up for. Until they do, last evening's catch stays on show.
@@ -61,3 +63,5 @@ pub fn wake() {
 }
 
 pub fn file(report: Report) { @game.file(report) }
+
+pub fn sort_parade(choice: Sorting) { @sorting = choice }

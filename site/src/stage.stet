@@ -37,7 +37,7 @@ fn paint_scene(pen: Pen) {
       trapping.paint_morning_birds(pen, @shape, game.sightings, game.days, timeline.seconds)
     }
     :evening(day) => trapping.paint_evening(pen, @shape, game.days[day], timeline.seconds)
-    :parade => parade.paint(pen, @shape, game, :catches, timeline.seconds)
+    :parade => parade.paint(pen, @shape, game, session.sorting, timeline.seconds)
   }
 }
 
@@ -57,7 +57,13 @@ pub view Stage() {
   }
 
   task paint_action {
-    restart on @shape, @pixel_width, timeline.seconds, session.scene, session.baited, session.band
+    restart on @shape,
+      @pixel_width,
+      timeline.seconds,
+      session.scene,
+      session.baited,
+      session.band,
+      session.sorting
 
     await next_draw()
     paint_scene(fresh_pen(document.element("canvas#action")) else return)

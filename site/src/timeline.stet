@@ -1,4 +1,5 @@
 // How long the present scene has been playing. Every animation is a function of that.
+import ./art/parade
 import ./session { Scene }
 
 // Someone who has asked for less motion sees each scene at this time, when all of it has settled.
@@ -15,6 +16,8 @@ pub live seconds = if @is_still {
 } else {
   0.0
 }
+
+pub live is_counted = session.scene == :parade and @seconds >= parade.duration
 
 fn prefers_stillness() -> Bool { Window.matches_media("(prefers-reduced-motion: reduce)") }
 

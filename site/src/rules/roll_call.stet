@@ -1,4 +1,5 @@
 // How the birds are put in order for the parade.
+import fields
 import ./birds { Bird }
 
 pub table Sorting | title: Str {
@@ -36,4 +37,22 @@ pub fn line_up(birds: [Bird], sorting: Sorting) -> List<Int> {
   var ids = List<Int>()
   for id in 0..birds.size { ids.push(id) }
   ids.sorted_by(id => (Int(group_of(birds[id], sorting)), -birds[id].bands.size))
+}
+
+pub data Headcount { group: Group, birds: Int, banded: Int, recaptures: Int }
+pub Headcount is fields.Fields
+
+pub fn headcounts(birds: [Bird], sorting: Sorting) -> List<Headcount> {
+  Group.all.filter(group => group.sorting == sorting).map(group => headcount(birds, group))
+}
+
+pub fn headcount(birds: [Bird], group: Group) -> Headcount {
+  members = birds.filter(bird => group_of(bird, group.sorting) == group)
+  banded = members.count(bird => not bird.bands.is_empty())
+  Headcount {
+    group,
+    birds: members.size,
+    banded,
+    recaptures: members.sum(bird => bird.bands.size) - banded,
+  }
 }

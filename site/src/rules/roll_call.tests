@@ -1,0 +1,17 @@
+import ./catches { Plan }
+import ./census { Census }
+import ./textbook
+import ./town { TownNumber }
+
+test "the parade agrees with the notebook, whatever the player did" (
+  number: TownNumber,
+  plans: List<Plan>,
+  sorting: Sorting,
+) {
+  var game = Census(number)
+  for plan in plans { game.run_day(plan) }
+  counts = headcounts(game.town.birds, sorting)
+  expect counts.sum(count => count.birds) == town.population(number)
+  expect counts.sum(count => count.banded) == textbook.banded_count(game.days)
+  expect counts.sum(count => count.recaptures) == textbook.recapture_count(game.days)
+}
