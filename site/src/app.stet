@@ -15,15 +15,28 @@ view Page() {
       <hgroup>
         <h1>"The Official Pigeon Count"</h1>
         <p>
-          "{words.town_name(session.game.town.number)} Council wants a number. The pigeons will not hold still."
+          "{words.town_name(session.number)} Council wants a number. The pigeons will not hold still."
         </p>
       </hgroup>
+      <Career/>
+      <button class="small" on.click={session.visit_new_town()}>"New town"</button>
     </header>
     <Stage/>
     <div class="desk">
-      <Orders/>
+      <Orders key={session.number}/>
       if timeline.is_counted { <Inquiry/> } else { <Notebook/> }
     </div>
     <toasts.ToastList/>
   </main>
+}
+
+view Career() {
+  // A new best score would spoil the parade's ending.
+  if session.scene == :parade and not timeline.is_counted { return }
+
+  best = session.scores.max() else return
+
+  <span class="muted" id="career">
+    "{session.scores.size.with_noun("town", "towns")} counted, best {best}"
+  </span>
 }

@@ -16,7 +16,7 @@ pub view Portrait(plumage: Plumage, bands: List<Band>) {
     width="220"
     height="220"
     aria-hidden="true"
-    key={(plumage, bands)}
+    key={(plumage, copy bands)}
     on.mount={paint(element)}
   ></canvas>
 }

@@ -22,7 +22,7 @@ pub view ReportForm(on.cancel) {
     @high = Answer.of(@slid.high)
   }
 
-  <form class="paper orders" on.submit={if @report is some(ready) { session.file(ready) }}>
+  <form class="paper orders" on.submit={if @report is some(ready) { session.file_report(ready) }}>
     <h2>"Your report to the council"</h2>
     <p>"How many pigeons are there? A narrower range earns more, but a miss earns nothing."</p>
     <div class="ends" on.input={follow_fields()}>

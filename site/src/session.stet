@@ -1,8 +1,9 @@
 // The game that's being played, and the choices that the player hasn't yet committed to.
 import router
+import storage
+import ./rules/archive { Archive }
 import ./rules/birds { Band }
 import ./rules/catches { Plan, trap_count }
-import ./rules/census { Census }
 import ./rules/gossip
 import ./rules/roll_call { Sorting }
 import ./rules/scoring { Report }
@@ -12,56 +13,82 @@ import ./rules/town { TownNumber }
 // Days count from 0, which is Monday.
 pub type Scene = morning(day: Int) | evening(day: Int) | parade
 
-pub var game = Census(requested_town() else (1 + Random.below(town.last_number)))
-pub var baited: List<Square> = []
+// One morning's choices. They lapse if the town or the day changes, by whatever means.
+data Draft { number: TownNumber, day: Int, baited: List<Square> = [], band: Band? = none }
+
+live saved = storage.slot("pigeon-count", Archive())
+var home_town: TownNumber = @saved.value.latest else random_town()
+var last_draft: Draft? = none
 pub var sorting = Sorting.catches
-var chosen_band: Band? = none
 
-// The latest day that the player has got up for. Until they do, last evening's catch stays on show.
-var woken_day = 0
+pub live number: TownNumber = requested_town() else @home_town
+pub live game = @saved.value.replay(@number)
+pub live scores = @saved.value.scores()
+pub live rumors = gossip.heard(@game.town.character, @game.days.size)
 
+live draft: Draft? = match @last_draft {
+  some(last) if last.number == @number and last.day == @game.days.size => last
+  else => none
+}
+
+pub live baited: List<Square> = @draft?.baited else []
+pub live band = @draft?.band else unused_band()
+
+// Last evening's catch stays on show until the player starts on the next day.
 pub live scene: Scene = if @game.report is not none {
   :parade
-} else if @woken_day == @game.days.size {
-  :morning(@woken_day)
+} else if @draft is not none or @game.days.is_empty() {
+  :morning(@game.days.size)
 } else {
   :evening(@game.days.size - 1)
 }
 
+fn random_town() -> TownNumber { 1 + Random.below(town.last_number) }
+
+fn requested_town() -> TownNumber? {
+  text = try router.query("town")
+  TownNumber.of(try text.to_int())
+}
+
 // A color that hasn't been used tells the player most, so that's the one that's offered.
-pub live band = @chosen_band
-  else Band.all.first_where(band => @game.days.all(day => day.plan.band != band))
-  else :red
+fn unused_band() -> Band {
+  Band.all.first_where(color => @game.days.all(day => day.plan.band != color)) else :red
+}
 
-pub live rumors = gossip.heard(@game.town.character, @game.days.size)
+fn todays_draft() -> Draft { @draft else Draft { number: @number, day: @game.days.size } }
 
-fn requested_town() -> TownNumber? { TownNumber.of(try (try router.query("town")).to_int()) }
+pub fn wake() {
+  if @game.can_trap() { @last_draft = todays_draft() }
+}
 
 // Returns false if the square needs a trap and there's none left.
 pub fn toggle_bait(square: Square) -> Bool {
-  if @baited.has(square) {
-    @baited.retain(other => other != square)
+  var changed = todays_draft()
+  if changed.baited.has(square) {
+    changed.baited.retain(other => other != square)
   } else {
-    if @baited.size == trap_count { return false }
-    @baited.push(square)
+    if changed.baited.size == trap_count { return false }
+    changed.baited.push(square)
   }
 
+  @last_draft = changed
   true
 }
 
-pub fn choose_band(choice: Band) { @chosen_band = choice }
+pub fn choose_band(choice: Band) { @last_draft = Draft { ..todays_draft(), band: choice } }
 
 pub fn spring_traps() {
-  if @scene is not :morning(_) or @baited.is_empty() { return }
-  @game.run_day(Plan { squares: @baited, band: @band })
-  @baited = []
-  @chosen_band = none
+  ready = todays_draft()
+  if ready.baited.is_empty() { return }
+  plan = Plan { squares: ready.baited, band: @band }
+  @saved.change(it => it.add_plan(ready.number, ready.day, plan))
 }
 
-pub fn wake() {
-  if @game.can_trap() { @woken_day = @game.days.size }
+pub fn file_report(report: Report) {
+  counted = @number
+  @saved.change(it => it.add_report(counted, report))
 }
-
-pub fn file(report: Report) { @game.file(report) }
 
 pub fn sort_parade(choice: Sorting) { @sorting = choice }
+
+pub fn visit_new_town() { router.push("?town={random_town()}") }

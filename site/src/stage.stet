@@ -60,6 +60,7 @@ pub view Stage() {
     restart on @shape,
       @pixel_width,
       timeline.seconds,
+      session.number,
       session.scene,
       session.baited,
       session.band,

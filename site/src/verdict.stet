@@ -1,7 +1,10 @@
 // The truth, and how the player and the textbook each did.
+import browser
+import widgets/toasts
 import ./rules/scoring { Report }
 import ./rules/textbook { Estimate }
 import ./session
+import ./words
 
 pub view Verdict() {
   game = session.game
@@ -17,7 +20,21 @@ pub view Verdict() {
     </p>
     <p id="yours">"You said {report.low} to {report.high}, {outcome(report, truth)}."</p>
     <p id="textbooks">{textbook_outcome(textbook.estimate(game.days), truth)}</p>
+    <footer>
+      <button class="primary" on.click={session.visit_new_town()}>"Count another town"</button>
+      <button on.click={await copy_challenge(points)}>"Challenge a friend"</button>
+    </footer>
   </section>
+}
+
+fn copy_challenge(points: Int) {
+  link = "{window.location.origin}{window.location.pathname}?town={session.number}"
+  boast = "I scored {points} counting the pigeons of {words.town_name(session.number)}."
+  if await Clipboard.write("{boast} Your turn: {link}") {
+    toasts.show("Copied a link to this town.", kind: :success)
+  } else {
+    toasts.show("Send them this link: {link}", duration: 0s)
+  }
 }
 
 fn outcome(report: Report, truth: Int) -> Text {

@@ -1,0 +1,76 @@
+import test_tabs { css, open_tab, role, wait }
+import ./playing { file, open_town, play, spring, text_of, week }
+
+with test_tabs
+
+test "a count survives a reload, and is where the page opens next time" {
+  tab = play(2)
+  tab.reload()
+  expect text_of(tab, "#banded") == "100"
+  tab.visit("/")
+  expect text_of(tab, "#banded") == "100" and tab.is_visible(role(:heading, "Tuesday evening"))
+}
+
+test "a new town starts afresh, and Back returns to the verdict on the old one" {
+  tab = play(1)
+  file(tab, 230, 330)
+  tab.click("Count another town")
+  expect text_of(tab, "#banded") == "0" and text_of(tab, "#career") == "1 town counted, best 656"
+  spring(tab, week[0])
+  expect tab.is_visible(role(:heading, "Monday evening"))
+  tab.back()
+  tab.click("Skip to the result")
+  expect text_of(tab, "#points") == "656 points"
+}
+
+test "the best score doesn't give the result away during the parade" {
+  tab = play(1)
+  file(tab, 230, 330, skips_parade: false)
+  expect text_of(tab, "#career") == ""
+}
+
+test "traps that were set in one town don't follow the player to the next" {
+  tab = open_town()
+  tab.click("Market")
+  tab.click("New town")
+  expect text_of(tab, "#traps-set") == "0 of 4 set"
+}
+
+test "a second tab follows the first, and drops its own plan for that day" {
+  first = open_town()
+  second = open_town()
+  second.click("Quayside")
+  spring(first, week[0])
+  wait(100ms)
+  expect text_of(second, "#banded") == "51"
+  second.click("On to Tuesday")
+  expect text_of(second, "#traps-set") == "0 of 4 set"
+}
+
+test "a challenge links to the town, and keeps the answer secret" {
+  tab = play(1)
+  file(tab, 230, 330)
+  tab.click("Challenge a friend")
+  copied = tab.copied() else ""
+  expect copied.starts_with("I scored 656 counting the pigeons of Great Roostford. Your turn: http")
+  expect copied.ends_with("/?town=7")
+}
+
+test "a bad address or a damaged save still gives a town to count" {
+  tab = open_tab(each("/?town=0", "/?town=pigeon"))
+  tab.store(:local, "pigeon-count", `{"latest":-4}`)
+  tab.reload()
+  spring(tab, week[0])
+  expect tab.is_visible(role(:heading, "Monday evening"))
+}
+
+test "the game can be finished when nothing can be saved" {
+  tab = open_town()
+  tab.set_storage_full(true)
+  spring(tab, week[0])
+  tab.click("On to Tuesday")
+  spring(tab, week[1])
+  expect text_of(tab, "#banded") == "100"
+  file(tab, 230, 330)
+  expect text_of(tab, "#points") == "656 points"
+}
