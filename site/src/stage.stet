@@ -1,10 +1,11 @@
 // The picture, on two canvases: a backdrop that seldom changes, and the action in front of it.
 import browser
 import ./art/brush { Pen }
-import ./art/geometry { Shape }
+import ./art/geometry { Point, Shape }
 import ./art/parade
 import ./art/scenery
 import ./art/trapping
+import ./close_up { CloseUp }
 import ./session
 import ./signs { Signs }
 import ./timeline
@@ -42,7 +43,13 @@ fn paint_scene(pen: Pen) {
 }
 
 pub view Stage() {
+  var pointer: Point? = none
   live is_parade = session.scene == :parade
+
+  fn follow(event: PointerEvent) {
+    scale = @shape.width / event.width
+    @pointer = Point { x: event.x * scale, y: event.y * scale }
+  }
 
   task paint_backdrop {
     restart on @shape, @pixel_width, @is_parade
@@ -70,9 +77,16 @@ pub view Stage() {
     paint_scene(fresh_pen(document.element("canvas#action")) else return)
   }
 
-  <div class="stage" on.mount={ResizeObserver(_ => measure(element)).observe(element)}>
+  <div
+    class="stage"
+    on.mount={ResizeObserver(_ => measure(element)).observe(element)}
+    on.click={follow(event)}
+    on.pointermove={follow(event)}
+    on.pointerleave={if not event.touch { @pointer = none }}
+  >
     <canvas id="backdrop" width={@pixel_width} height={@pixel_height} aria-hidden="true"></canvas>
     <canvas id="action" width={@pixel_width} height={@pixel_height} aria-hidden="true"></canvas>
     if not @is_parade { <Signs/> }
+    if @pointer is some(pointer) { <CloseUp shape={@shape} pointer={pointer}/> }
   </div>
 }

@@ -3,7 +3,7 @@ import ./art/parade
 import ./session { Scene }
 
 // Someone who has asked for less motion sees each scene at this time, when all of it has settled.
-const settled_time = 60.0
+pub const settled_time = 60.0
 
 var is_still = prefers_stillness()
 var timed_scene: Scene? = none

@@ -42,3 +42,13 @@ pub fn Figure.arriving(self, from: Point, done: F64, seconds: F64) -> Figure {
     pose: flapping(@id, seconds),
   }
 }
+
+// The bird whose body is closest to a point, if any is within reach of it.
+pub fn nearest(birds: [Figure], point: Point) -> Figure? {
+  closest = try birds.min_by(bird => bird.distance_to(point))
+  if closest.distance_to(point) < 24.0 { closest } else { none }
+}
+
+fn Figure.distance_to(self, point: Point) -> F64 {
+  (@place.x - point.x).hypot(@place.y - 17.0 * @size - point.y)
+}

@@ -19,11 +19,15 @@ fn landing_time(position: Int, count: Int) -> F64 {
   duration - (duration - flight_time) * still_to_come.pow(0.6)
 }
 
+pub fn layout_for(game: Census, shape: Shape) -> Formation {
+  guess = textbook.estimate(game.days)?.best else 0
+  Formation(shape, [game.town.birds.size, game.report?.high else 0, guess])
+}
+
 pub fn paint(pen: Pen, shape: Shape, game: Census, sorting: Sorting, seconds: F64) {
   report = game.report else return
   birds = game.town.birds
-  estimate = textbook.estimate(game.days)
-  layout = Formation(shape, [birds.size, report.high, estimate?.best else 0])
+  layout = layout_for(game, shape)
   figures = layout.figures(birds, sorting, seconds)
 
   var landed = 0
@@ -51,6 +55,6 @@ pub fn paint(pen: Pen, shape: Shape, game: Census, sorting: Sorting, seconds: F6
     if done > 0.0 { pigeon.paint(pen, bird.arriving(sky, done, seconds)) }
   }
 
-  ruler.paint_estimate(pen, layout, estimate)
+  ruler.paint_estimate(pen, layout, textbook.estimate(game.days))
   ruler.paint_count(pen, layout, landed)
 }

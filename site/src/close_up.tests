@@ -1,0 +1,29 @@
+import test_tabs { BrowserTab, css, wait }
+import ./playing { file, play, text_of }
+
+with test_tabs
+
+fn card_at(tab: BrowserTab, x: F64, y: F64) -> Text {
+  scale = tab.bounding_box(css(".stage")).width / 960.0
+  tab.point_at(css(".stage"), x * scale, y * scale)
+  text_of(tab, ".close-up")
+}
+
+test "a caged bird shows its name and bands, but not its temper" {
+  tab = play(2)
+  wait(3s)
+
+  // The last bird in the Town Hall's cage is number 315.
+  expect card_at(tab, 430, 448) == "Old Soot red, blue"
+  expect card_at(tab, 120, 100) == ""
+}
+
+test "the parade shows a bird's temper too, until the pointer leaves" {
+  tab = play(2)
+  file(tab, 300, 350)
+
+  // The first bird that was caught twice is number 42.
+  expect card_at(tab, 51, 240) == "Big Gravy red, blue greedy"
+  tab.hover("New town")
+  expect tab.count(css(".close-up")) == 0
+}
