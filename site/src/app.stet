@@ -1,4 +1,6 @@
 import widgets/toasts
+import ./calendar { Calendar }
+import ./handbook { Handbook, Trick }
 import ./inquiry { Inquiry }
 import ./notebook { Notebook }
 import ./orders { Orders }
@@ -9,6 +11,8 @@ import ./timeline
 import ./words
 
 view Page() {
+  var shows_handbook = false
+
   <main class="light">
     <header class="masthead">
       <Portrait plumage={:slate} bands={session.game.days.map(day => day.plan.band)}/>
@@ -19,13 +23,22 @@ view Page() {
         </p>
       </hgroup>
       <Career/>
+      <button class="small" on.click={@shows_handbook = true}>"How to play"</button>
       <button class="small" on.click={session.visit_new_town()}>"New town"</button>
     </header>
     <Stage/>
     <div class="desk">
+      <Calendar/>
       <Orders key={session.number}/>
-      if timeline.is_counted { <Inquiry/> } else { <Notebook/> }
+      if timeline.is_counted {
+        <Inquiry/>
+      } else if session.game.days.is_empty() {
+        <section class="paper"><Trick/></section>
+      } else {
+        <Notebook/>
+      }
     </div>
+    if @shows_handbook { <Handbook on.close={@shows_handbook = false}/> }
     <toasts.ToastList/>
   </main>
 }

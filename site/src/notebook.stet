@@ -24,25 +24,23 @@ pub view Notebook() {
 
   <section class="paper" aria-label="Notebook">
     <Headline days={@days}/>
-    if not @days.is_empty() {
-      <tabs.Tabs
-        id="topics"
-        aria-label="Notes"
-        items={Topic.all}
-        selected={@topic}
-        on.select={@topic = value}
-      >
-        view label(choice) { {choice.title} }
-      </tabs.Tabs>
-      <tabs.Panel id="topics" class="topic">
-        match @topic {
-          :days => <DayLedger days={@days}/>
-          :colors => <ColorLedger days={@days}/>
-          :regulars => <Regulars days={@days}/>
-          :gossip => for rumor in session.rumors { <Hearsay rumor={rumor}/> }
-        }
-      </tabs.Panel>
-    }
+    <tabs.Tabs
+      id="topics"
+      aria-label="Notes"
+      items={Topic.all}
+      selected={@topic}
+      on.select={@topic = value}
+    >
+      view label(choice) { {choice.title} }
+    </tabs.Tabs>
+    <tabs.Panel id="topics" class="topic">
+      match @topic {
+        :days => <DayLedger days={@days}/>
+        :colors => <ColorLedger days={@days}/>
+        :regulars => <Regulars days={@days}/>
+        :gossip => for rumor in session.rumors { <Hearsay rumor={rumor}/> }
+      }
+    </tabs.Panel>
   </section>
 }
 

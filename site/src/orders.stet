@@ -25,7 +25,7 @@ pub view Orders() {
 }
 
 table advice(day: Int) -> Str {
-  0    => "Pick squares on the map to bait. Every bird you catch gets a band and goes free. The more bands you meet later, the fewer pigeons there are."
+  0    => "Pick up to four squares on the map to bait. Circling birds mark where it was busy yesterday. Every bird that you catch gets a band and goes free."
   1    => "Old squares bring back banded birds, and new ones find hidden flocks. You need some of each."
   else => "Circling birds mark yesterday's busiest squares, but a flock can move next door overnight."
 }

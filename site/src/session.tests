@@ -15,7 +15,8 @@ test "a new town starts afresh, and Back returns to the verdict on the old one" 
   tab = play(1)
   file(tab, 230, 330)
   tab.click("Count another town")
-  expect text_of(tab, "#banded") == "0" and text_of(tab, "#career") == "1 town counted, best 656"
+  expect tab.is_visible(role(:heading, "Monday morning"))
+  expect text_of(tab, "#career") == "1 town counted, best 656"
   spring(tab, week[0])
   expect tab.is_visible(role(:heading, "Monday evening"))
   tab.back()

@@ -1,0 +1,8 @@
+.sample { display: grid; grid-template-columns: repeat(5, 1fr); gap: 0.3rem; justify-items: center }
+.sample :global(canvas) { width: 3.3rem; height: 3.3rem; padding: 0.15rem; border-radius: 8px; background: var(--desk) }
+.sample :global(canvas:nth-child(-n + 2)) { background: var(--gold) }
+
+.handbook { display: grid; gap: 0.8rem }
+.handbook :is(h2, p, ul) { margin: 0 }
+.handbook h2 { font-size: 1.5rem }
+.handbook button { justify-self: start }
