@@ -42,7 +42,7 @@ main {
   box-shadow: 0 0 0 2px var(--ink), 0 10px 24px -10px rgb(60 40 10 / 0.5);
 }
 
-.stage canvas { position: absolute; inset: 0; width: 100%; height: 100% }
+.stage > canvas { position: absolute; inset: 0; width: 100%; height: 100% }
 
 .desk { display: grid; grid-template-columns: minmax(0, 1fr); gap: 0.75rem }
 
@@ -62,6 +62,10 @@ main {
 .paper h2 { font-size: 1.4rem; line-height: 1.15 }
 .paper footer { display: flex; flex-wrap: wrap; align-items: center; justify-content: start; gap: 0.6rem; margin: 0 }
 .orders { border-top: 4px solid var(--seal) }
+
+/* The look's gray buttons would be cold against the paper. */
+button:not(.primary, .ghost, .plain, [role="tab"], [aria-pressed]) { background: var(--paper); box-shadow: inset 0 0 0 1px #c9b992 }
+dialog { background: var(--paper); color: var(--ink) }
 
 .hint { color: var(--muted-foreground); font-size: 0.8rem; line-height: 1.35 }
 .portrait { width: 4.5rem; height: 4.5rem }

@@ -15,6 +15,8 @@ test "a caged bird shows its name and bands, but not its temper" {
 
   // The last bird in the Town Hall's cage is number 315.
   expect card_at(tab, 430, 448) == "Old Soot red, blue"
+  expect not tab.bounding_box(css(".close-up canvas"))
+    .overlaps(tab.bounding_box(css(".close-up b")))
   expect card_at(tab, 120, 100) == ""
 }
 

@@ -32,7 +32,7 @@ test "the parade marks the truth, the report and the textbook on one ruler" {
   wait(4s)
   expect tab.is_visible("There are 330 pigeons.")
 
-  flag = [327.0, 330.0, 333.0].map(number => color_at(tab, along(number), 215))
+  flag = [327.0, 330.0, 333.0].map(number => color_at(tab, along(number), 211))
   expect flag == ["clear", "#252c42", "clear"]
   report = [277.0, 281.0, 379.0, 383.0].map(number => color_at(tab, along(number), 604))
   expect report == ["clear", "#b23f2c", "#b23f2c", "clear"]

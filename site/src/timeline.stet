@@ -22,7 +22,7 @@ pub live is_counted = session.scene == :parade and @seconds >= parade.duration
 fn prefers_stillness() -> Bool { Window.matches_media("(prefers-reduced-motion: reduce)") }
 
 // Jumps to the end of the present scene.
-pub fn skip() { @is_still = true }
+pub fn skip() { @elapsed = settled_time }
 
 task keep_time {
   restart on session.scene
@@ -30,9 +30,10 @@ task keep_time {
   @is_still = prefers_stillness()
   @timed_scene = session.scene
   @elapsed = 0.0
-  start = await Window.next_frame()
+  var last_frame = await Window.next_frame()
   while not @is_still {
     now = await Window.next_frame()
-    @elapsed = (now - start) / 1000.0
+    @elapsed += (now - last_frame) / 1000.0
+    last_frame = now
   }
 }

@@ -30,6 +30,7 @@ pub fn paint(pen: Pen, shape: Shape, game: Census, sorting: Sorting, seconds: F6
   layout = layout_for(game, shape)
   figures = layout.figures(birds, sorting, seconds)
 
+  ruler.paint_report(pen, layout, report)
   var landed = 0
   for position, bird in figures {
     if seconds < landing_time(position, birds.size) { break }
@@ -48,7 +49,6 @@ pub fn paint(pen: Pen, shape: Shape, game: Census, sorting: Sorting, seconds: F6
   }
 
   ruler.paint(pen, layout)
-  ruler.paint_report(pen, layout, report)
   for position, bird in figures {
     done = 1.0 - progress(landing_time(position, birds.size), seconds, flight_time)
     sky = Point { x: shape.width * jitter(bird.id, 11), y: -40 }

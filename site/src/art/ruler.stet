@@ -30,11 +30,11 @@ pub fn paint_report(pen: Pen, layout: Formation, report: Report) {
   left = layout.x_of(report.low)
   block(
     pen,
-    "rgb(178 63 44 / 0.2)",
+    "rgb(178 63 44 / 0.3)",
     left - 1.0,
-    top,
+    top - 8.0,
     layout.x_of(report.high) - left + 2.0,
-    layout.bottom() - top,
+    layout.bottom() - top + 18.0,
   )
   y = layout.bottom() + 2.9 * letter_size(layout)
   paint_span(
@@ -78,9 +78,9 @@ pub fn paint_estimate(pen: Pen, layout: Formation, estimate: Estimate?) {
 // The flag that moves along the ruler as the birds land, and ends at the truth.
 pub fn paint_count(pen: Pen, layout: Formation, count: Int) {
   x = layout.x_of(count)
-  line(pen, ink, 4, "M{x} {top - 14.0}V{layout.bottom() + 10.0}")
-  block(pen, ink, x - 38.0, top - 52.0, 76, 42, rounding: 9)
-  write(pen, layout, "{count}", paper, count, top - 29.0, 30)
+  line(pen, ink, 4, "M{x} {top - 18.0}V{layout.bottom() + 10.0}")
+  block(pen, ink, x - 38.0, top - 56.0, 76, 42, rounding: 9)
+  write(pen, layout, "{count}", paper, count, top - 33.0, 30)
 }
 
 fn paint_span(pen: Pen, layout: Formation, label: Str, color: Str, span: (Int, Int), y: F64) {
