@@ -36,6 +36,7 @@ main {
   position: sticky;
   top: 1rem;
   aspect-ratio: 960 / 720;
+  scroll-margin: 0.5rem;
   container-type: inline-size;
   overflow: hidden;
   border-radius: 12px;

@@ -1,5 +1,7 @@
-import test_tabs { TestColor, css, wait }
+import test_tabs { BrowserTab, TestColor, css, wait }
+import ./art/geometry { Shape }
 import ./playing
+import ./rules/squares { Square }
 
 with test_tabs
 
@@ -31,4 +33,45 @@ test "reading the handbook leaves the traps where they were" {
   expect tab.is_visible("The counter's handbook")
   tab.press("escape")
   expect not tab.is_visible("The counter's handbook") and tab.is_visible("1 of 4 set")
+}
+
+// Taps a square where its birds will stand, which is below its middle.
+fn tap_paving(tab: BrowserTab, square: Str) {
+  tab.finger_down(square, 60, 85)
+  tab.finger_up()
+}
+
+test "on a phone, each scene scrolls into view, and a tap on a square doesn't linger" {
+  tab = playing.open_town()
+  tab.resize(390, 660)
+  tap_paving(tab, "Town Hall")
+  tab.click("Spring the traps")
+  wait(3s)
+  expect tab.bounding_box(css(".stage")).y >= 0.0 and tab.count(css(".close-up")) == 0
+  tap_paving(tab, css("#catch-hall"))
+  expect tab.count(css(".close-up")) == 1
+
+  playing.file(tab, 100, 400, skips_parade: false)
+  expect tab.bounding_box(css(".stage")).y >= 0.0
+  wait(7s)
+  expect not tab.overflows_horizontally(css("html"))
+}
+
+test "each square's button lies over its picture" {
+  (width, shape) = each((1280, Shape.wide), (390, Shape.tall))
+  tab = playing.open_town()
+  tab.resize(width, 800)
+  frame = tab.bounding_box(css(".stage"))
+  scale = frame.width / shape.width
+  for square in Square.all {
+    button = tab.bounding_box(css("#square-{square.name}"))
+    corner = shape.doorstep(square).moved(-120, -100)
+    expect button.x.is_near(frame.x + corner.x * scale, 1)
+      and button.y.is_near(frame.y + corner.y * scale, 1)
+  }
+}
+
+test "random use never breaks the page" {
+  set_time_limit(120s)
+  playing.play(each(0, 2)).run_random_steps(40)
 }

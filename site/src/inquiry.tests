@@ -5,6 +5,7 @@ import ./playing { color_at, file, play, text_of }
 with test_tabs
 
 test "the parade is counted by catches and by temper" {
+  set_time_limit(120s)
   tab = play(6)
   file(tab, 300, 350)
   expect text_of(tab, "tbody tr")

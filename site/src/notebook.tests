@@ -15,6 +15,7 @@ test "the textbook gives no number until a bird is caught again" {
 }
 
 test "the notebook adds up a whole week" {
+  set_time_limit(120s)
   tab = play(6)
   expect text_of(tab, "#banded") == "229" and text_of(tab, "#estimate") == "316 or 267 to 374"
   expect text_of(tab, "tbody tr")

@@ -26,8 +26,15 @@ pub view ReportForm(on.cancel) {
     <h2>"Your report to the council"</h2>
     <p>"How many pigeons are there? A narrower range earns more, but a miss earns nothing."</p>
     <div class="ends" on.input={follow_fields()}>
-      <label>"At least" <input inputmode="numeric" value={edit @low}/></label>
-      <label>"At most" <input inputmode="numeric" value={edit @high}/></label>
+      <label>
+        "At least"
+        <input
+          inputmode="numeric"
+          value={edit @low}
+          on.keydown.enter.prevent={Window.focus("at-most")}
+        />
+      </label>
+      <label>"At most" <input id="at-most" inputmode="numeric" value={edit @high}/></label>
     </div>
     <Slider
       aria-label="Your range"
@@ -48,7 +55,14 @@ pub view ReportForm(on.cancel) {
       }
     </p>
     <footer>
-      <button class="primary" disabled={@report is none}>"File the report"</button>
+      // A report is final, so the double click that opened this form mustn't also file it.
+      <button
+        class="primary"
+        disabled={@report is none}
+        on.click={if event.click_count > 1 { event.prevent_default() }}
+      >
+        "File the report"
+      </button>
       <button type="button" class="ghost" on.click={on.cancel()}>"Not yet"</button>
     </footer>
   </form>

@@ -64,3 +64,15 @@ test "a narrow miss earns nothing, and the textbook still declines" {
   expect text_of(tab, "#textbooks")
     == "The textbook gave no number, since no bird was caught again."
 }
+
+test "Enter moves on from a half-filled form, and files a full one" {
+  tab = play(1)
+  tab.click("Report early")
+  tab.type("At least", "300")
+  tab.press("enter")
+  expect tab.is_focused("At most")
+  tab.type("At most", "350")
+  tab.press("enter")
+  tab.click("Skip to the result")
+  expect text_of(tab, "#yours") == "You said 300 to 350, and you were right."
+}

@@ -8,6 +8,20 @@
   font-size: max(10.5px, 14.5 * var(--unit));
 }
 
+.prompt {
+  position: absolute;
+  top: 1.2%;
+  left: 50%;
+  translate: -50%;
+  margin: 0;
+  padding: 0.15em 0.9em;
+  border-radius: 1em;
+  background: var(--ink);
+  color: var(--paper);
+  font-size: clamp(0.75rem, 1.7cqw, 1rem);
+  white-space: nowrap;
+}
+
 .square { position: relative; width: 100%; height: 100%; padding: 0; border-radius: 12px; background: none; font: inherit }
 .square:focus-visible { outline: 3px solid var(--ink); outline-offset: -3px }
 
@@ -37,5 +51,8 @@
 
 @media (max-width: 560px) {
   .squares { --unit: calc(100cqw / 720); grid-template: repeat(4, 1fr) / repeat(3, 1fr); grid-auto-flow: column }
-  .notes { font-size: calc(17 * var(--unit)) }
+
+  /* There's only room for a square's last three visits. */
+  .visit { font-size: calc(18 * var(--unit)); line-height: 1.25 }
+  .visit:nth-last-child(n + 4 of .visit) { display: none }
 }

@@ -7,6 +7,17 @@ import ./swatch { Swatch }
 import ./words
 
 pub view Signs() {
+  live spare = trap_count - session.baited.size
+
+  if session.scene is :morning(_) {
+    <p class="prompt">
+      if @spare == 0 {
+        "All set. Now spring the traps."
+      } else {
+        "Pick a square to bait: {@spare.with_noun("trap", "traps")} left"
+      }
+    </p>
+  }
   <div class="squares" role="group" aria-label="The town's squares">
     for square in Square.all {
       match session.scene {

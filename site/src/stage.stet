@@ -51,6 +51,15 @@ pub view Stage() {
     @pointer = Point { x: event.x * scale, y: event.y * scale }
   }
 
+  // On a phone the buttons are below the stage, so a new scene would otherwise play out of sight.
+  task begin_scene {
+    restart on session.number, session.scene
+
+    @pointer = none
+    await next_draw()
+    Window.scroll_into_view("stage")
+  }
+
   task paint_backdrop {
     restart on @shape, @pixel_width, @is_parade
 
@@ -78,7 +87,9 @@ pub view Stage() {
   }
 
   <div
+    id="stage"
     class="stage"
+    role="presentation"
     on.mount={ResizeObserver(_ => measure(element)).observe(element)}
     on.click={follow(event)}
     on.pointermove={follow(event)}
