@@ -26,6 +26,8 @@ test "the parade shows a bird's temper too, until the pointer leaves" {
 
   // The first bird that was caught twice is number 42.
   expect card_at(tab, 51, 240) == "Big Gravy red, blue greedy"
+  legs = [43.5, 31.5].map(x => tab.color_at(css(".close-up canvas"), x, 64))
+  expect legs.map(band => (band.r, band.g, band.b)) == [(0xe2, 0x3b, 0x32), (0x1f, 0x74, 0xe8)]
   tab.hover("New town")
   expect tab.count(css(".close-up")) == 0
 }

@@ -1,5 +1,7 @@
-import test_tabs { wait }
+import test_tabs { BrowserTab, wait }
+import ./art/crowd
 import ./playing { color_at, file, open_town, play }
+import ./rules/squares { Square }
 
 with test_tabs
 
@@ -51,4 +53,22 @@ test "with reduced motion, the cages and the verdict are there at once" {
   expect color_at(tab, 277, 366) == "#e23b32"
   file(tab, 280, 380, skips_parade: false)
   expect tab.is_visible("There are 330 pigeons.") and color_at(tab, along(330), 215) == "#252c42"
+}
+
+// The squares that have birds over them, when motion is reduced.
+fn circled(tab: BrowserTab) -> List<Square> {
+  Square.all.filter(square => {
+    bird = crowd.circling(square, :wide, timeline.settled_time)[0]
+    color_at(tab, bird.place.x, bird.place.y - 17.0 * bird.size) != "clear"
+  })
+}
+
+test "birds circle yesterday's busiest squares, and no others" {
+  tab = open_town()
+  tab.set_reduced_motion(true)
+  tab.reload()
+  expect circled(tab) == [:mill, :church, :park]
+  playing.spring(tab, playing.week[0])
+  tab.click("On to Tuesday")
+  expect circled(tab) == [:church, :bakery, :park]
 }
