@@ -51,8 +51,9 @@
 
 @media (max-width: 560px) {
   .squares { --unit: calc(100cqw / 720); grid-template: repeat(4, 1fr) / repeat(3, 1fr); grid-auto-flow: column }
+  .tally { bottom: -2.5%; padding-block: 0; line-height: 1.15 }
 
   /* There's only room for a square's last three visits. */
-  .visit { font-size: calc(18 * var(--unit)); line-height: 1.25 }
+  .visit { font-size: calc(17 * var(--unit)); line-height: 1.25 }
   .visit:nth-last-child(n + 4 of .visit) { display: none }
 }
