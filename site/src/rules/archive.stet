@@ -12,10 +12,29 @@ pub type Archive {
   pub readonly latest: TownNumber? = none,
   diaries: Map<TownNumber, Diary> = Map(),
 }
+  // Whatever changes an archive, no saved day is lost or rewritten, and a count that has been
+  // reported on is closed for good.
+  claim every method {
+    every number, earlier in old @diaries {
+      @diaries.get(number) is some(later) and carries_on(earlier, later)
+    }
+  }
+
+spec fn carries_on(earlier: Diary, later: Diary) -> Bool {
+  if earlier.report is not none { return identical(later, earlier) }
+  earlier.plans.size <= later.plans.size and later.plans[..earlier.plans.size] == earlier.plans
+}
+
+// What's saved about a town, which is a blank diary if it has never been played.
+spec fn Archive.diary(self, number: TownNumber) -> Diary { @diaries.get(number) else Diary {} }
 
 pub Archive is Json
 
-pub fn Archive.new() -> Archive { Archive {} }
+pub fn Archive.new() -> Archive {
+  claim result.diaries.is_empty()
+
+  Archive {}
+}
 
 pub fn Archive.replay(self, number: TownNumber) -> Census {
   claim result.town.number == number
@@ -29,6 +48,17 @@ pub fn Archive.replay(self, number: TownNumber) -> Census {
 
 // Does nothing unless `day` is the town's next, which it won't be if another tab has played it.
 pub fn Archive.add_plan(edit self, number: TownNumber, day: Int, plan: Plan) {
+  spec before = (old self).diary(number)
+  claim @diary(number).plans
+    == if before.report is none and day == before.plans.size and day < 6 {
+      before.plans + [plan]
+    } else {
+      before.plans
+    }
+
+  claim @diary(number).report == before.report and @latest == number
+  claim every other: TownNumber { other == number or @diary(other) == (old self).diary(other) }
+
   @latest = number
   edit diary = @diaries.get_or_insert(number, Diary {})
   if diary.report is none and diary.plans.size == day and day < week_length {
@@ -39,6 +69,11 @@ pub fn Archive.add_plan(edit self, number: TownNumber, day: Int, plan: Plan) {
 pub fn Archive.add_report(edit self, number: TownNumber, report: Report) {
   // A report that's in is never replaced.
   claim every other, diary in old @diaries { diary.report is none or @diaries.get(other) == diary }
+
+  // The first one is saved as it was given, and nothing else changes.
+  spec before = (old self).diary(number)
+  claim @diary(number) == Diary { ..before, report: before.report else report }
+  claim every other: TownNumber { other == number or @diary(other) == (old self).diary(other) }
 
   edit diary = @diaries.get_or_insert(number, Diary {})
   if diary.report is none { diary.report = report }
