@@ -3,6 +3,7 @@
 import json { Json }
 import ./catches { Plan }
 import ./census { Census, week_length }
+import ./history
 import ./scoring { Report }
 import ./town { TownNumber }
 
@@ -15,14 +16,12 @@ pub type Archive {
   // Whatever changes an archive, no saved day is lost or rewritten, and a count that has been
   // reported on is closed for good.
   claim every method {
-    every number, earlier in old @diaries {
-      @diaries.get(number) is some(later) and carries_on(earlier, later)
-    }
+    every number: TownNumber { carries_on((old self).diary(number), @diary(number)) }
   }
 
 spec fn carries_on(earlier: Diary, later: Diary) -> Bool {
   if earlier.report is not none { return identical(later, earlier) }
-  earlier.plans.size <= later.plans.size and later.plans[..earlier.plans.size] == earlier.plans
+  history.starts_with(later.plans, earlier.plans)
 }
 
 // What's saved about a town, which is a blank diary if it has never been played.
@@ -37,13 +36,39 @@ pub fn Archive.new() -> Archive {
 }
 
 pub fn Archive.replay(self, number: TownNumber) -> Census {
-  claim result.town.number == number
+  // The game has the saved report, and a day for each saved plan.
+  spec saved = @diary(number)
+  claim result.town.number == number and result.report == saved.report
+  claim result.days.size == min(saved.plans.size, 6)
+  claim every i, day in result.days { day.plan == saved.plans[i] }
+
+  // Its catches and birds are those that the player saw when they made those plans.
+  claim history.played(number, saved.plans) is some(played)
+    and result.days == played.days
+    and result.town.birds == played.town.birds
 
   var game = Census(number)
   diary = @diaries.get(number) else return game
-  for plan in diary.plans { game.run_day(plan) }
+  for done, plan in diary.plans {
+    invariant game.town.number == number and game.report is none
+    invariant game.days.size == min(done, 6)
+    invariant every i, day in game.days { day.plan == diary.plans[i] }
+    invariant identical(history.played(number, diary.plans[..done]), some(game))
+
+    game.run_day(plan)
+  }
+
   if diary.report is some(report) { game.file(report) }
   game
+}
+
+// The page replays the whole game after each change, and that never alters what it has shown.
+pub proof fn replay_keeps_the_past(earlier: Archive, later: Archive, number: TownNumber) {
+  require carries_on(earlier.diary(number), later.diary(number))
+  claim history.keeps_the_past(earlier.replay(number), later.replay(number))
+
+  (before, after) = (earlier.diary(number).plans, later.diary(number).plans)
+  history.later_plans_keep_the_past(number, after, before.size)
 }
 
 // Does nothing unless `day` is the town's next, which it won't be if another tab has played it.

@@ -1,6 +1,7 @@
 // A whole game: up to six days of trapping, and then one report.
 import ./birds { Band }
 import ./catches { Day, Plan }
+import ./history
 import ./scoring { Report }
 import ./squares { Square }
 import ./town { Town, TownNumber }
@@ -46,6 +47,8 @@ pub fn Census.run_day(edit self, plan: Plan) {
   } else {
     identical(self, old self)
   }
+
+  claim history.keeps_the_past(old self, self)
 
   if not @can_trap() { return }
   @days.push(@town.trap(plan))

@@ -82,6 +82,9 @@ pub fn Town.trap(edit self, plan: Plan) -> Day {
       }
   }
 
+  // Nothing else about a bird changes.
+  claim every id, bird in @birds { bird == Bird { ..(old @birds)[id], bands: bird.bands } }
+
   // What's written down is true: a real bird, in a baited square, with the bands that it had.
   claim every capture in result.captures {
     capture.bird < @birds.size
