@@ -1,8 +1,9 @@
 // The truth, and how the player and the textbook each did.
 import browser
 import widgets/toasts
+import ./rules/census { Census }
 import ./rules/scoring { Report }
-import ./rules/textbook { Estimate }
+import ./rules/textbook
 import ./session
 import ./words
 
@@ -19,7 +20,7 @@ pub view Verdict() {
       <span id="rank">{scoring.rank(points)}</span>
     </p>
     <p id="yours">"You said {report.low} to {report.high}, {outcome(report, truth)}."</p>
-    <p id="textbooks">{textbook_outcome(textbook.estimate(game.days), truth)}</p>
+    <p id="textbooks">{textbook_outcome(game)}</p>
     <footer>
       <button class="primary" on.click={session.visit_new_town()}>"Count another town"</button>
       <button on.click={await copy_challenge(points)}>"Challenge a friend"</button>
@@ -43,8 +44,9 @@ fn outcome(report: Report, truth: Int) -> Text {
   "and you were right"
 }
 
-fn textbook_outcome(estimate: Estimate?, truth: Int) -> Text {
-  found = estimate else return "The textbook gave no number, since no bird was caught again."
-  points = scoring.score(Report.nearest(found.low, found.high), truth)
+fn textbook_outcome(game: Census) -> Text {
+  (some(found), some(points)) = (textbook.estimate(game.days), game.textbook_points())
+    else return "The textbook gave no number, since no bird was caught again."
+
   "The textbook said {found.best}. Its range of {found.low} to {found.high} would have scored {points}."
 }

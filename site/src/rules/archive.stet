@@ -106,10 +106,23 @@ pub fn Archive.add_report(edit self, number: TownNumber, report: Report) {
 
 // The points for each town that has been reported on.
 pub fn Archive.scores(self) -> List<Int> {
+  claim result == @diaries.entry_list()
+    .flat_map((MapEntry { key: number, value: diary }) => earned(number, diary))
+
+  // The points that a town's verdict shows are among them.
+  claim every number, _ in @diaries {
+    if @replay(number).points() is some(points) { result.has(points) }
+  }
+
   var found = List<Int>()
   for number, diary in @diaries {
     if diary.report is some(report) { found.push(scoring.score(report, town.population(number))) }
   }
 
   found
+}
+
+spec fn earned(number: TownNumber, diary: Diary) -> [Int] {
+  report = diary.report else return []
+  [scoring.points_due(report, town.population(number))]
 }

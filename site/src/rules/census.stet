@@ -4,6 +4,7 @@ import ./catches { Day, Plan }
 import ./history
 import ./scoring { Report }
 import ./squares { Square }
+import ./textbook
 import ./town { Town, TownNumber }
 
 pub const week_length = 6
@@ -67,7 +68,39 @@ pub fn Census.points(self) -> Int? {
   claim (result is none) == (@report is none)
   claim if (@report, result) is (some(report), some(points)) {
     (points > 0) == (report.low <= town.population(@town.number) <= report.high)
+      and points == scoring.points_due(report, town.population(@town.number))
   }
 
   scoring.score(try @report, @town.birds.size)
+}
+
+// Of two games in one town, however each was played, the one with the narrower report is shown more
+// points exactly when that report is right.
+pub proof fn narrow_game_wins_only_when_right(
+  first: Census,
+  second: Census,
+  narrow: Report,
+  wide: Report,
+) {
+  require first.town.number == second.town.number
+  require first.report == narrow and second.report == wide
+  require narrow.high - narrow.low < wide.high - wide.low
+  claim (first.points(), second.points()) is (some(for_narrow), some(for_wide))
+    and (for_narrow > for_wide) == (narrow.low <= first.town.birds.size <= narrow.high)
+
+  scoring.narrow_wins_only_when_right(narrow, wide, first.town.birds.size)
+}
+
+// What the textbook's range would have earned, if it had been cut to fit the form and filed.
+pub fn Census.textbook_points(self) -> Int? {
+  spec truth = town.population(@town.number)
+  claim match textbook.estimate(@days) {
+    none => result is none
+    some(range) if range.low <= truth <= range.high => result
+      == scoring.points_due(Report { low: max(range.low, 1), high: min(range.high, 500) }, truth)
+    some(_) => result == 0
+  }
+
+  found = try textbook.estimate(@days)
+  scoring.score(Report.nearest(found.low, found.high), @town.birds.size)
 }

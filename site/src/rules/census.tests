@@ -1,5 +1,4 @@
 import ./character { Character }
-import ./textbook
 
 const center = Plan { squares: [:hall, :statue, :church, :market], band: :red }
 

@@ -13,3 +13,12 @@ test "a range is cut to fit the form" {
   expect Report.nearest(300, 900) == Report { low: 300, high: 500 }
   expect Report.nearest(600, 900) == Report { low: 500, high: 500 }
 }
+
+test "each rank begins at its own score" {
+  expect [0, 1, 399, 400, 649, 650, 799, 800, 899, 900, 1000].map(points => "{rank(points)}") == [
+    "Reassigned to Parking", "Junior Seed Clerk", "Junior Seed Clerk", "Deputy Bird Counter",
+    "Deputy Bird Counter", "Inspector of Pigeons", "Inspector of Pigeons",
+    "Chief Inspector of Pigeons", "Chief Inspector of Pigeons", "Pigeon Counter Royal",
+    "Pigeon Counter Royal",
+  ]
+}
