@@ -25,7 +25,12 @@ pub fn Day.record(edit self, take capture: Capture) {
   @captures.push(capture)
 }
 
-pub fn Day.has_caught(self, bird: Int) -> Bool { @captures.any(capture => capture.bird == bird) }
+pub fn Day.has_caught(self, bird: Int) -> Bool {
+  // The claims about bands rely on this.
+  claim result == any capture in @captures { capture.bird == bird }
+
+  @captures.any(capture => capture.bird == bird)
+}
 
 pub fn Day.captures_in(self, square: Square) -> List<Capture> {
   @captures.filter(capture => capture.square == square)

@@ -22,6 +22,19 @@ pub type Census {
   // other.
   claim every id in 0..@town.birds.size { @town.birds[id].bands == bands_given(@days, id) }
 
+  // Every catch on record is of a real bird, in a square that was baited that day, and notes the
+  // bands of just the earlier days that caught it.
+  claim every i, day in @days {
+    every capture in day.captures {
+      capture.bird < @town.birds.size
+        and day.plan.squares.has(capture.square)
+        and capture.worn == bands_given(@days[..i], capture.bird)
+    }
+  }
+
+  // The notebook's count of banded birds is the number that really wear a band.
+  claim textbook.first_catches(@days) == @town.birds.count(bird => bird.bands.size > 0)
+
 spec fn bands_given(days: [Day], bird: Int) -> [Band] {
   days.filter(day => day.has_caught(bird)).map(day => day.plan.band)
 }
@@ -89,6 +102,15 @@ pub proof fn narrow_game_wins_only_when_right(
     and (for_narrow > for_wide) == (narrow.low <= first.town.birds.size <= narrow.high)
 
   scoring.narrow_wins_only_when_right(narrow, wide, first.town.birds.size)
+}
+
+// The textbook gives a number exactly when some bird has really been caught on two days.
+pub proof fn estimate_needs_a_second_catch(game: Census) {
+  claim (textbook.estimate(game.days) is not none) == any later, day in game.days {
+    any capture in day.captures {
+      any earlier in 0..later { game.days[earlier].has_caught(capture.bird) }
+    }
+  }
 }
 
 // What the textbook's range would have earned, if it had been cut to fit the form and filed.

@@ -2,18 +2,28 @@
 // catches and doesn't import the town, so it has no way to peek.
 import ./catches { Day }
 
+pub spec fn first_catches(days: [Day]) -> Int {
+  days.sum(day => day.captures.count(capture => capture.worn.size == 0))
+}
+
 // How many different birds have been caught.
 pub fn banded_count(days: [Day]) -> Int {
+  claim result == first_catches(days)
+
   days.sum(day => day.captures.count(capture => not capture.is_recapture()))
 }
 
 pub fn recapture_count(days: [Day]) -> Int {
+  // Every other catch is a recapture.
+  claim result == days.sum(day => day.captures.size) - first_catches(days)
+
   days.sum(day => day.captures.count(capture => capture.is_recapture()))
 }
 
 // Each day's catch, times the number of birds that had bands that morning, added up.
 pub fn pairings(days: [Day]) -> Int {
-  claim result == range_list(0, days.size).sum(i => days[i].captures.size * banded_count(days[..i]))
+  claim result
+    == range_list(0, days.size).sum(i => days[i].captures.size * first_catches(days[..i]))
 
   var total = 0
   for i, day in days { total += day.captures.size * banded_count(days[..i]) }
@@ -60,4 +70,30 @@ fn likely_recaptures(seen: Int) -> (F64, F64) {
   middle = F64(seen) + 1.92
   spread = 1.96 * (F64(seen) + 0.96).sqrt()
   (middle - spread, middle + spread)
+}
+
+// A record also has its bird's id, and the largest id would hint at the truth. So the whole
+// estimate, with its range, depends on just how many birds came each day, and how many of those had
+// bands.
+pub proof fn only_tallies_count(days: [Day], others: [Day]) {
+  require days.size == others.size
+  require every i, day in days {
+    day.captures.size == others[i].captures.size
+      and first_catches([day]) == first_catches([others[i]])
+  }
+
+  claim estimate(days) == estimate(others)
+
+  prove every n in 0..=days.size { first_catches(days[..n]) == first_catches(others[..n]) }
+  prove first_catches(days) == first_catches(others)
+  prove days.sum(day => day.captures.size) == others.sum(day => day.captures.size)
+
+  sum_same(
+    range_list(0, days.size),
+    i => days[i].captures.size * first_catches(days[..i]),
+    i => others[i].captures.size * first_catches(others[..i]),
+  )
+  prove pairings(days) == pairings(others)
+  prove banded_count(days) == banded_count(others)
+  prove recapture_count(days) == recapture_count(others)
 }

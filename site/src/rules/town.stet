@@ -92,6 +92,11 @@ pub fn Town.trap(edit self, plan: Plan) -> Day {
       and capture.worn == (old @birds)[capture.bird].bands
   }
 
+  // The town gains a banded bird for each one that arrived without a band.
+  claim @birds.count(bird => bird.bands.size > 0)
+    == old @birds.count(bird => bird.bands.size > 0)
+      + result.captures.count(capture => capture.worn.size == 0)
+
   var day = Day(plan)
   for id in 0..@birds.size {
     bird = @birds[id]
