@@ -14,6 +14,8 @@ pub data Formation { shape: Shape, ruler_end: Int }
 
 // Makes the ruler long enough for all of `numbers`.
 pub fn Formation.new(shape: Shape, numbers: [Int]) -> Formation {
+  claim every number in numbers { result.ruler_end >= min(number, 600) }
+
   Formation { shape, ruler_end: min(longest_ruler, 50 * (numbers.max() else 1).ceil_div(50)) }
 }
 
@@ -39,6 +41,12 @@ pub fn Formation.tile(self, position: Int) -> Point {
 }
 
 pub fn Formation.figures(self, birds: [Bird], sorting: Sorting, seconds: F64) -> List<Figure> {
+  // The figures that are painted are the town's birds, once each, in their own bands.
+  claim is_permutation(result.map(figure => figure.id), range_list(0, birds.size))
+  claim every figure in result {
+    figure.bands == birds[figure.id].bands and figure.plumage == birds[figure.id].plumage
+  }
+
   ids = roll_call.line_up(birds, sorting)
   List.filled_by(ids.size, position => {
     id = ids[position]

@@ -20,6 +20,10 @@ fn landing_time(position: Int, count: Int) -> F64 {
 }
 
 pub fn layout_for(game: Census, shape: Shape) -> Formation {
+  // No bird, and no part of the player's range, is off the end of the ruler.
+  claim game.town.birds.size <= result.ruler_end
+  claim if game.report is some(report) { report.high <= result.ruler_end }
+
   guess = textbook.estimate(game.days)?.best else 0
   Formation(shape, [game.town.birds.size, game.report?.high else 0, guess])
 }
