@@ -36,6 +36,9 @@ pub fn Archive.new() -> Archive {
 }
 
 pub fn Archive.replay(self, number: TownNumber) -> Census {
+  // A save that made this panic would do so on every visit.
+  claim never panics
+
   // The game has the saved report, and a day for each saved plan.
   spec saved = @diary(number)
   claim result.town.number == number and result.report == saved.report
@@ -73,6 +76,8 @@ pub proof fn replay_keeps_the_past(earlier: Archive, later: Archive, number: Tow
 
 // Does nothing unless `day` is the town's next, which it won't be if another tab has played it.
 pub fn Archive.add_plan(edit self, number: TownNumber, day: Int, plan: Plan) {
+  claim never panics
+
   spec before = (old self).diary(number)
   claim @diary(number).plans
     == if before.report is none and day == before.plans.size and day < 6 {
@@ -92,6 +97,8 @@ pub fn Archive.add_plan(edit self, number: TownNumber, day: Int, plan: Plan) {
 }
 
 pub fn Archive.add_report(edit self, number: TownNumber, report: Report) {
+  claim never panics
+
   // A report that's in is never replaced.
   claim every other, diary in old @diaries { diary.report is none or @diaries.get(other) == diary }
 
@@ -106,6 +113,8 @@ pub fn Archive.add_report(edit self, number: TownNumber, report: Report) {
 
 // The points for each town that has been reported on.
 pub fn Archive.scores(self) -> List<Int> {
+  claim never panics
+
   claim result == @diaries.entry_list()
     .flat_map((MapEntry { key: number, value: diary }) => earned(number, diary))
 

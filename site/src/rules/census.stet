@@ -78,6 +78,8 @@ pub fn Census.file(edit self, report: Report) {
 }
 
 pub fn Census.points(self) -> Int? {
+  claim never panics
+
   claim (result is none) == (@report is none)
   claim if (@report, result) is (some(report), some(points)) {
     (points > 0) == (report.low <= town.population(@town.number) <= report.high)
