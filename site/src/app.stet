@@ -10,6 +10,9 @@ import ./stage { Stage }
 import ./timeline
 import ./words
 
+// No handler, now or later, saves anything but a day's plan or a report.
+claim never uses Storage.set except [session.spring_traps, session.file_report]
+
 view Page() {
   var shows_handbook = false
 
