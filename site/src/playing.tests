@@ -1,7 +1,10 @@
 // Steps that the page tests share.
+import json
 import test_tabs { BrowserTab, css, open_blank_tab }
+import ./rules/archive { Archive }
 import ./rules/catches { Plan }
 import ./rules/census { Census }
+import ./rules/town { TownNumber }
 import ./words { weekdays }
 
 pub const week: List<Plan> = [
@@ -17,6 +20,17 @@ pub const week: List<Plan> = [
 pub fn open_town() -> BrowserTab {
   tab = open_blank_tab()
   tab.visit("/?town=7")
+  tab.set_frame_rate(4)
+  tab
+}
+
+// Opens any town on the evening of a later day, from a save that has the week's first days.
+pub fn resume(number: TownNumber, days: Int) -> BrowserTab {
+  var saved = Archive()
+  for day, plan in week[..days] { saved.add_plan(number, day, plan) }
+  tab = open_blank_tab()
+  tab.store(:local, "pigeon-count", json.encode(saved))
+  tab.visit("/?town={number}")
   tab.set_frame_rate(4)
   tab
 }

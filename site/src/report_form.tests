@@ -1,6 +1,6 @@
 // Town 7 has 330 pigeons.
-import test_tabs { role }
-import ./playing { file, play, text_of }
+import test_tabs { role, wait }
+import ./playing { file, play, resume, text_of }
 
 with test_tabs
 
@@ -75,4 +75,24 @@ test "Enter moves on from a half-filled form, and files a full one" {
   tab.press("enter")
   tab.click("Skip to the result")
   expect text_of(tab, "#yours") == "You said 300 to 350, and you were right."
+}
+
+// Stet drops these second presses by itself. test/second_click.py tries the form's own guard.
+test "a double click or tap that opens the form doesn't also file it" {
+  // This town's last catch is so large that "File the report" appears right under the pointer.
+  tab = resume(1330, 6)
+  opener = tab.bounding_box("Write the report")
+  if each(true, false) {
+    tab.double_click("Write the report")
+  } else {
+    tab.tap("Write the report")
+    tab.tap("File the report")
+  }
+
+  expect tab.is_visible(role(:heading, "Your report to the council"))
+  expect tab.bounding_box("File the report").overlaps(opener)
+
+  wait(1s)
+  tab.click("File the report")
+  expect tab.is_visible(role(:heading, "Sunday parade"))
 }
