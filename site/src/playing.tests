@@ -1,6 +1,7 @@
 // Steps that the page tests share.
 import json
 import test_tabs { BrowserTab, css, open_blank_tab }
+import ./art/geometry { Shape }
 import ./rules/archive { Archive }
 import ./rules/catches { Plan }
 import ./rules/census { Census }
@@ -69,9 +70,9 @@ pub fn played(days: Int) -> Census {
 
 pub fn text_of(tab: BrowserTab, selector: Str) -> Text { tab.texts(css(selector)).join(" | ") }
 
-// The color that the front canvas has at a point, which is in the wide picture's units.
-pub fn color_at(tab: BrowserTab, x: F64, y: F64) -> Text {
-  scale = tab.bounding_box(css(".stage")).width / 960.0
+// The color that the front canvas has at a point, which is in the picture's units.
+pub fn color_at(tab: BrowserTab, x: F64, y: F64, shape: Shape = :wide) -> Text {
+  scale = tab.bounding_box(css(".stage")).width / shape.width
   pixel = tab.color_at(css("#action"), x * scale, y * scale)
   if pixel.a == 0 { "clear" } else { "#{pixel.r.hex(2)}{pixel.g.hex(2)}{pixel.b.hex(2)}" }
 }

@@ -1,0 +1,63 @@
+// Towns unlike town 7. The figures here were worked out separately, from the ids of the birds in
+// each day's traps.
+import test_tabs { BrowserTab, css }
+import ./playing { file, resume, text_of }
+
+with test_tabs
+
+// Expects the notebook to have one rumor for each of `parts`, whose moral contains it.
+fn expect_gossip(tab: BrowserTab, parts: [Str]) {
+  tab.click("Gossip")
+  morals = tab.texts(css(".topic .hint"))
+  expect morals.size == parts.size
+  for i, part in parts { expect morals[i].contains(part) }
+}
+
+test "in a greedy town, the gossip warns of it, and the textbook falls short" {
+  tab = resume(1, 6)
+  expect_gossip(tab, ["seldom move", "Few birds here learn", "a fifth too low"])
+  file(tab, 300, 340)
+  expect text_of(tab, "#verdict h2, #points") == "There are 331 pigeons. | 849 points"
+  expect text_of(tab, "#textbooks")
+    == "The textbook said 277. Its range of 241 to 317 would have scored 0."
+  expect text_of(tab, "#findings li")
+    == "Greedy birds: 16% of the town, 59% of recaptures. | "
+      + "Wary birds: 10% of the town, 0% of recaptures. | You tried 12 of the 12 squares."
+  tab.click("By temper")
+  expect text_of(tab, "tbody tr") == "Greedy 53 48 120 | Ordinary 246 168 83 | Wary 32 22 0"
+}
+
+test "in a wary town, the gossip warns of it, and the textbook overshoots" {
+  tab = resume(2, 6)
+  expect_gossip(tab, ["seldom move", "a quarter too high", "few greedy regulars"])
+  file(tab, 150, 150)
+  expect text_of(tab, "#verdict h2, #points") == "There are 150 pigeons. | 1,000 points"
+  expect text_of(tab, "#textbooks")
+    == "The textbook said 203. Its range of 143 to 288 would have scored 533."
+  tab.click("By temper")
+  expect text_of(tab, "tbody tr") == "Greedy 1 1 0 | Ordinary 80 59 31 | Wary 69 42 0"
+}
+
+test "in a restless town, the gossip warns of it, and the parade agrees with the notebook" {
+  tab = resume(868, 6)
+  expect text_of(tab, "#banded, #estimate") == "73 | 93 or 73 to 123"
+  expect_gossip(tab, ["flocks wander", "Few birds here learn", "few greedy regulars"])
+  file(tab, 73, 123)
+  expect text_of(tab, "#verdict h2, #points") == "There are 120 pigeons. | 814 points"
+  expect text_of(tab, "tbody tr")
+    == "Three or more 13 13 30 | Caught twice 20 20 20 | Caught once 40 40 0 | Never caught 47 0 0"
+}
+
+test "a textbook range that passes 500 is shown whole, and cut before it's scored" {
+  (number, days, best, low, high, points) = each(
+    (2964, 3, 552, 382, 797, 604),  // Uncut, this would earn 87.
+    (96, 2, 442, 78, 2511, 79),     // One recapture gives a range that's wider than the whole form.
+    (2964, 6, 544, 456, 650, 0),    // The cut doesn't make a miss right.
+  )
+  tab = resume(number, days)
+  expect text_of(tab, "#estimate") == "{best} or {low} to {high}"
+  file(tab, 1, 500)
+  expect text_of(tab, "#points") == "1 point"
+  expect text_of(tab, "#textbooks")
+    == "The textbook said {best}. Its range of {low} to {high} would have scored {points}."
+}
