@@ -1,6 +1,7 @@
-import test_tabs { BrowserTab, wait }
+import test_tabs { BrowserTab, css, wait }
 import ./art/crowd
-import ./playing { color_at, file, open_town, play }
+import ./art/geometry { Shape }
+import ./playing { color_at, file, open_town, play, resume, text_of }
 import ./rules/squares { Square }
 
 with test_tabs
@@ -44,6 +45,42 @@ test "the parade marks the truth, the report and the textbook on one ruler" {
   // 13 birds were caught twice, and 87 once. These are tiles in the back row.
   tiles = [12.0, 22.0, 92.0, 102.0, 272.0].map(number => color_at(tab, along(number), 224))
   expect tiles == ["#f7c877", "#f9e6a8", "#f9e6a8", "#cfdde3", "#cfdde3"]
+}
+
+// Both towns are greedy, wary and restless. The last in line is the uncaught bird with the highest
+// id.
+test "the smallest and the largest town line up to their last bird, on a desk and on a phone" {
+  set_time_limit(120s)
+  (number, truth, ruler_end, last_bird) =
+    each((9, 120.0, 150.0, "Little Waddle"), (69, 420.0, 450.0, "Dame Muffin"))
+  (width, picture, column, front_row) =
+    each((1280, Shape.wide, 10.0, 538.0), (390, Shape.tall, 20.0, 711.0))
+  tab = resume(number, 6)
+  tab.resize(width, 800)
+  file(tab, 1, 100)
+  expect text_of(tab, "#verdict h2") == "There are {truth.to_fixed(0)} pigeons."
+
+  step = (picture.width - 80.0) / ruler_end
+  flag = [-8.0, 0.0, 8.0].map(off => color_at(tab, 40.0 + step * truth + off, 213, shape: picture))
+  expect flag == ["clear", "#252c42", "clear"]
+
+  // The last column's front tile has a bird painted over it, and there's nothing after it.
+  last = 40.0 + step * (truth - column / 2.0)
+  expect color_at(tab, last, front_row, shape: picture) is not "clear" | "#cfdde3"
+  expect color_at(tab, last + step * column, front_row, shape: picture) == "clear"
+
+  scale = tab.bounding_box(css(".stage")).width / picture.width
+  tab.point_at(css(".stage"), last * scale, front_row * scale)
+  expect text_of(tab, ".close-up") == "{last_bird} Never caught ordinary"
+}
+
+test "a textbook range that's longer than the ruler runs off its end" {
+  // The textbook says 552, or 382 to 797, and so the ruler ends at 600.
+  tab = resume(2964, 3)
+  file(tab, 1, 100)
+  marks =
+    [378.0, 384.0, 552.0, 620.0].map(number => color_at(tab, 40.0 + 880.0 * number / 600.0, 660))
+  expect marks == ["clear", "#2c5fa8", "#fffaf0", "#2c5fa8"]
 }
 
 test "with reduced motion, the cages and the verdict are there at once" {
