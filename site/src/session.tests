@@ -48,6 +48,41 @@ test "a second tab follows the first, and drops its own plan for that day" {
   expect text_of(second, "#traps-set") == "0 of 4 set"
 }
 
+test "a tab that hasn't heard of a report can neither trap on nor file another" {
+  tab = play(1)
+  monday = tab.stored(:local, "pigeon-count") else panic("Monday wasn't saved")
+  file(tab, 230, 330)
+  reported = tab.stored(:local, "pigeon-count")
+
+  // This puts the tab back on Monday evening, and then files the report behind its back.
+  tab.store(:local, "pigeon-count", monday)
+  tab.reload()
+  tab.store(:local, "pigeon-count", reported, is_heard: false)
+  if each(true, false) {
+    tab.click("On to Tuesday")
+    spring(tab, week[1])
+  } else {
+    file(tab, 330, 330, skips_parade: false)
+  }
+
+  tab.click("Skip to the result")
+  expect text_of(tab, "#yours") == "You said 230 to 330, and you were right."
+  expect tab.stored(:local, "pigeon-count") == reported
+}
+
+test "the career counts each town that has a report, and gives the best score" {
+  tab = open_town()
+  for (counted, low, high) in [(7, 230, 330), (1, 300, 340), (2, 151, 160)] {
+    tab.visit("/?town={counted}")
+    spring(tab, week[0])
+    file(tab, low, high)
+  }
+
+  tab.visit("/?town=3")
+  spring(tab, week[0])
+  expect text_of(tab, "#career") == "3 towns counted, best 849"
+}
+
 test "a challenge links to the town, and keeps the answer secret" {
   tab = play(1)
   file(tab, 230, 330)
