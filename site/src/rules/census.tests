@@ -50,6 +50,10 @@ test "wary birds make the textbook guess high" {
   expect textbook_percent(kind => kind.is_wary and not kind.is_greedy, sweep) >= 120
 }
 
+test "greedy regulars outweigh wary birds, as the baker says" {
+  expect textbook_percent(kind => kind.is_greedy and kind.is_wary, sweep) <= 95
+}
+
 test "never moving the traps makes the textbook guess low" {
   expect textbook_percent(kind => not kind.is_greedy and not kind.is_wary, _ => center) <= 75
 }
