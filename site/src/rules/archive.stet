@@ -13,8 +13,8 @@ pub type Archive {
   pub readonly latest: TownNumber? = none,
   diaries: Map<TownNumber, Diary> = Map(),
 }
-  // Whatever changes an archive, no saved day is lost or rewritten, and a count that has been
-  // reported on is closed for good.
+  // No method, even one that's added later, loses or rewrites a saved day, and a count that has
+  // been reported on is closed for good.
   claim every method {
     every number: TownNumber { carries_on((old self).diary(number), @diary(number)) }
   }

@@ -16,7 +16,7 @@ pub type Census {
   pub readonly sightings: List<Square>,
   pub readonly report: Report? = none,
 }
-  claim @days.size <= week_length
+  claim @days.size <= 6
 
   // Each bird keeps its bands: it wears the band of every day that caught it, in order, and no
   // other.
@@ -54,7 +54,7 @@ pub fn Census.can_trap(self) -> Bool { @report is none and @days.size < week_len
 pub fn Census.run_day(edit self, plan: Plan) {
   claim @town.number == old @town.number and @town.birds.size == old @town.birds.size
   claim @report == old @report
-  claim if old @report is none and old @days.size < week_length {
+  claim if old @report is none and old @days.size < 6 {
     @days.size == old @days.size + 1
       and @days[..old @days.size] == old @days
       and @days[old @days.size].plan == plan

@@ -30,7 +30,7 @@ pub type Town {
   claim every bird in @birds { bird.flock < @roosts.size }
 
 pub fn population(number: TownNumber) -> Int {
-  claim fewest_birds <= result <= most_birds
+  claim 120 <= result <= 420
 
   var rng = random.stream(number, 0)
   fewest_birds + rng.below(most_birds - fewest_birds + 1)
