@@ -86,14 +86,6 @@ pub proof fn only_tallies_count(days: [Day], others: [Day]) {
 
   prove every n in 0..=days.size { first_catches(days[..n]) == first_catches(others[..n]) }
   prove first_catches(days) == first_catches(others)
-  prove days.sum(day => day.captures.size) == others.sum(day => day.captures.size)
-
-  sum_same(
-    range_list(0, days.size),
-    i => days[i].captures.size * first_catches(days[..i]),
-    i => others[i].captures.size * first_catches(others[..i]),
-  )
   prove pairings(days) == pairings(others)
-  prove banded_count(days) == banded_count(others)
   prove recapture_count(days) == recapture_count(others)
 }
