@@ -8,32 +8,41 @@ The browser saves each town's count. An address such as `?town=7` always gives t
 
     stet run --watch                  # serves it at http://127.0.0.1:8080
     stet prove --thorough
-    stet test --thorough --scripts    # needs Node 22.15 or later, and Chromium
+    stet test --thorough --scripts    # needs Node 22.15 or later, Python 3.10 or later, and Chromium
     stet release                      # writes the site to site/dist
 
 It's written in Stet, whose pages are experimental. This one has only been tried in Chromium.
 
 ## The rules, and what's proved
 
-These are proved of the code in site/src/rules, for every town and every choice.
+These are proved for every town, every choice and every save that can be read. The files are in site/src/rules, unless they're marked art/.
 
 | Rule | What's proved | Where |
 |-|-|-|
-| The population stays fixed. | It's between 120 and 420, and depends on the town's number alone. | town.stet |
-| Each bird keeps its bands. | A bird always wears the band of each day that caught it, in order, and no other. A catch records just the bands that the bird arrived with, in a square that was baited. | census.stet, town.stet |
+| The population stays fixed. | It's between 120 and 420, and depends on the town's number alone. Playing a day changes nothing about a bird but its bands. | town.stet, census.stet |
+| Each bird keeps its bands. | A bird always wears the band of each day that caught it, in order, and no other. Every catch on record is of a real bird, in a square that was baited, with just the bands that it arrived in. The count of banded birds is the number that wear a band. | census.stet, town.stet, textbook.stet |
 | No bird is caught twice in one day. | No day's record can hold the same bird twice. | catches.stet |
-| The estimator uses only the player's catches, and needs a recapture. | It's a function of the days' records and nothing else. It gives no number exactly when no bird in them arrived with a band. Neither its guess nor its range is below the number of first catches. | textbook.stet |
-| Narrow ranges score more only when they contain the truth. | A narrower range beats a wider one exactly when it contains the truth. A miss scores 0, and a hit from 1 to 1,000. | scoring.stet |
-| A count ends. | There's no seventh day, no trapping after the report, and no changing a report. | census.stet, archive.stet |
-| Every bird is in the parade. | The line-up has each bird exactly once. | roll_call.stet |
+| The estimator uses only the player's catches, and needs a recapture. | It depends on just how many birds were caught each day, and how many of those had bands. It gives a number exactly when some bird has been caught on two days. Its guess is Schnabel's ratio, or the number banded if that's more, and its range holds the guess and never goes below the number banded. | textbook.stet, census.stet |
+| Narrow ranges score more only when they contain the truth. | Of two games in one town, the narrower report gets more points exactly when it contains the truth. A miss scores 0, and a hit from 1 to 1,000. The form's stake, the verdict's points, the textbook's points and the career's scores all follow the formula below. Cutting the textbook's range never changes whether it's right. | scoring.stet, census.stet, archive.stet |
+| A count ends. | There's no seventh day, no trapping after the report, and no changing a report, either in a game or in its save. | census.stet, archive.stet |
+| A save keeps the game. | A plan is saved exactly when it's for the next day of a count that's still open, and the first report always is. Neither touches another town's count. No method of the archive loses or rewrites a saved day. | archive.stet |
+| The game on show is the one that was played. | A replay has the saved report, and a day for each saved plan, up to six, with the catches that those plans gave. After a day or a report is added, it has the same earlier days, and the same birds, which still wear their earlier bands. | archive.stet, history.stet |
+| Every bird is in the parade. | The figures to be painted are the town's birds, once each, in their own bands. The ruler reaches both the truth and the top of the player's range. | roll_call.stet, art/formation.stet, art/parade.stet |
 
-The proofs don't rule out a panic.
+### Where the proofs stop
+
+- They're about values, and say nothing of what a view draws or what it passes to the rules. The compiler does check that only `spring_traps` and `file_report`, in session.stet, write to storage. What those two write is only tested.
+- Adding a plan or a report, replaying a save and scoring the player's report are proved never to panic. Nothing else is, so the claims about the textbook suppose that its sums don't overflow.
+- A replay is proved to agree with today's simulation. That the simulation hasn't changed since a game was saved is only tested, in a town of each of the eight characters.
+- The browser has no lock on its storage, so if two tabs save within a few milliseconds, one change can be lost.
+- That a plan has one to four squares, and that a report is in order and within 1 to 500, is checked at run time when a save is read. A save that fails is set aside, and the page starts afresh.
 
 ## What's only tested
 
 - How the birds behave: that they're caught at all, how flocks wander, and that greedy birds, wary birds and unmoved traps mislead the textbook in the way that the page says. That holds on average, and not in every town.
-- The textbook's sums and its 95% range, the notebook's figures, the gossip, and reading a saved game back.
-- Everything on the page, including that it hands the rules the right catches and shows their answers. Page tests play town 7, and compare the tables, the verdict and points on the canvas with figures that were worked out separately. Others try mistakes in the form, two tabs, full or damaged storage, the keyboard and a phone.
+- The ends of the textbook's 95% range, the notebook's colors and regulars, the parade's table, the ranks, the gossip, and writing a save as JSON and reading it back.
+- Everything on the page. Page tests compare the tables, the verdict and points on the canvas with figures that were worked out separately. They play town 7, and also greedy, wary and restless towns, towns of 120 and of 420 birds, and weeks whose textbook range passes 500. Others try mistakes in the form, two tabs, a tab that missed a report, full or damaged storage, the keyboard and a phone.
+- That a double click doesn't file a report or skip an evening. Stet drops most such clicks by itself, which hides the page's own guards from a page test, so test/second_click.py tries those in the built site.
 
 ## Choices that the brief left open
 
