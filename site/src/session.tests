@@ -24,6 +24,17 @@ test "a new town starts afresh, and Back returns to the verdict on the old one" 
   expect text_of(tab, "#points") == "656 points"
 }
 
+test "Back returns to the first count, after a second has been begun and reloaded" {
+  tab = open_tab("/")
+  spring(tab, week[0])
+  first = text_of(tab, "hgroup p, #summary")
+  tab.click("New town")
+  spring(tab, week[1])
+  tab.reload()
+  tab.back()
+  expect text_of(tab, "hgroup p, #summary") == first
+}
+
 test "the best score doesn't give the result away during the parade" {
   tab = play(1)
   file(tab, 230, 330, skips_parade: false)
