@@ -35,6 +35,31 @@ test "Back returns to the first count, after a second has been begun and reloade
   expect text_of(tab, "hgroup p, #summary") == first
 }
 
+type Entrance = front_door | bad_link | friends_link | new_town
+
+test "however two counts were come to, the address of each leads back to it" {
+  set_time_limit(120s)
+  tab = open_town()
+  var counts = Map<Text, Text>()
+  for entrance in [each(Entrance.all), each(Entrance.friends_link, :new_town)] {
+    match entrance {
+      :front_door => tab.visit("/")
+      :bad_link => tab.visit("/?town=pigeon")
+      :friends_link => tab.visit("/?town={20 + counts.size}")
+      :new_town => tab.click("New town")
+    }
+
+    spring(tab, week[0])
+    counts[tab.address()] = text_of(tab, "hgroup p, #summary")
+  }
+
+  expect counts.size == 2
+  for address, shown in counts {
+    tab.visit(address)
+    expect text_of(tab, "hgroup p, #summary") == shown
+  }
+}
+
 test "the best score doesn't give the result away during the parade" {
   tab = play(1)
   file(tab, 230, 330, skips_parade: false)
