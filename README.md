@@ -4,7 +4,7 @@ The council wants to know how many pigeons it has, and they will not hold still.
 
 You have six days. Each morning, bait up to four of the town's twelve squares and pick a band color. Every bird that you catch gets a band and goes free. The textbook turns the banded share of your catches into an estimate, but hidden flocks and greedy regulars push it down, and wary birds push it up. Your notebook and the town's gossip hint at which you're facing. Then file a range, and watch every bird line up along a ruler, beside your answer and the textbook's. Point at a bird, or tap it, to see its name and bands.
 
-The browser saves each town's count. An address such as `?town=7` always gives the same birds, so a friend can try to beat your score.
+The browser saves each town's count, and the page opens on the town where you last set traps. The town's number then goes in the address, which leads back to that count. An address such as `?town=7` always gives the same birds, so a friend can try to beat your score.
 
     stet run --watch                  # serves it at http://127.0.0.1:8080
     stet prove --thorough

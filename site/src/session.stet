@@ -50,6 +50,13 @@ fn requested_town() -> TownNumber? {
   TownNumber.of(try text.to_int())
 }
 
+// An address with no town means whichever was played last, so it wouldn't lead back to this count.
+task put_town_in_address {
+  run while requested_town() is none
+
+  router.replace("?town={@home_town}")
+}
+
 // A color that hasn't been used tells the player most, so that's the one that's offered.
 fn unused_band() -> Band {
   Band.all.first_where(color => @game.days.all(day => day.plan.band != color)) else :red
