@@ -1,6 +1,6 @@
 // Steps that the page tests share.
 import json
-import test_tabs { BrowserTab, css, open_blank_tab }
+import test_tabs { BrowserTab, TabStorageArea, css, open_blank_tab }
 import ./art/geometry { Shape }
 import ./rules/archive { Archive }
 import ./rules/catches { Plan }
@@ -26,11 +26,11 @@ pub fn open_town() -> BrowserTab {
 }
 
 // Opens any town on the evening of a later day, from a save that has the week's first days.
-pub fn resume(number: TownNumber, days: Int) -> BrowserTab {
+pub fn resume(number: TownNumber, days: Int, area: TabStorageArea = :unsent) -> BrowserTab {
   var saved = Archive()
   for day, plan in week[..days] { saved.add_plan(number, day, plan) }
   tab = open_blank_tab()
-  tab.store(:local, "pigeon-count", json.encode(saved))
+  tab.store(area, "pigeon-count", json.encode(saved))
   tab.visit("/?town={number}")
   tab.set_frame_rate(4)
   tab

@@ -16,7 +16,9 @@ pub type Scene = morning(day: Int) | evening(day: Int) | parade
 // One morning's choices. They lapse if the town or the day changes, by whatever means.
 data Draft { number: TownNumber, day: Int, baited: List<Square> = [], band: Band? = none }
 
-live saved = storage.slot("pigeon-count", Archive())
+// Earlier versions saved in the local area. What they left there is carried over by the next save.
+live older = storage.slot("pigeon-count", Archive())
+live saved = storage.slot("pigeon-count", @older.value, area: :unsent)
 var home_town: TownNumber = @saved.value.latest else random_town()
 var last_draft: Draft? = none
 pub var sorting = Sorting.catches

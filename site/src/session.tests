@@ -1,5 +1,5 @@
 import test_tabs { css, open_tab, role, wait }
-import ./playing { file, open_town, play, spring, text_of, week }
+import ./playing { file, open_town, play, resume, spring, text_of, week }
 
 with test_tabs
 
@@ -9,6 +9,23 @@ test "a count survives a reload, and is where the page opens next time" {
   expect text_of(tab, "#banded") == "100"
   tab.visit("/")
   expect text_of(tab, "#banded") == "100" and tab.is_visible(role(:heading, "Tuesday evening"))
+}
+
+test "a count that an earlier version saved is kept, whichever town is played next" {
+  tab = resume(7, 2, area: :local)
+  tab.visit("/")
+  expect text_of(tab, "#banded") == "100"
+  if each(true, false) {
+    tab.click("New town")
+    spring(tab, week[0])
+    tab.visit("/?town=7")
+  }
+
+  file(tab, 230, 330)
+  tab.reload()
+  expect text_of(tab, "#banded") == "100"
+  tab.click("Skip to the result")
+  expect text_of(tab, "#points") == "656 points"
 }
 
 test "a new town starts afresh, and Back returns to the verdict on the old one" {
@@ -86,14 +103,14 @@ test "a second tab follows the first, and drops its own plan for that day" {
 
 test "a tab that hasn't heard of a report can neither trap on nor file another" {
   tab = play(1)
-  monday = tab.stored(:local, "pigeon-count") else panic("Monday wasn't saved")
+  monday = tab.stored(:unsent, "pigeon-count") else panic("Monday wasn't saved")
   file(tab, 230, 330)
-  reported = tab.stored(:local, "pigeon-count")
+  reported = tab.stored(:unsent, "pigeon-count")
 
   // This puts the tab back on Monday evening, and then files the report behind its back.
-  tab.store(:local, "pigeon-count", monday)
+  tab.store(:unsent, "pigeon-count", monday)
   tab.reload()
-  tab.store(:local, "pigeon-count", reported, is_heard: false)
+  tab.store(:unsent, "pigeon-count", reported, is_heard: false)
   if each(true, false) {
     tab.click("On to Tuesday")
     spring(tab, week[1])
@@ -103,7 +120,7 @@ test "a tab that hasn't heard of a report can neither trap on nor file another" 
 
   tab.click("Skip to the result")
   expect text_of(tab, "#yours") == "You said 230 to 330, and you were right."
-  expect tab.stored(:local, "pigeon-count") == reported
+  expect tab.stored(:unsent, "pigeon-count") == reported
 }
 
 test "the career counts each town that has a report, and gives the best score" {
@@ -130,7 +147,7 @@ test "a challenge links to the town, and keeps the answer secret" {
 
 test "a bad address or a damaged save still gives a town to count" {
   tab = open_tab(each("/?town=0", "/?town=pigeon"))
-  tab.store(:local, "pigeon-count", `{"latest":-4}`)
+  tab.store(:unsent, "pigeon-count", `{"latest":-4}`)
   tab.reload()
   spring(tab, week[0])
   expect tab.is_visible(role(:heading, "Monday evening"))
