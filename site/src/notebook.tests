@@ -39,3 +39,12 @@ test "the evening brings a rumor, and the notebook keeps those that have been he
   tab.click("Gossip")
   expect text_of(tab, ".topic q") == "Same birds, same gutters, year after year. | {vicar}"
 }
+
+test "a color's share is never set beside birds that got it afterward" {
+  // 13 of Tuesday's 62 were in red, but that was while 51 birds wore it.
+  tab = play(1)
+  tab.click("On to Tuesday")
+  spring(tab, Plan { ..playing.week[1], band: :red })
+  tab.click("Colors")
+  expect text_of(tab, "tbody tr") == "Red 100 – –"
+}
