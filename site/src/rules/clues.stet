@@ -10,6 +10,17 @@ pub fn color_shares(days: [Day]) -> List<ColorShare> {
 }
 
 fn color_share(days: [Day], band: Band) -> ColorShare {
+  claim result.wearers == wearers_after(days, band)
+
+  // The player divides the wearers by the share, so that has only catches which were made while
+  // all of them had the color.
+  claim any first in 0..=days.size {
+    wearers_after(days[..first], band) == result.wearers
+      and result.later_catches == days[first..].sum(day => day.captures.size)
+      and result.seen
+        == days[first..].sum(day => day.captures.count(capture => capture.worn.has(band)))
+  }
+
   var share = ColorShare { band }
   for day in days {
     wearing = day.captures.count(capture => capture.worn.has(band))
@@ -19,6 +30,14 @@ fn color_share(days: [Day], band: Band) -> ColorShare {
   }
 
   share
+}
+
+spec fn wearers_after(days: [Day], band: Band) -> Int {
+  days.sum(day => if day.plan.band == band {
+    day.captures.size - day.captures.count(capture => capture.worn.has(band))
+  } else {
+    0
+  })
 }
 
 // A bird as it was when the player last let it go.
