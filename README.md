@@ -49,6 +49,7 @@ These are proved for every town, every choice and every save that can be read. T
 - The textbook uses Schnabel's estimator, with Ricker's 95% limits. The ratio can come out below the number of birds already banded, and is then raised to that.
 - A range includes both ends, and lies within 1 to 500. If it's right, it earns p + p³ / 500², rounded down, where p is 500 less its width. The textbook's range is cut to the same form before it's scored.
 - A report can be filed on any evening.
+- The notebook counts a color's share from the last day that used it, so that its wearers divided by its share is a fair estimate.
 - Only your choices are saved, and a game is replayed from them. So a change to the simulation would change the games that people have saved, and the figures in the page tests.
 
 ## The code

@@ -83,6 +83,6 @@ pub view ColorLedger(days: List<Day>) {
     }
   </data_table.Table>
   <p class="hint">
-    "If 40 birds wear a color and it's on 20% of later catches, there are about 200 birds. If the colors give different totals, the flocks may not be mixing."
+    "If 40 birds wear a color and it's on 20% of later catches, there are about 200 birds. If the colors give different totals, the flocks may not be mixing. Using a color again restarts its share."
   </p>
 }

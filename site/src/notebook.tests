@@ -24,7 +24,7 @@ test "the notebook adds up a whole week" {
 
   tab.click("Colors")
   expect text_of(tab, "tbody tr")
-    == "Red 85 87 of 313 28% | Blue 62 43 of 251 17% | "
+    == "Red 85 65 of 208 31% | Blue 62 43 of 251 17% | "
       + "Green 41 34 of 167 20% | Pink 94 20 of 73 27% | Violet 73 – –"
 
   tab.click("Regulars")

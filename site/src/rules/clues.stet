@@ -2,7 +2,7 @@
 import ./birds { Band, Plumage }
 import ./catches { Day }
 
-// How many birds wear a color, and how often it has turned up since it was first used.
+// How many birds wear a color, and how often it has turned up since it was last used.
 pub data ColorShare { band: Band, wearers: Int = 0, later_catches: Int = 0, seen: Int = 0 }
 
 pub fn color_shares(days: [Day]) -> List<ColorShare> {
@@ -24,9 +24,12 @@ fn color_share(days: [Day], band: Band) -> ColorShare {
   var share = ColorShare { band }
   for day in days {
     wearing = day.captures.count(capture => capture.worn.has(band))
-    if share.wearers > 0 { share.later_catches += day.captures.size }
-    share.seen += wearing
-    if day.plan.band == band { share.wearers += day.captures.size - wearing }
+    if day.plan.band == band {
+      share = ColorShare { band, wearers: share.wearers + day.captures.size - wearing }
+    } else {
+      share.later_catches += day.captures.size
+      share.seen += wearing
+    }
   }
 
   share

@@ -4,9 +4,9 @@ fn three_days() -> List<Day> {
   days_of([(:red, [1, 2, 3]), (:blue, [2, 3, 4, 5]), (:red, [3, 4, 6])])
 }
 
-test "a color that's used twice counts each wearer once" {
+test "a color that's used twice counts each wearer once, and begins its share again" {
   expect color_shares(three_days()) == [
-    ColorShare { band: :red, wearers: 5, later_catches: 7, seen: 3 },
+    ColorShare { band: :red, wearers: 5, later_catches: 0, seen: 0 },
     ColorShare { band: :blue, wearers: 4, later_catches: 3, seen: 2 },
   ]
 }
