@@ -1,3 +1,5 @@
+import ../rules/catches { Plan }
+import ../rules/town { Town }
 import ../rules/samples { days_of, ids }
 
 test "a catch of any size is all there, inside its cage, when the cage drops" {
@@ -22,4 +24,15 @@ test "birds land in their old bands, and then get the day's" {
 test "they have all flown two seconds into the morning" {
   day = days_of([(:red, ids(1, 30))])[0]
   expect leaving(day, :tall, 0).size == 30 and leaving(day, :tall, 2).is_empty()
+}
+
+test "a square that a saved plan lists twice has its birds once" {
+  var town = Town(7)
+  day = town.trap(Plan { squares: [:hall, :hall], band: :red })
+  expect arriving(day, :wide, drop_time).size == day.captures.size
+}
+
+test "birds fly off in the band that they were just given" {
+  day = days_of([(:red, [1]), (:blue, [1, 2])])[1]
+  expect leaving(day, :wide, 0).map(bird => bird.bands) == [[:blue], [:red, :blue]]
 }
