@@ -1,5 +1,5 @@
 import ../rules/catches { Plan }
-import ../rules/town { Town }
+import ../rules/town { Town, TownNumber }
 import ../rules/samples { days_of, ids }
 
 test "a catch of any size is all there, inside its cage, when the cage drops" {
@@ -35,4 +35,20 @@ test "a square that a saved plan lists twice has its birds once" {
 test "birds fly off in the band that they were just given" {
   day = days_of([(:red, [1]), (:blue, [1, 2])])[1]
   expect leaving(day, :wide, 0).map(bird => bird.bands) == [[:blue], [:red, :blue]]
+}
+
+test "the cages have the day's birds, once each, in the bands that they really wear" (
+  number: TownNumber,
+  first: Plan,
+  second: Plan,
+  shape: Shape,
+) {
+  var town = Town(number)
+  for plan in [first, second] {
+    day = town.trap(plan)
+    caught = day.captures.map(capture => (Int(capture.bird), town.birds[capture.bird].bands))
+    for figures in [arriving(day, shape, banding_time), leaving(day, shape, 0)] {
+      expect figures.sorted_by(bird => bird.id).map(bird => (bird.id, bird.bands)) == caught
+    }
+  }
 }
