@@ -10,7 +10,7 @@ const banding_time = 2.3
 
 // The day's catch as it stands in the cages, with the birds that were caught before at the front.
 fn caged(day: Day, shape: Shape) -> List<Figure> {
-  day.plan.squares.flat_map(square => {
+  day.plan.baited().flat_map(square => {
     captures = day.captures_in(square).sorted_by(capture => capture.worn.size)
     arrange(captures, shape.doorstep(square))
   })
@@ -60,7 +60,8 @@ pub fn leaving(day: Day, shape: Shape, seconds: F64) -> List<Figure> {
     gone = progress(seconds, 0, 0.9 + 0.8 * jitter(bird.id, 9))
     if gone >= 1.0 { continue }
     backward = bird.arriving(hideout(bird), 1.0 - gone, seconds)
-    flying.push(Figure { ..backward, faces_left: not backward.faces_left })
+    bands = bird.bands + [day.plan.band]
+    flying.push(Figure { ..backward, bands, faces_left: not backward.faces_left })
   }
 
   flying

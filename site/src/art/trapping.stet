@@ -32,11 +32,11 @@ pub fn paint_morning_birds(pen: Pen, shape: Shape, sightings: [Square], days: [D
 }
 
 pub fn paint_evening(pen: Pen, shape: Shape, day: Day, seconds: F64) {
-  paint_dusk(pen, shape, day.plan.squares, progress(seconds, 0, 1.5))
+  paint_dusk(pen, shape, day.plan.baited(), progress(seconds, 0, 1.5))
 
   // The cages go behind the birds, where their bars can't hide a band.
   fallen = progress(seconds, crowd.drop_time, 0.25)
-  for square in day.plan.squares {
+  for square in day.plan.baited() {
     at(pen, shape.doorstep(square), 1, () => {
       pen.global_alpha = 1.0 - fallen
       paint_seed(pen)

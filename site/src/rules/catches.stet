@@ -6,6 +6,9 @@ pub const trap_count = 4
 
 pub data Plan { squares: List<Square>, band: Band } where 1 <= squares.size <= trap_count
 
+// Each square once, in reading order. A save that was edited by hand may list one twice.
+pub fn Plan.baited(self) -> List<Square> { Square.all.filter(square => @squares.has(square)) }
+
 // `worn` has the bands that the bird arrived with, and so leaves out the day's own.
 pub data Capture { bird: Size, square: Square, plumage: Plumage, worn: List<Band> }
 
