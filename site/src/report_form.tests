@@ -77,6 +77,15 @@ test "Enter moves on from a half-filled form, and files a full one" {
   expect text_of(tab, "#yours") == "You said 300 to 350, and you were right."
 }
 
+test "Enter on the slider's lower thumb doesn't file a half-set range" {
+  tab = play(1)
+  tab.click("Report early")
+  tab.type("Minimum", "300")
+  tab.press_in("Minimum", "enter")
+  expect text_of(tab, "#orders h2") == "Your report to the council"
+  expect tab.value("At least") == "300"
+}
+
 // Stet drops these second presses by itself. test/second_click.py tries the form's own guard.
 test "a double click or tap that opens the form doesn't also file it" {
   // This town's last catch is so large that "File the report" appears right under the pointer.
