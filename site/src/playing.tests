@@ -1,6 +1,6 @@
 // Steps that the page tests share.
 import json
-import test_tabs { BrowserTab, TabStorageArea, css, open_blank_tab }
+import test_tabs { BrowserTab, TabStorageArea, css, open_blank_tab, open_tab }
 import ./art/geometry { Shape }
 import ./rules/archive { Archive }
 import ./rules/catches { Plan }
@@ -29,9 +29,9 @@ pub fn open_town() -> BrowserTab {
 pub fn resume(number: TownNumber, days: Int, area: TabStorageArea = :unsent) -> BrowserTab {
   var saved = Archive()
   for day, plan in week[..days] { saved.add_plan(number, day, plan) }
-  tab = open_blank_tab()
+  tab = open_tab("/?town={number}")
   tab.store(area, "pigeon-count", json.encode(saved))
-  tab.visit("/?town={number}")
+  tab.reload()
   tab.set_frame_rate(4)
   tab
 }
