@@ -1,5 +1,5 @@
 // Town 7 has 330 pigeons.
-import test_tabs { role, wait }
+import test_tabs { css, role, wait }
 import ./playing { file, play, resume, text_of }
 
 with test_tabs
@@ -84,6 +84,17 @@ test "Enter on the slider's lower thumb doesn't file a half-set range" {
   tab.press_in("Minimum", "enter")
   expect text_of(tab, "#orders h2") == "Your report to the council"
   expect tab.value("At least") == "300"
+}
+
+test "of all the form's controls, Enter files only from its last field and its button" {
+  set_time_limit(120s)
+  tab = resume(7, 1)
+  tab.click("Report early")
+  tab.focus("At least")
+  for _ in 0..each(0..tab.count(css("form :is(input, button)"))) { tab.press("tab") }
+  should_file = tab.is_focused("At most") or tab.is_focused("File the report")
+  tab.press("enter")
+  expect tab.is_visible(role(:heading, "Sunday parade")) == should_file
 }
 
 // Stet drops these second presses by itself. test/second_click.py tries the form's own guard.
