@@ -36,12 +36,14 @@ pub view ReportForm(on.cancel) {
       </label>
       <label>"At most" <input id="at-most" inputmode="numeric" value={edit @high}/></label>
     </div>
+    // Enter on a thumb would file the report before its other end had been set.
     <Slider
       aria-label="Your range"
       min={1}
       max={largest_answer}
       value={edit @slid}
       on.input={follow_slider()}
+      on.keydown={if event.key == "Enter" { event.prevent_default() }}
     />
     <p id="stake" role="status">
       match @report {
