@@ -32,9 +32,18 @@ def expect_legible(tab):
             sys.exit(f"{words!r} has a contrast of only {contrast:.2f}")
 
 
-with new_profile() as profile, open_tab(profile, serve_site() + "?town=7") as tab:
-    tab.click("Market")
-    tab.wait_for("Storage.prototype.setItem = () => { throw Error('full') }; true")
-    tab.click("Spring the traps")
-    expect_legible(tab)
-    tab.click("Dismiss")
+# A game in which nothing can be saved, which has every scene, the handbook, a toast and a notice.
+STEPS = [
+    "How to play", "Back to the pigeons", "Market", "Spring the traps", "Dismiss", "Report early",
+    "File the report", "Challenge a friend",
+]
+
+address = serve_site() + "?town=7"
+for scheme in ("light", "dark"):
+    with new_profile() as profile, open_tab(profile, address) as tab:
+        tab.heading()
+        tab.call("Emulation.setEmulatedMedia", features=[{"name": "prefers-color-scheme", "value": scheme}])
+        tab.wait_for("Storage.prototype.setItem = () => { throw Error('full') }; true")
+        for step in STEPS:
+            tab.click(step)
+            expect_legible(tab)
