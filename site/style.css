@@ -65,7 +65,7 @@ main {
 .orders { border-top: 4px solid var(--seal) }
 
 /* The look's gray buttons would be cold against the paper. */
-button:not(.primary, .ghost, .plain, [role="tab"], [aria-pressed]) { background: var(--paper); box-shadow: inset 0 0 0 1px #c9b992 }
+button:not(.primary, .ghost, .plain, [role="tab"], [aria-pressed]) { background: var(--paper); color: var(--ink); box-shadow: inset 0 0 0 1px #c9b992 }
 dialog { background: var(--paper); color: var(--ink) }
 
 .hint { color: var(--muted-foreground); font-size: 0.8rem; line-height: 1.35 }
