@@ -1,4 +1,4 @@
-import test_tabs { css, open_tab, role, wait }
+import test_tabs { TabStorageArea, css, open_tab, role, wait }
 import ./playing { file, open_town, play, resume, spring, text_of, week }
 
 with test_tabs
@@ -151,6 +151,23 @@ test "a bad address or a damaged save still gives a town to count" {
   tab.reload()
   spring(tab, week[0])
   expect tab.is_visible(role(:heading, "Monday evening"))
+}
+
+test "the player is told of a save that can't be read, and its text is kept" {
+  // Town 7's count is sound, and town 8's report is backward.
+  damaged = `{"diaries":[[7,{"plans":[{"squares":["hall"],"band":"red"}]}],`
+    + `[8,{"report":{"low":9,"high":1}}]]}`
+  (area, kept_as) =
+    each((TabStorageArea.unsent, "pigeon-count.unread"), (TabStorageArea.local, "pigeon-count"))
+  tab = open_town()
+  expect tab.count(css(".toast")) == 0
+  tab.store(area, "pigeon-count", damaged)
+  tab.reload()
+  expect text_of(tab, ".toast").contains("saved counts couldn't be read")
+
+  spring(tab, week[0])
+  tab.reload()
+  expect tab.count(css(".toast")) == 0 and tab.stored(area, kept_as) == damaged
 }
 
 test "the game can be finished when nothing can be saved" {
