@@ -1,6 +1,7 @@
 // The game that's being played, and the choices that the player hasn't yet committed to.
 import router
 import storage
+import widgets/toasts
 import ./rules/archive { Archive }
 import ./rules/birds { Band }
 import ./rules/catches { Plan, trap_count }
@@ -57,6 +58,16 @@ task put_town_in_address {
   run while requested_town() is none
 
   router.replace("?town={@home_town}")
+}
+
+task warn_of_damage {
+  run while @saved.is_unreadable or (@saved.found is none and @older.is_unreadable)
+
+  toasts.show(
+    "Your saved counts couldn't be read, and have been set aside.",
+    kind: :error,
+    duration: 0s,
+  )
 }
 
 // A color that hasn't been used tells the player most, so that's the one that's offered.
