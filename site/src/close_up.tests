@@ -1,10 +1,11 @@
 import test_tabs { BrowserTab, css, wait }
-import ./playing { file, play, text_of }
+import ./art/geometry { Shape }
+import ./playing { file, play, resume, text_of }
 
 with test_tabs
 
-fn card_at(tab: BrowserTab, x: F64, y: F64) -> Text {
-  scale = tab.bounding_box(css(".stage")).width / 960.0
+fn card_at(tab: BrowserTab, x: F64, y: F64, shape: Shape = :wide) -> Text {
+  scale = tab.bounding_box(css(".stage")).width / shape.width
   tab.point_at(css(".stage"), x * scale, y * scale)
   text_of(tab, ".close-up")
 }
@@ -30,4 +31,18 @@ test "the parade shows a bird's temper too, until the pointer leaves" {
   expect legs.map(band => (band.r, band.g, band.b)) == [(0xe2, 0x3b, 0x32), (0x1f, 0x74, 0xe8)]
   tab.hover("New town")
   expect tab.count(css(".close-up")) == 0
+}
+
+fn expect_whole_card(tab: BrowserTab) {
+  (frame, card) = (tab.bounding_box(css(".stage")), tab.bounding_box(css(".close-up")))
+  expect frame.x <= card.x and card.x + card.width <= frame.x + frame.width
+  expect frame.y <= card.y and card.y + card.height <= frame.y + frame.height
+}
+
+test "on a phone, the card of a bird in the bottom row isn't cut off" {
+  tab = resume(1330, 5)
+  tab.resize(390, 800)
+  wait(3s)
+  expect card_at(tab, 370, 895, shape: :tall) == "Uncle Noodle red, blue, pink"
+  expect_whole_card(tab)
 }
