@@ -1,4 +1,6 @@
 import test_tabs { BrowserTab, css, wait }
+import ./art/crowd
+import ./art/formation { Formation }
 import ./art/geometry { Shape }
 import ./playing { file, play, resume, text_of }
 
@@ -45,4 +47,28 @@ test "on a phone, the card of a bird in the bottom row isn't cut off" {
   wait(3s)
   expect card_at(tab, 370, 895, shape: :tall) == "Uncle Noodle red, blue, pink"
   expect_whole_card(tab)
+}
+
+test "a card is whole all over the cages and the parade, at any width" {
+  set_time_limit(120s)
+  (width, picture) = each((320, Shape.tall), (570, Shape.wide), (1280, Shape.wide))
+
+  // Thursday's cages touch all four edges of the town, and one is in the middle.
+  tab = resume(1330, 4)
+  tab.resize(width, 800)
+  wait(3s)
+  for i, bird in crowd.arriving(playing.played(4, number: 1330).days[3], picture, 3) {
+    if i % 3 > 0 { continue }
+    expect card_at(tab, bird.place.x, bird.place.y - 10.0, shape: picture) != ""
+    expect_whole_card(tab)
+  }
+
+  // The town's 420 birds stand along a ruler that ends at 450.
+  file(tab, 1, 100)
+  ground = Formation(picture, [420])
+  for position in [0, 19, 220, 239, 400, 419] {
+    spot = ground.tile(position).moved(10, 15)
+    expect card_at(tab, spot.x, spot.y, shape: picture) != ""
+    expect_whole_card(tab)
+  }
 }

@@ -62,8 +62,8 @@ pub fn file(tab: BrowserTab, low: Int, high: Int, skips_parade: Bool = true) {
 }
 
 // The same days, played by the rules with no page.
-pub fn played(days: Int) -> Census {
-  var game = Census(7)
+pub fn played(days: Int, number: TownNumber = 7) -> Census {
+  var game = Census(number)
   for plan in week[..days] { game.run_day(plan) }
   game
 }
