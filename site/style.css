@@ -37,7 +37,7 @@ main {
   top: 1rem;
   aspect-ratio: 960 / 720;
   scroll-margin: 0.5rem;
-  container-type: inline-size;
+  container-type: size;
   overflow: hidden;
   border-radius: 12px;
   box-shadow: 0 0 0 2px var(--ink), 0 10px 24px -10px rgb(60 40 10 / 0.5);

@@ -1,3 +1,7 @@
+/* The bird's feet are at --x and --y. */
+.marker { position: absolute; inset: 0; pointer-events: none; --left: calc(var(--x) + 1.3rem) }
+.flipped { --left: calc(var(--x) - 1.3rem - 100%) }
+
 .close-up {
   position: absolute;
   display: grid;
@@ -11,19 +15,21 @@
   font-size: 0.8rem;
   line-height: 1.25;
   text-align: center;
-  translate: 1.3rem -72%;
-  pointer-events: none;
+
+  /* It's beside the bird, or as near as the stage's edges allow. Here 100% is the card's own size. */
+  translate:
+    clamp(2px, var(--left), 100cqw - 100% - 2px)
+    clamp(2px, var(--y) - 72%, 100cqh - 100% - 2px);
 }
 
 /* This is the arrow that points at the bird. */
-.close-up::after {
+.marker::before {
   content: "";
   position: absolute;
-  top: calc(72% - 1.1rem);
-  right: 100%;
+  top: calc(var(--y) - 1.1rem);
+  left: calc(var(--x) + 0.4rem);
   border: 0.5rem solid transparent;
   border-right-color: var(--ink);
 }
 
-.flipped { translate: calc(-100% - 1.3rem) -72% }
-.flipped::after { right: auto; left: 100%; scale: -1 1 }
+.flipped::before { left: calc(var(--x) - 1.4rem); scale: -1 1 }

@@ -26,21 +26,23 @@ pub view CloseUp(shape: Shape, pointer: Point) {
   bird = figure.nearest(@birds, pointer) else return
 
   <div
-    class="close-up"
+    class="marker"
     class.flipped={bird.place.x > shape.width / 2.0}
-    style.left="{100.0 * bird.place.x / shape.width}%"
-    style.top="{100.0 * bird.place.y / shape.height}%"
+    style.--x="{100.0 * bird.place.x / shape.width}cqw"
+    style.--y="{100.0 * bird.place.y / shape.height}cqh"
   >
-    <Portrait plumage={bird.plumage} bands={bird.bands}/>
-    <b>{words.bird_name(bird.id)}</b>
-    <span>
-      if bird.bands.is_empty() {
-        "Never caught"
-      } else {
-        {bird.bands.map(band => band.name).join(", ")}
-      }
-    </span>
-    // A bird's temper is a secret until the parade.
-    if timeline.is_counted { <i>{session.game.town.birds[bird.id].temper.name}</i> }
+    <div class="close-up">
+      <Portrait plumage={bird.plumage} bands={bird.bands}/>
+      <b>{words.bird_name(bird.id)}</b>
+      <span>
+        if bird.bands.is_empty() {
+          "Never caught"
+        } else {
+          {bird.bands.map(band => band.name).join(", ")}
+        }
+      </span>
+      // A bird's temper is a secret until the parade.
+      if timeline.is_counted { <i>{session.game.town.birds[bird.id].temper.name}</i> }
+    </div>
   </div>
 }
