@@ -72,3 +72,13 @@ test "a card is whole all over the cages and the parade, at any width" {
     expect_whole_card(tab)
   }
 }
+
+test "a bird's card can be opened and closed with the keyboard" {
+  tab = resume(7, 2)
+  file(tab, 300, 350)
+  tab.press_in("New town", "tab")
+  tab.press("right")
+  expect text_of(tab, ".close-up") == "Big Gravy red, blue greedy"
+  tab.press(each("escape", "tab"))
+  expect text_of(tab, ".close-up") == ""
+}
