@@ -82,3 +82,32 @@ test "a bird's card can be opened and closed with the keyboard" {
   tab.press(each("escape", "tab"))
   expect text_of(tab, ".close-up") == ""
 }
+
+test "the arrow keys reach every bird on show, in the cages and in the parade" {
+  set_time_limit(120s)
+  (is_parade, width, key) =
+    each((false, 1280, "right"), (false, 390, "up"), (true, 1280, "down"), (true, 390, "left"))
+  game = playing.played(6, number: 9)
+  tab = resume(9, 6)
+  tab.resize(width, 800)
+  if is_parade { file(tab, 1, 500) } else { wait(3s) }
+
+  var expected = List<Text>(), seen = List<Text>()
+  tab.press_in("New town", "tab")
+  for id, bird in game.town.birds {
+    if not is_parade and not game.days[5].has_caught(id) { continue }
+    bands = if bird.bands.is_empty() {
+      "Never caught"
+    } else {
+      bird.bands.map(band => band.name).join(", ")
+    }
+
+    temper = if is_parade { " {bird.temper.name}" } else { "" }
+    expected.push("{words.bird_name(id)} {bands}{temper}")
+    tab.press(key)
+    seen.push(text_of(tab, ".close-up"))
+  }
+
+  expect seen.size == if is_parade { 120 } else { 19 }
+  expect seen.sorted() == expected.sorted()
+}
