@@ -45,6 +45,20 @@ main {
 
 .stage > canvas { position: absolute; inset: 0; width: 100%; height: 100% }
 
+.prompt {
+  position: absolute;
+  top: 1.2%;
+  left: 50%;
+  translate: -50%;
+  margin: 0;
+  padding: 0.15em 0.9em;
+  border-radius: 1em;
+  background: var(--ink);
+  color: var(--paper);
+  font-size: clamp(0.75rem, 1.7cqw, 1rem);
+  white-space: nowrap;
+}
+
 .desk { display: grid; grid-template-columns: minmax(0, 1fr); gap: 0.75rem }
 
 .paper {

@@ -1,5 +1,9 @@
+.lookout { position: absolute; inset: 0; border-radius: inherit; pointer-events: none }
+.lookout:focus-visible { outline: 4px solid var(--seal); outline-offset: -4px }
+.lookout:not(:focus-visible) p { display: none }
+
 /* The bird's feet are at --x and --y. */
-.marker { position: absolute; inset: 0; pointer-events: none; --left: calc(var(--x) + 1.3rem) }
+.marker { position: absolute; inset: 0; --left: calc(var(--x) + 1.3rem) }
 .flipped { --left: calc(var(--x) - 1.3rem - 100%) }
 
 .close-up {

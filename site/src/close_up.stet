@@ -1,4 +1,5 @@
-// A card about the bird that's being pointed at.
+// A card about the bird that's being pointed at. The arrow keys can point too.
+import widgets/list_keys
 import ./art/crowd
 import ./art/figure { Figure }
 import ./art/geometry { Point, Shape }
@@ -19,12 +20,41 @@ fn on_show(shape: Shape, is_caged: Bool) -> List<Figure> {
   }
 }
 
-pub view CloseUp(shape: Shape, pointer: Point) {
+pub view CloseUp(shape: Shape, edit pointer: Point?) {
   live is_caged = timeline.seconds >= crowd.drop_time
   live birds = on_show(shape, @is_caged)
+  live chosen: Figure? = if @pointer is some(point) { figure.nearest(@birds, point) } else { none }
 
-  bird = figure.nearest(@birds, pointer) else return
+  fn follow_key(event: KeyEvent) {
+    // The browser has its own uses for these, such as going back.
+    if event.alt or event.ctrl or event.meta { return }
 
+    move =
+      (list_keys.move_for(event.key, :row) else list_keys.move_for(event.key, :column)) else return
+    event.prevent_default()
+    current = @birds.find_where(bird => @chosen?.id == bird.id)
+    next = list_keys.item_after(move, current, @birds.size, :wrap, _ => true) else return
+    @pointer = @birds[next].body()
+  }
+
+  if @birds.is_empty() { return }
+
+  <div
+    class="lookout"
+    role="application"
+    aria-label="Look at the birds, with the arrow keys"
+    aria-live="polite"
+    tabindex="0"
+    on.keydown={follow_key(event)}
+    on.keydown.escape={@pointer = none}
+    on.blur={@pointer = none}
+  >
+    <p class="prompt">"The arrow keys go from bird to bird."</p>
+    if @chosen is some(bird) { <Card shape={shape} bird={bird}/> }
+  </div>
+}
+
+view Card(shape: Shape, bird: Figure) {
   <div
     class="marker"
     class.flipped={bird.place.x > shape.width / 2.0}

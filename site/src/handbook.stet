@@ -30,7 +30,7 @@ pub view Handbook(on.close) {
     <div class="handbook">
       <h2>"The counter's handbook"</h2>
       <p>
-        "You have {week_length} days. Each morning, bait up to {trap_count} squares and pick a band. Every bird that you catch gets that band, keeps its old ones, and goes free. Point at one, or tap it, for a closer look."
+        "You have {week_length} days. Each morning, bait up to {trap_count} squares and pick a band. Every bird that you catch gets that band, keeps its old ones, and goes free. Point at one, or tap it, for a closer look. You can also tab to the picture and use the arrow keys."
       </p>
       <p>
         "The textbook works out a total from the share of your catches that had bands. Three things fool it."

@@ -8,20 +8,6 @@
   font-size: max(10.5px, 14.5 * var(--unit));
 }
 
-.prompt {
-  position: absolute;
-  top: 1.2%;
-  left: 50%;
-  translate: -50%;
-  margin: 0;
-  padding: 0.15em 0.9em;
-  border-radius: 1em;
-  background: var(--ink);
-  color: var(--paper);
-  font-size: clamp(0.75rem, 1.7cqw, 1rem);
-  white-space: nowrap;
-}
-
 .square { position: relative; width: 100%; height: 100%; padding: 0; border-radius: 12px; background: none; font: inherit }
 .square:focus-visible { outline: 3px solid var(--ink); outline-offset: -3px }
 

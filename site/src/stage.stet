@@ -98,6 +98,6 @@ pub view Stage() {
     <canvas id="backdrop" width={@pixel_width} height={@pixel_height} aria-hidden="true"></canvas>
     <canvas id="action" width={@pixel_width} height={@pixel_height} aria-hidden="true"></canvas>
     if not @is_parade { <Signs/> }
-    if @pointer is some(pointer) { <CloseUp shape={@shape} pointer={pointer}/> }
+    <CloseUp shape={@shape} pointer={edit @pointer}/>
   </div>
 }

@@ -49,6 +49,8 @@ pub fn nearest(birds: [Figure], point: Point) -> Figure? {
   if closest.distance_to(point) < 24.0 { closest } else { none }
 }
 
+pub fn Figure.body(self) -> Point { @place.moved(0, -17.0 * @size) }
+
 fn Figure.distance_to(self, point: Point) -> F64 {
-  (@place.x - point.x).hypot(@place.y - 17.0 * @size - point.y)
+  (@body().x - point.x).hypot(@body().y - point.y)
 }
