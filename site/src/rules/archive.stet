@@ -105,6 +105,7 @@ pub fn Archive.add_report(edit self, number: TownNumber, report: Report) {
   // The first one is saved as it was given, and nothing else changes.
   spec before = (old self).diary(number)
   claim @diary(number) == Diary { ..before, report: before.report else report }
+  claim @latest == old @latest
   claim every other: TownNumber { other == number or @diary(other) == (old self).diary(other) }
 
   edit diary = @diaries.get_or_insert(number, Diary {})

@@ -85,10 +85,12 @@ pub fn Town.trap(edit self, plan: Plan) -> Day {
   // Nothing else about a bird changes.
   claim every id, bird in @birds { bird == Bird { ..(old @birds)[id], bands: bird.bands } }
 
-  // What's written down is true: a real bird, in a baited square, with the bands that it had.
+  // What's written down is true: a real bird, in a baited square, with the looks and bands that it
+  // had.
   claim every capture in result.captures {
     capture.bird < @birds.size
       and plan.squares.has(capture.square)
+      and capture.plumage == @birds[capture.bird].plumage
       and capture.worn == (old @birds)[capture.bird].bands
   }
 
