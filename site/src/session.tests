@@ -1,3 +1,4 @@
+import json
 import test_tabs { TabStorageArea, css, open_tab, role, wait }
 import ./playing { file, open_town, play, resume, spring, text_of, week }
 
@@ -134,6 +135,26 @@ test "the career counts each town that has a report, and gives the best score" {
   tab.visit("/?town=3")
   spring(tab, week[0])
   expect text_of(tab, "#career") == "3 towns counted, best 849"
+}
+
+// No claim reaches what the page hands to storage, so this compares all of it.
+test "after a long career, a day and a report add just themselves to the save" {
+  var career = Archive()
+  for counted in 1000..2000 {
+    for day, plan in week[..=counted % 6] { career.add_plan(counted, day, plan) }
+    if counted % 10 > 0 { career.add_report(counted, Report { low: 1, high: 500 }) }
+  }
+
+  tab = open_town()
+  tab.store(:unsent, "pigeon-count", json.encode(career))
+  spring(tab, week[0])
+  career.add_plan(7, 0, week[0])
+  expect tab.stored(:unsent, "pigeon-count") == json.encode(career)
+
+  file(tab, 230, 330)
+  career.add_report(7, Report { low: 230, high: 330 })
+  expect tab.stored(:unsent, "pigeon-count") == json.encode(career)
+  expect text_of(tab, "#career") == "901 towns counted, best 656"
 }
 
 test "a challenge links to the town, and keeps the answer secret" {
