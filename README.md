@@ -2,7 +2,7 @@
 
 The council wants to know how many pigeons it has, and they will not hold still. This is a small game about mark and recapture, drawn on a 2D canvas.
 
-You have six days. Each morning, bait up to four of the town's twelve squares and pick a band color. Every bird that you catch gets a band and goes free. The textbook turns the banded share of your catches into an estimate, but hidden flocks and greedy regulars push it down, and wary birds push it up. Your notebook and the town's gossip hint at which you're facing. Then file a range, and watch every bird line up along a ruler, beside your answer and the textbook's. Point at a bird, or tap it, to see its name and bands.
+You have six days. Each morning, bait up to four of the town's twelve squares and pick a band color. Every bird that you catch gets a band and goes free. The textbook turns the banded share of your catches into an estimate, but hidden flocks and greedy regulars push it down, and wary birds push it up. Your notebook and the town's gossip hint at which you're facing. Then file a range, and watch every bird line up along a ruler, beside your answer and the textbook's. To see a bird's name and bands, point at it, tap it, or tab to the picture and use the arrow keys.
 
 The browser saves each town's count, and the page opens on the town where you last set traps. The town's number then goes in the address, which leads back to that count. An address such as `?town=7` always gives the same birds, so a friend can try to beat your score.
 
@@ -12,6 +12,13 @@ The browser saves each town's count, and the page opens on the town where you la
     stet release                      # writes the site to site/dist
 
 It's written in Stet, whose pages are experimental. This one has only been tried in Chromium.
+
+## Questions for the owner
+
+- **Should each town be saved by itself?** All of them are one saved value. So if two tabs save within a few milliseconds, one change is lost, and one damaged entry sets the whole career aside. Neither comes of ordinary play. A record for each town would confine both to that town, but the page would have to wait for its saves to load.
+- **Should the page list unfinished counts?** It opens on the last town played, and only the browser's history or a bookmark leads to the others.
+- **Should a reload keep choices that aren't final?** It drops traps that haven't been sprung, and a range that hasn't been filed.
+- **Should "New town" skip towns that have been played?** It picks any of the 99,999, so once in a long while it shows an old count.
 
 ## The rules, and what's proved
 
@@ -27,22 +34,23 @@ These are proved for every town, every choice and every save that can be read. T
 | A count ends. | There's no seventh day, no trapping after the report, and no changing a report, either in a game or in its save. | census.stet, archive.stet |
 | A save keeps the game. | A plan is saved exactly when it's for the next day of a count that's still open, and the first report always is. Neither touches another town's count. No method of the archive loses or rewrites a saved day. | archive.stet |
 | The game on show is the one that was played. | A replay has the saved report, and a day for each saved plan, up to six, with the catches that those plans gave. After a day or a report is added, it has the same earlier days, and the same birds, which still wear their earlier bands. | archive.stet, history.stet |
+| A color's share goes with its wearers. | The share has no catch from before the last of those birds got the color. That it has every catch since the color was last used is only tested. | clues.stet |
 | Every bird is in the parade. | The figures to be painted are the town's birds, once each, in their own bands. The ruler reaches both the truth and the top of the player's range. | roll_call.stet, art/formation.stet, art/parade.stet |
 
 ### Where the proofs stop
 
-- They're about values, and say nothing of what a view draws or what it passes to the rules. The compiler does check that only `spring_traps` and `file_report`, in session.stet, write to storage. What those two write is only tested.
+- They're about values, and say nothing of what a view draws or what it passes to the rules. The compiler does check that only `spring_traps` and `file_report`, in session.stet, write to storage. What those two write is only tested, since the claim that nothing saved is lost covers just the archive's methods.
 - Adding a plan or a report, replaying a save and scoring the player's report are proved never to panic. Nothing else is, so the claims about the textbook suppose that its sums don't overflow.
 - A replay is proved to agree with today's simulation. That the simulation hasn't changed since a game was saved is only tested, in a town of each of the eight characters.
-- The browser has no lock on its storage, so if two tabs save within a few milliseconds, one change can be lost.
-- That a plan has one to four squares, and that a report is in order and within 1 to 500, is checked at run time when a save is read. A save that fails is set aside, and the page starts afresh.
+- That a plan has one to four squares, and that a report is in order and within 1 to 500, is checked at run time when a save is read. A save that fails is set aside, and the player is told.
 
 ## What's only tested
 
 - How the birds behave: that they're caught at all, how flocks wander, and that greedy birds, wary birds and unmoved traps mislead the textbook in the way that the page says. That holds on average, and not in every town.
-- The ends of the textbook's 95% range, the notebook's colors and regulars, the parade's table, the ranks, the gossip, and writing a save as JSON and reading it back.
-- Everything on the page. Page tests compare the tables, the verdict and points on the canvas with figures that were worked out separately. They play town 7, and also greedy, wary and restless towns, towns of 120 and of 420 birds, and weeks whose textbook range passes 500. Others try mistakes in the form, two tabs, a tab that missed a report, full or damaged storage, the keyboard and a phone.
+- The ends of the textbook's 95% range, the notebook's regulars, the birds in the cages, the parade's order and its table, the ranks, the gossip, and writing a save as JSON and reading it back.
+- Everything on the page. Page tests compare the tables, the verdict and points on the canvas with figures that were worked out separately. They play town 7, and also greedy, wary and restless towns, towns of 120 and of 420 birds, and weeks whose textbook range passes 500. Others try mistakes in the form, two tabs, a tab that missed a report, a career of 1,000 towns, full or damaged storage, the keyboard and a phone.
 - That a double click doesn't file a report or skip an evening. Stet drops most such clicks by itself, which hides the page's own guards from a page test, so test/second_click.py tries those in the built site.
+- That a count outlasts a browser that's killed, and that the buttons' words can be read. The other two scripts in test/ try those.
 
 ## Choices that the brief left open
 
@@ -51,9 +59,11 @@ These are proved for every town, every choice and every save that can be read. T
 - A report can be filed on any evening.
 - The notebook counts a color's share from the last day that used it, so that its wearers divided by its share is a fair estimate.
 - Only your choices are saved, and a game is replayed from them. So a change to the simulation would change the games that people have saved, and the figures in the page tests.
+- Saves go in Stet's `:unsent` area, which brings them back a moment after the page opens if the browser has crashed. One that's in `:local` is read until there's one there, and is never changed.
+- In the report's form, Enter files only from the "At most" field or the button.
 
 ## The code
 
 site/src/rules has the game, with no vars or views. site/src/art lays out and paints the picture. The files beside them are the views, and session.stet holds the state that they share.
 
-The tables, tabs, slider, dialog and toasts are Stet's own parts. The card about a bird doesn't use widgets/tooltips, which needs an element to point at, because a bird is only paint on the canvas. That card needs a pointer or a finger, but the game can be played without it.
+The tables, tabs, slider, dialog and toasts are Stet's own parts. The card about a bird doesn't use widgets/tooltips, which needs an element to point at, because a bird is only paint on the canvas. Nor does it use widgets/floating, which would keep it in the window after a phone has scrolled away from the bird. Its keys come from widgets/list_keys.
