@@ -16,7 +16,7 @@ It's written in Stet, whose pages are experimental. This one has only been tried
 ## Questions for the owner
 
 - **Should each town be saved by itself?** All of them are one saved value. So if two tabs save within a few milliseconds, one change is lost, and one damaged entry sets the whole career aside. Neither comes of ordinary play. A record for each town would confine both to that town, but the page would have to wait for its saves to load.
-- **Should the page list unfinished counts?** It opens on the last town played, and only the browser's history or a bookmark leads to the others.
+- **Should the page list unfinished counts?** It opens on the last town played, and only the browser's history or a bookmark leads to the others. If the browser crashed in a town's first minute, the site's plain address may open on another town, and find that count only when it's opened again.
 - **Should a reload keep choices that aren't final?** It drops traps that haven't been sprung, and a range that hasn't been filed.
 - **Should "New town" skip towns that have been played?** It picks any of the 99,999, so once in a long while it shows an old count.
 
