@@ -4,7 +4,9 @@ The council wants to know how many pigeons it has, and they will not hold still.
 
 You have six days. Each morning, bait up to four of the town's twelve squares and pick a band color. Every bird that you catch gets a band and goes free. The textbook turns the banded share of your catches into an estimate, but hidden flocks and greedy regulars push it down, and wary birds push it up. Your notebook and the town's gossip hint at which you're facing. Then file a range, and watch every bird line up along a ruler, beside your answer and the textbook's. To see a bird's name and bands, point at it, tap it, or tab to the picture and use the arrow keys.
 
-The browser saves each town's count, and the page opens on the town where you last set traps. The town's number then goes in the address, which leads back to that count. An address such as `?town=7` always gives the same birds, so a friend can try to beat your score.
+The browser saves each town's count, and the page opens on the town where you last set traps. The town's number then goes in the address, which leads back to that count. An address such as `?town=7` always gives the same birds, so a friend can try to beat your score. Several towns share each name, so the top of the page gives the number too.
+
+In any window from 320 px wide, every table, figure and control fits its card, with no sideways scrolling.
 
     stet run --watch                  # serves it at http://127.0.0.1:8080
     stet prove --thorough
@@ -13,12 +15,22 @@ The browser saves each town's count, and the page opens on the town where you la
 
 It's written in Stet, whose pages are experimental. This one has only been tried in Chromium.
 
-## Questions for the owner
+## Your counts
 
-- **Should each town be saved by itself?** All of them are one saved value. So if two tabs save within a few milliseconds, one change is lost, and one damaged entry sets the whole career aside. Neither comes of ordinary play. A record for each town would confine both to that town, but the page would have to wait for its saves to load.
-- **Should the page list unfinished counts?** It opens on the last town played, and only the browser's history or a bookmark leads to the others. If the browser crashed in a town's first minute, the site's plain address may open on another town, and find that count only when it's opened again.
-- **Should a reload keep choices that aren't final?** It drops traps that haven't been sprung, and a range that hasn't been filed.
-- **Should "New town" skip towns that have been played?** It picks any of the 99,999, so once in a long while it shows an old count.
+Once anything is saved, "Your counts" says how many are unfinished, and lists each town that has a saved day or report.
+
+- A count is unfinished until its report is filed. Those come first, with the most days first, and then the reported ones, with the most points first. A tie goes to the lower town number.
+- While the parade on show is being counted, its row has just your range, and stands between those two groups. That goes for a parade that's watched again, too.
+- Choosing a row opens that town as its address would, and Back returns to the one that you left. Nothing is saved.
+- The button and the list keep up with other tabs, and with a count that comes back after a crash. The page never changes town by itself.
+- "New town" and "Count another town" pick a town that has no row and isn't on show. If the one on show is the last without a row, they stay there, and if every town has a row, they pick any.
+
+## Limits
+
+- After a crash, the site's plain address may open on another town. The count that you were playing turns up in "Your counts" a moment later.
+- All the towns are one saved value. So if two tabs save within a few milliseconds, one change is lost, and one damaged entry sets the whole career aside.
+- A reload drops traps that haven't been sprung, and a range that hasn't been filed.
+- A tab knows only of its own parade. Its list gives another tab's result as soon as that report is filed.
 
 ## The rules, and what's proved
 
