@@ -1,6 +1,6 @@
 // Whether the page fits its window.
-import test_tabs { BrowserTab, css }
-import ./playing { file, play }
+import test_tabs { BrowserTab, css, wait }
+import ./playing { file, play, resume }
 
 with test_tabs
 
@@ -27,4 +27,57 @@ test "at 320 px, all of the parade's figures are in view" {
   tab.click(sorting)
   expect tab.texts(css("tbody tr")).has(row)
   expect_inside(tab, css("th, td"), css("div:has(> table)"))
+}
+
+// The usual phones, and both sides of each width at which the layout changes.
+const widths = [320, 340, 360, 390, 430, 560, 561, 940, 941, 1280]
+
+// Each of these holds its contents, if it's on show.
+const cards = [".masthead", ".desk > ol", ".orders", ".desk > .paper", "dialog", ".toast"]
+const contents = "button, canvas, dd, dt, h1, h2, input, li, p, td, th"
+
+// Tries what's on show at each width.
+fn expect_fit(tab: BrowserTab) {
+  for width in widths {
+    tab.resize(width, 800)
+    expect not tab.overflows_horizontally(css("html"))
+    for card in cards {
+      if tab.count(css(card)) == 0 { continue }
+      expect_inside(tab, css("{card} :is({contents})"), css(card))
+      expect not tab.overflows_horizontally(css("{card}, {card} :is(div, dl, fieldset, li, ul)"))
+    }
+
+    // A sign that's wider than its square covers the next one, or is cut off by the picture's edge.
+    if tab.count(css(".square")) == 0 { continue }
+    signs = tab.bounding_boxes(css(".sign"))
+    for i, sign in signs { expect not signs[..i].any(other => other.overlaps(sign)) }
+    expect_inside(tab, css(".sign, .visit, .stage > .prompt"), css(".stage"))
+  }
+}
+
+// Town 1330 has 420 birds, and so the longest figures, and town 96's range ends at 2511.
+test "every table, figure and control fits its card, in each scene and at each width" {
+  set_time_limit(120s)
+  (number, days, steps) = each(
+    (1330, 0, List<Text>()),
+    (1330, 0, ["How to play"]),
+    (1330, 5, ["On to Saturday", "Gossip"]),
+    (1330, 6, ["Colors"]),
+    (1330, 6, ["Write the report", "Regulars"]),
+    (96, 2, ["Days"]),
+  )
+  tab = resume(number, days)
+  for step in steps { tab.click(step) }
+  expect_fit(tab)
+}
+
+test "the verdict and both of the parade's tables fit their cards, at each width" {
+  set_time_limit(120s)
+  (low, high, sorting) = each((420, 420, "By catches"), (380, 420, "By temper"))
+  tab = resume(1330, 6)
+  file(tab, low, high)
+  tab.click(sorting)
+  tab.click("Challenge a friend")
+  wait(1s)
+  expect_fit(tab)
 }
