@@ -104,3 +104,8 @@ dialog { background: var(--paper); color: var(--ink) }
   .stage { aspect-ratio: 720 / 940 }
   .masthead p { font-size: 0.85rem }
 }
+
+@media (max-width: 380px) {
+  .paper { padding-inline: 0.75rem }
+  .paper :is(th, td) { padding-inline: 0.25rem; font-size: 0.8rem; white-space: normal }
+}

@@ -1,5 +1,5 @@
-.sample { display: grid; grid-template-columns: repeat(5, 1fr); gap: 0.3rem; justify-items: center }
-.sample :global(canvas) { width: 3.3rem; height: 3.3rem; padding: 0.15rem; border-radius: 8px; background: var(--desk) }
+.sample { display: grid; grid-template-columns: repeat(5, minmax(0, 1fr)); gap: 0.3rem; justify-items: center }
+.sample :global(canvas) { width: min(3.3rem, 100%); height: auto; padding: 0.15rem; border-radius: 8px; background: var(--desk) }
 .sample :global(canvas:nth-child(-n + 2)) { background: var(--gold) }
 
 .handbook { display: grid; gap: 0.8rem }

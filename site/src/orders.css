@@ -1,4 +1,4 @@
-.bands { display: flex; flex-direction: row; gap: 0.8rem; margin: 0; padding: 0 0 0.3rem; border: 0 }
+.bands { display: grid; grid-template-columns: repeat(5, minmax(0, 3.1rem)) 2.3rem; gap: 0; margin: 0; padding: 0 0 0.3rem; border: 0 }
 .bands legend { margin-bottom: 0.6rem; padding: 0; font-size: inherit; font-weight: 400 }
 
 /* Each choice is drawn as the ring that goes on the bird's leg. */

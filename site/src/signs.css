@@ -37,7 +37,7 @@
 
 @media (max-width: 560px) {
   .squares { --unit: calc(100cqw / 720); grid-template: repeat(4, 1fr) / repeat(3, 1fr); grid-auto-flow: column }
-  .tally { bottom: -2.5%; padding-block: 0; line-height: 1.15 }
+  .tally { bottom: -2.5%; padding: 0 0.3em; font-size: min(1em, 23.5 * var(--unit)); line-height: 1.15 }
 
   /* There's only room for a square's last three visits. */
   .visit { font-size: calc(17 * var(--unit)); line-height: 1.25 }
