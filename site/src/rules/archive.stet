@@ -4,6 +4,7 @@ import json { Json }
 import ./catches { Plan }
 import ./census { Census, week_length }
 import ./history
+import ./listing { Count, Standing }
 import ./scoring { Report }
 import ./town { TownNumber }
 
@@ -135,4 +136,58 @@ pub fn Archive.scores(self) -> List<Int> {
 spec fn earned(number: TownNumber, diary: Diary) -> [Int] {
   report = diary.report else return []
   [scoring.points_due(report, town.population(number))]
+}
+
+// Whether the town has a saved day or report.
+pub fn Archive.has_count(self, number: TownNumber) -> Bool {
+  claim result == (not @diary(number).plans.is_empty() or @diary(number).report is not none)
+
+  @diaries.get(number) is some(diary) and not diary.is_blank()
+}
+
+// A plan that came for the wrong day can leave one of these.
+fn Diary.is_blank(self) -> Bool { @plans.is_empty() and @report is none }
+
+// The rows of "Your counts". `parading` is the town whose parade is still being counted, if any.
+pub fn Archive.counts(self, parading: TownNumber?) -> List<Count> {
+  claim never panics
+
+  // Every saved count is there exactly once, and no other town is.
+  claim every number: TownNumber {
+    result.count(row => row.number == number) == if @has_count(number) { 1 } else { 0 }
+  }
+
+  // A row agrees with the game that it leads to, and has the answer just when the verdict does.
+  claim every row in result {
+    describes(row.standing, @replay(row.number), row.number == parading)
+  }
+
+  claim every i in 1..result.size { listing.comes_before(result[i - 1], result[i]) }
+
+  var rows = List<Count>()
+  for number, diary in @diaries {
+    if diary.is_blank() { continue }
+    rows.push(Count { number, standing: standing(number, diary, number == parading) })
+  }
+
+  rows.sort_by(row => row.sort_key())
+  rows
+}
+
+fn standing(number: TownNumber, diary: Diary, is_parading: Bool) -> Standing {
+  report = diary.report else return :unfinished(min(diary.plans.size, week_length))
+  if is_parading { return :in_parade(report) }
+  birds = town.population(number)
+  :judged(report, birds, scoring.score(report, birds))
+}
+
+spec fn describes(shown: Standing, game: Census, is_parading: Bool) -> Bool {
+  match shown {
+    :unfinished(days) => game.report is none and days == game.days.size
+    :in_parade(report) => is_parading and game.report == report
+    :judged(report, birds, points) => not is_parading
+      and game.report == report
+      and birds == game.town.birds.size
+      and game.points() == points
+  }
 }
