@@ -27,8 +27,9 @@ main {
   color: inherit;
 }
 
-.masthead { grid-column: 1 / -1; display: flex; flex-wrap: wrap; align-items: center; gap: 0.25rem 0.75rem }
-.masthead hgroup { flex: 1 1 15rem }
+.masthead, .errands { display: flex; flex-wrap: wrap; align-items: center; gap: 0.25rem 0.75rem }
+.masthead { grid-column: 1 / -1 }
+.masthead hgroup { flex: 1 1 min(26rem, 100% - 5rem) }
 .masthead h1 { font-size: clamp(1.4rem, 4vw, 2.1rem); line-height: 1.1 }
 .masthead p { margin: 0; font: italic 1.05rem var(--font-heading) }
 

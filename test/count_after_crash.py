@@ -18,7 +18,7 @@ with new_profile() as profile:
         assert tab.wait_for("location.search") == opened_on, "the page changed town by itself"
 
         tab.click(button)
-        tab.click("Great Roostford, town 7")
+        tab.click("Great Roostford Town 7")
         expect(tab, "Monday evening")
         assert tab.wait_for("location.search") == "?town=7"
         assert tab.wait_for("document.querySelector('#banded').textContent") == "51"

@@ -1,5 +1,6 @@
 import widgets/toasts
 import ./calendar { Calendar }
+import ./counts { CountList, CountsButton }
 import ./handbook { Handbook, Trick }
 import ./inquiry { Inquiry }
 import ./notebook { Notebook }
@@ -14,6 +15,7 @@ import ./words
 claim never uses Storage.set except [session.spring_traps, session.file_report]
 
 view Page() {
+  var shows_counts = false
   var shows_handbook = false
 
   <main class="light">
@@ -25,9 +27,12 @@ view Page() {
           "{words.town_name(session.number)} Council wants a number. The pigeons will not hold still."
         </p>
       </hgroup>
-      <Career/>
-      <button class="small" on.click={@shows_handbook = true}>"How to play"</button>
-      <button class="small" on.click={session.visit_new_town()}>"New town"</button>
+      <div class="errands">
+        <Career/>
+        <CountsButton on.open={@shows_counts = true}/>
+        <button class="small" on.click={@shows_handbook = true}>"How to play"</button>
+        <button class="small" on.click={session.visit_new_town()}>"New town"</button>
+      </div>
     </header>
     <Stage/>
     <div class="desk">
@@ -41,6 +46,7 @@ view Page() {
         <Notebook/>
       }
     </div>
+    if @shows_counts { <CountList on.close={@shows_counts = false}/> }
     if @shows_handbook { <Handbook on.close={@shows_handbook = false}/> }
     <toasts.ToastList/>
   </main>
@@ -48,7 +54,7 @@ view Page() {
 
 view Career() {
   // A new best score would spoil the parade's ending.
-  if session.scene == :parade and not timeline.is_counted { return }
+  if timeline.is_counting { return }
 
   best = session.scores.max() else return
 

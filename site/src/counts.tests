@@ -1,4 +1,5 @@
 import json
+import random
 import test_tabs { BrowserTab, css, open_tab, role }
 import ./playing { play, spring, text_of, week }
 import ./rules/archive { Archive }
@@ -23,7 +24,7 @@ test "a half-played count can be found again, and Back returns to the town that 
   expect text_of(tab, "#your-counts") == "Your counts (2 unfinished)"
 
   open_list(tab)
-  expect rows(tab).first() == "Great Roostford 7 3 of 6 days"
+  expect rows(tab).first() == "Great Roostford Town 7 3 of 6 days"
   choose(tab, 7)
   expect tab.address() == "/?town=7" and tab.count(role(:dialog)) == 0
   expect text_of(tab, "#orders h2, #banded, #estimate")
@@ -58,9 +59,9 @@ fn Model.place_in_list(self) -> (Int, Int, Int) {
 }
 
 fn Model.row(self) -> Text {
-  start = "{@place.title} {@place.number}"
+  start = "{@place.title} Town {@place.number}"
   (low, high) = @range else return "{start} {@days} of 6 days"
-  "{start} {low} to {high} {@place.birds} birds {@points()} points"
+  "{start} {low} to {high} {@place.birds} birds, {@points()} points"
 }
 
 fn Model.card(self) -> Text {
@@ -87,13 +88,29 @@ fn career(moves: [(Place, Move)]) -> (Archive, List<Model>) {
   (saved, counts.values().sorted_by(count => count.place_in_list()))
 }
 
-// A save that comes back after a crash, or from another tab, arrives once the page has opened.
-test "every saved count has one row, which leads back to it, whenever the save arrives" (
-  moves: List<(Place, Move)>,
-  arrives_late: Bool,
-) {
-  set_time_limit(120s)
+test "the rows are the model's, in its order" (moves: List<(Place, Move)>) {
   (saved, counts) = career(moves)
+  listed = saved.counts(none).map(count_row)
+  expect listed.map(row => copy "{row.name} Town {row.number} {row.progress} {row.outcome}".trim())
+    == counts.map(count => count.row())
+}
+
+// Most moves are days, so that some counts stay open.
+fn drawn_moves(seed: Int) -> List<(Place, Move)> {
+  var rng = random.new(seed), moves = List<(Place, Move)>()
+  for _ in 0..3 * seed {
+    move = if rng.chance(0.75) { Move.play_day } else { Move.all[1 + rng.below(2)] }
+    moves.push((Place.all[rng.below(Place.all.size)], move))
+  }
+
+  moves
+}
+
+// A save that comes back after a crash, or from another tab, arrives once the page has opened.
+test "every saved count has one row, which leads back to it, whenever the save arrives" {
+  set_time_limit(120s)
+  (saved, counts) = career(drawn_moves(each(0..8)))
+  arrives_late = each(true, false)
   tab = open_tab("/")
   tab.set_reduced_motion(true)
   opened_on = tab.address()

@@ -6,6 +6,7 @@ import ./rules/archive { Archive }
 import ./rules/birds { Band }
 import ./rules/catches { Plan, trap_count }
 import ./rules/gossip
+import ./rules/listing { Count }
 import ./rules/roll_call { Sorting }
 import ./rules/scoring { Report }
 import ./rules/squares { Square }
@@ -111,4 +112,10 @@ pub fn file_report(report: Report) {
 
 pub fn sort_parade(choice: Sorting) { @sorting = choice }
 
-pub fn visit_new_town() { router.push("?town={random_town()}") }
+pub fn counts(parading: TownNumber?) -> List<Count> { @saved.value.counts(parading) }
+
+pub fn visit(chosen: TownNumber) {
+  if chosen != @number { router.push("?town={chosen}") }
+}
+
+pub fn visit_new_town() { visit(random_town()) }

@@ -18,6 +18,7 @@ pub live seconds = if @is_still {
 }
 
 pub live is_counted = session.scene == :parade and @seconds >= parade.duration
+pub live is_counting = session.scene == :parade and not @is_counted
 
 fn prefers_stillness() -> Bool { Window.matches_media("(prefers-reduced-motion: reduce)") }
 
