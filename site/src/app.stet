@@ -24,7 +24,8 @@ view Page() {
       <hgroup>
         <h1>"The Official Pigeon Count"</h1>
         <p>
-          "{words.town_name(session.number)} Council wants a number. The pigeons will not hold still."
+          "Town {session.number}: {words.town_name(session.number)} Council wants a number. "
+          "The pigeons will not hold still."
         </p>
       </hgroup>
       <div class="errands">

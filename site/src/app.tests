@@ -75,3 +75,11 @@ test "random use never breaks the page" {
   set_time_limit(120s)
   playing.play(each(0, 2)).run_random_steps(40)
 }
+
+test "towns that share a name are told apart by their numbers" {
+  tab = playing.open_town()
+  for number in [7, 4242] {
+    tab.visit("/?town={number}")
+    expect playing.text_of(tab, "hgroup p").starts_with("Town {number}: Great Roostford Council")
+  }
+}
