@@ -32,10 +32,10 @@ def expect_legible(tab):
             sys.exit(f"{words!r} has a contrast of only {contrast:.2f}")
 
 
-# A game in which nothing can be saved, which has every scene, the handbook, a toast and a notice.
+# A game in which nothing can be saved, which has every scene, both dialogs, a toast and a notice.
 STEPS = [
-    "How to play", "Back to the pigeons", "Market", "Spring the traps", "Dismiss", "Report early",
-    "File the report", "Challenge a friend",
+    "How to play", "Back to the pigeons", "Market", "Spring the traps", "Dismiss",
+    "Your counts (1 unfinished)", "Close", "Report early", "File the report", "Challenge a friend",
 ]
 
 address = serve_site() + "?town=7"

@@ -19,7 +19,11 @@ pub view CountsButton(on.open) {
   if @saved_counts.is_empty() { return }
 
   <button class="small" id="your-counts" on.click={on.open()}>
-    if @unfinished > 0 { "Your counts ({@unfinished} unfinished)" } else { "Your counts" }
+    if @unfinished > 0 {
+      "Your counts ({@unfinished.with_commas()} unfinished)"
+    } else {
+      "Your counts"
+    }
   </button>
 }
 

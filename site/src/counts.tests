@@ -1,7 +1,7 @@
 import json
 import random
-import test_tabs { BrowserTab, css, open_tab, role }
-import ./playing { play, spring, text_of, week }
+import test_tabs { BrowserTab, becomes_true, css, open_tab, role, wait }
+import ./playing { file, open_town, play, resume, spring, text_of, week }
 import ./rules/archive { Archive }
 import ./rules/scoring { Report }
 import ./rules/town { TownNumber }
@@ -33,6 +33,132 @@ test "a half-played count can be found again, and Back returns to the town that 
   tab.back()
   expect (tab.address(), text_of(tab, "hgroup p, #summary")) == other
   expect tab.is_visible(role(:heading, "Monday evening"))
+}
+
+test "a town that has only been looked at has no row" {
+  tab = open_town()
+  tab.click("Market")
+  expect text_of(tab, "hgroup p").starts_with("Town 7: Great Roostford")
+  expect tab.count(css("#your-counts")) == 0
+
+  tab.visit("/?town=12")
+  spring(tab, week[0])
+  open_list(tab)
+  expect rows(tab) == ["Old Crumbford Town 12 1 of 6 days"]
+}
+
+test "the rows are in order, and a parade's row keeps its secret until the verdict" {
+  set_time_limit(120s)
+  tab = resume(1330, 2)
+  file(tab, 100, 150)
+  for number in [4242, 12, 7] {
+    tab.visit("/?town={number}")
+    spring(tab, week[0])
+    if number == 4242 { file(tab, 340, 370) }
+  }
+
+  open = "Old Crumbford Town 12 1 of 6 days"
+  hit = "Great Roostford Town 4242 340 to 370 355 birds, 885 points"
+  miss = "Great Crustbury Town 1330 100 to 150 420 birds, 0 points"
+  expect text_of(tab, "#your-counts") == "Your counts (2 unfinished)"
+  open_list(tab)
+  expect rows(tab) == ["Great Roostford Town 7 1 of 6 days", open, hit, miss]
+  tab.click("Close")
+
+  tab.click("On to Tuesday")
+  spring(tab, week[1])
+  file(tab, 300, 350, skips_parade: false)
+  expect text_of(tab, "#your-counts") == "Your counts (1 unfinished)"
+  open_list(tab)
+  wait(5s)
+  expect rows(tab) == [open, "Great Roostford Town 7 300 to 350 Being counted", hit, miss]
+  wait(2s)
+  expect rows(tab) == [open, hit, "Great Roostford Town 7 300 to 350 330 birds, 814 points", miss]
+}
+
+test "an open list keeps up with another tab, and the page stays in its town" {
+  watcher = play(1)
+  player = open_town()
+  open_list(watcher)
+  expect rows(watcher) == ["Great Roostford Town 7 1 of 6 days"]
+
+  player.click("On to Tuesday")
+  spring(player, week[1])
+  player.visit("/?town=12")
+  spring(player, week[0])
+  wait(100ms)
+  expect rows(watcher)
+    == ["Great Roostford Town 7 2 of 6 days", "Old Crumbford Town 12 1 of 6 days"]
+  expect text_of(watcher, "#your-counts") == "Your counts (2 unfinished)"
+  expect watcher.address() == "/?town=7"
+}
+
+test "choosing the town on show keeps its traps, and adds no step for Back" {
+  tab = resume(12, 1)
+  tab.visit("/?town=7")
+  spring(tab, week[0])
+  tab.click("On to Tuesday")
+  tab.click("Market")
+  open_list(tab)
+  choose(tab, 7)
+  expect tab.count(role(:dialog)) == 0 and text_of(tab, "#traps-set") == "1 of 4 set"
+  tab.back()
+  expect tab.address() == "/?town=12"
+}
+
+test "a count is listed if an earlier version saved it, or if it couldn't be saved" {
+  tab = resume(12, 2, area: :local)
+  tab.visit("/?town=7")
+  tab.set_storage_full(true)
+  spring(tab, week[0])
+  for (number, heading) in [(12, "Tuesday evening"), (7, "Monday evening")] {
+    open_list(tab)
+    choose(tab, number)
+    expect text_of(tab, "#orders h2") == heading
+  }
+}
+
+test "the list can be opened, left and chosen from with the keyboard" {
+  tab = resume(12, 2)
+  tab.visit("/?town=7")
+  spring(tab, week[0])
+  tab.press_in("How to play", "shift+tab")
+  tab.press("enter")
+  tab.press("escape")
+  expect tab.count(role(:dialog)) == 0 and tab.is_focused(css("#your-counts"))
+
+  tab.press("enter")
+  tab.press("tab")
+  expect tab.is_focused(css(".towns"))
+  tab.press("tab")
+  expect tab.is_focused(css("#count-12"))
+  tab.press(each("enter", "space"))
+  expect tab.address() == "/?town=12" and text_of(tab, "#orders h2") == "Tuesday evening"
+}
+
+test "with 1,000 towns, a phone draws just a screenful, and the keys reach the rest" {
+  set_time_limit(120s)
+  var saved = Archive()
+  for number in 1..=1000 { saved.add_plan(number, 0, week[0]) }
+  tab = open_town()
+  tab.resize(320, 640)
+  tab.store(:unsent, "pigeon-count", json.encode(saved))
+  expect text_of(tab, "#your-counts") == "Your counts (1,000 unfinished)"
+  open_list(tab)
+  expect rows(tab).size < 50
+  tab.press("tab")
+  for number in 1..=60 {
+    tab.press("tab")
+    expect tab.is_focused(css("#count-{number}"))
+  }
+
+  tab.press("end")
+  expect becomes_true(5s, () => tab.count(css("#count-1000")) == 1)
+
+  // A finger anywhere on a row chooses it.
+  tab.finger_down(css("tr:has(#count-1000)"), 230, 20)
+  tab.finger_up()
+  expect tab.address() == "/?town=1000"
 }
 
 // Two of these share a name, and two have as many birds, and so can tie on points.

@@ -1,6 +1,10 @@
 // Whether the page fits its window.
+import json
 import test_tabs { BrowserTab, css, wait }
-import ./playing { file, play, resume }
+import ./playing { file, play, resume, week }
+import ./rules/archive { Archive }
+import ./rules/scoring { Report }
+import ./rules/town
 
 with test_tabs
 
@@ -34,10 +38,10 @@ const widths = [320, 340, 360, 390, 430, 560, 561, 940, 941, 1280]
 
 // Each of these holds its contents, if it's on show.
 const cards = [".masthead", ".desk > ol", ".orders", ".desk > .paper", "dialog", ".toast"]
-const contents = "button, canvas, dd, dt, h1, h2, input, li, p, td, th"
+const contents = "button, canvas, dd, dt, h1, h2, input, li, p, small, td, th"
 
 // A table's box reaches into its card's padding, and so is always wider than the notebook's panel.
-const boxes = "div:not(.topic), dl, fieldset, li, ul"
+const boxes = "div:not(.topic), dl, fieldset, li, td, ul"
 
 // Tries what's on show at each width.
 fn expect_fit(tab: BrowserTab) {
@@ -82,5 +86,22 @@ test "the verdict and both of the parade's tables fit their cards, at each width
   tab.click(sorting)
   tab.click("Challenge a friend")
   wait(1s)
+  expect_fit(tab)
+}
+
+// These towns have the longest name, numbers and scores, and there are enough of them to scroll.
+test "the list of counts fits, and so does the top of the page, at each width" {
+  set_time_limit(120s)
+  var saved = Archive()
+  for number in 99_970..=99_999 {
+    saved.add_plan(number, 0, week[0])
+    birds = town.population(number)
+    if number > 99_971 { saved.add_report(number, Report { low: birds, high: birds }) }
+  }
+
+  tab = resume(99_973, 0)
+  tab.store(:unsent, "pigeon-count", json.encode(saved))
+  tab.click(css("#your-counts"))
+  expect tab.count(css("#count-99973")) == 1
   expect_fit(tab)
 }
