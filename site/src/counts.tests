@@ -106,6 +106,17 @@ test "choosing the town on show keeps its traps, and adds no step for Back" {
   expect tab.address() == "/?town=12"
 }
 
+test "a reported town's parade is shown, even if it's chosen from another's verdict" {
+  tab = resume(4242, 1)
+  file(tab, 340, 370)
+  tab.visit("/?town=7")
+  spring(tab, week[0])
+  file(tab, 300, 350)
+  open_list(tab)
+  choose(tab, 4242)
+  expect text_of(tab, "#orders h2") == "Sunday parade"
+}
+
 test "a count is listed if an earlier version saved it, or if it couldn't be saved" {
   tab = resume(12, 2, area: :local)
   tab.visit("/?town=7")
