@@ -268,3 +268,20 @@ test "every saved count has one row, which leads back to it, whenever the save a
 
   expect tab.stored(:unsent, "pigeon-count") == json.encode(saved)
 }
+
+// The page's words, and whether the birds have settled enough to be looked at.
+fn on_show(tab: BrowserTab) -> (Text, Int) { (tab.screen(), tab.count(css(".lookout"))) }
+
+test "from any scene, a row opens its town just as the address does" {
+  set_time_limit(120s)
+  (left, chosen) = (each(Move.play_day, :report_wide), each(Move.play_day, :report_wide))
+  (saved, _) = career([(:seventh, left), (:namesake, chosen)])
+  tab = open_town()
+  tab.store(:unsent, "pigeon-count", json.encode(saved))
+  wait(7s)
+  open_list(tab)
+  choose(tab, 4242)
+  by_row = on_show(tab)
+  tab.reload()
+  expect by_row == on_show(tab)
+}
