@@ -1,17 +1,20 @@
 // How long the present scene has been playing. Every animation is a function of that.
 import ./art/parade
+import ./rules/town { TownNumber }
 import ./session { Scene }
 
 // Someone who has asked for less motion sees each scene at this time, when all of it has settled.
 pub const settled_time = 60.0
 
 var is_still = prefers_stillness()
-var timed_scene: Scene? = none
+var timed_scene: (TownNumber, Scene)? = none
 var elapsed = 0.0
+
+live present_scene = (session.number, session.scene)
 
 pub live seconds = if @is_still {
   settled_time
-} else if @timed_scene == session.scene {
+} else if @timed_scene == @present_scene {
   @elapsed
 } else {
   0.0
@@ -26,10 +29,10 @@ fn prefers_stillness() -> Bool { Window.matches_media("(prefers-reduced-motion: 
 pub fn skip() { @elapsed = settled_time }
 
 task keep_time {
-  restart on session.scene
+  restart on @present_scene
 
   @is_still = prefers_stillness()
-  @timed_scene = session.scene
+  @timed_scene = @present_scene
   @elapsed = 0.0
   var last_frame = await Window.next_frame()
   while not @is_still {
