@@ -118,4 +118,4 @@ pub fn visit(chosen: TownNumber) {
   if chosen != @number { router.push("?town={chosen}") }
 }
 
-pub fn visit_new_town() { visit(random_town()) }
+pub fn visit_new_town() { visit(@saved.value.new_town(@number, random_town())) }

@@ -201,3 +201,23 @@ test "the game can be finished when nothing can be saved" {
   file(tab, 230, 330)
   expect text_of(tab, "#points") == "656 points"
 }
+
+// This is as many towns as there can be, and so each has the shortest count that can be saved.
+test "both buttons find the one town that hasn't been played" {
+  set_time_limit(120s)
+  var diaries = List<Text>()
+  for played in 1..=town.last_number {
+    if played != 12 {
+      diaries.push("[{played}," + `{"report":{"low":1,"high":1}}]`)
+    }
+  }
+
+  tab = open_town()
+  tab.store(:unsent, "pigeon-count", `{"diaries":[` + diaries.join(",") + "]}")
+  tab.click("Skip to the result")
+  for button in ["Count another town", "New town"] {
+    tab.click(button)
+    expect tab.address() == "/?town=12"
+    tab.back()
+  }
+}

@@ -148,6 +148,31 @@ pub fn Archive.has_count(self, number: TownNumber) -> Bool {
 // A plan that came for the wrong day can leave one of these.
 fn Diary.is_blank(self) -> Bool { @plans.is_empty() and @report is none }
 
+// The first town from `start` on, going round, that has no count and isn't on show.
+pub fn Archive.new_town(self, on_show: TownNumber, start: TownNumber) -> TownNumber {
+  claim never panics
+
+  // It hasn't been played, so long as there's such a town, and it's another, if there's another.
+  claim every number: TownNumber {
+    if not @has_count(number) {
+      not @has_count(result) and (number == on_show or result != on_show)
+    }
+  }
+
+  // So any such town can come up.
+  claim if start != on_show and not @has_count(start) { result == start }
+
+  for number in start..=town.last_number {
+    if number != on_show and not @has_count(number) { return number }
+  }
+
+  for number in 1..start {
+    if number != on_show and not @has_count(number) { return number }
+  }
+
+  if @has_count(on_show) { start } else { on_show }
+}
+
 // The rows of "Your counts". `parading` is the town whose parade is still being counted, if any.
 pub fn Archive.counts(self, parading: TownNumber?) -> List<Count> {
   claim never panics
