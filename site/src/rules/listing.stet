@@ -4,9 +4,9 @@ import ./town { TownNumber }
 
 // Only a count whose verdict is up has anywhere to put the answer.
 pub type Standing =
-  | unfinished(days: Int)
+  | unfinished(days: Size)
   | in_parade(report: Report)
-  | judged(report: Report, birds: Int, points: Int)
+  | judged(report: Report, birds: Size, points: Size)
 
 pub data Count { number: TownNumber, standing: Standing }
 
