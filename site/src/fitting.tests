@@ -105,3 +105,19 @@ test "the list of counts fits, and so does the top of the page, at each width" {
   expect tab.count(css("#count-99973")) == 1
   expect_fit(tab)
 }
+
+test "no sign covers a square's earlier catches, however many there are" {
+  set_time_limit(120s)
+  var saved = Archive()
+  for day in 0..each(3, 4, 5) { saved.add_plan(1330, day, week[0]) }
+  tab = resume(1330, 0)
+  tab.store(:unsent, "pigeon-count", json.encode(saved))
+  tab.click(css("#orders .primary"))
+  for width in widths {
+    tab.resize(width, 800)
+    signs = tab.bounding_boxes(css(".sign"))
+    for visit in tab.bounding_boxes(css(".visit")) {
+      expect not signs.any(sign => sign.overlaps(visit))
+    }
+  }
+}
