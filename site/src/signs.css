@@ -28,7 +28,8 @@
 
 [aria-pressed="true"] .sign, .tally { border-color: var(--ink); background: var(--gold); color: var(--ink) }
 
-.notes { position: absolute; inset: 48% 0 14%; display: grid; place-content: center; color: #54482f; text-align: left; line-height: 1.3 }
+/* The notes end above the sign, which stops shrinking with the picture. If need be they grow upward. */
+.notes { position: absolute; inset: auto 0 max(14%, 2% + 19px); min-height: 34%; display: grid; place-content: center; color: #54482f; text-align: left; line-height: 1.3 }
 .notes:has(.visit:nth-child(4)) { font-size: calc(13 * var(--unit)); line-height: 1.05 }
 
 @media (hover: hover) {
@@ -40,6 +41,7 @@
   .tally { bottom: -2.5%; padding: 0 0.3em; font-size: min(1em, 23.5 * var(--unit)); line-height: 1.15 }
 
   /* There's only room for a square's last three visits. */
-  .visit { font-size: calc(17 * var(--unit)); line-height: 1.25 }
+  .notes { min-height: 28% }
+  .visit { font-size: calc(17 * var(--unit)); line-height: 1.1 }
   .visit:nth-last-child(n + 4 of .visit) { display: none }
 }
