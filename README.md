@@ -46,13 +46,16 @@ These are proved for every town, every choice and every save that can be read. T
 | A count ends. | There's no seventh day, no trapping after the report, and no changing a report, either in a game or in its save. | census.stet, archive.stet |
 | A save keeps the game. | A plan is saved exactly when it's for the next day of a count that's still open, and the first report always is. Neither touches another town's count. No method of the archive loses or rewrites a saved day. | archive.stet |
 | The game on show is the one that was played. | A replay has the saved report, and a day for each saved plan, up to six, with the catches that those plans gave. After a day or a report is added, it has the same earlier days, and the same birds, which still wear their earlier bands. | archive.stet, history.stet |
+| Every count is in the list, once. | The rows are just the towns that have a saved day or report, in the order given above. Each has the days or the range of the game that its town replays. | archive.stet, listing.stet |
+| The list keeps the answer until the verdict. | A row has a number of birds and points exactly when its town has a report and isn't named as the one being counted. They're the verdict's, and a row's place goes by just what the rows show. That the page names the right town is only tested. | archive.stet, listing.stet |
+| A new town is one that you haven't played. | The town that's picked has no row, if any town has none, and isn't the one on show, if another such is left. | archive.stet |
 | A color's share goes with its wearers. | The share has no catch from before the last of those birds got the color. That it has every catch since the color was last used is only tested. | clues.stet |
 | Every bird is in the parade. | The figures to be painted are the town's birds, once each, in their own bands. The ruler reaches both the truth and the top of the player's range. | roll_call.stet, art/formation.stet, art/parade.stet |
 
 ### Where the proofs stop
 
 - They're about values, and say nothing of what a view draws or what it passes to the rules. The compiler does check that only `spring_traps` and `file_report`, in session.stet, write to storage. What those two write is only tested, since the claim that nothing saved is lost covers just the archive's methods.
-- Adding a plan or a report, replaying a save and scoring the player's report are proved never to panic. Nothing else is, so the claims about the textbook suppose that its sums don't overflow.
+- Adding a plan or a report, replaying a save, listing the counts, picking a new town and scoring the player's report are proved never to panic. Nothing else is, so the claims about the textbook suppose that its sums don't overflow.
 - A replay is proved to agree with today's simulation. That the simulation hasn't changed since a game was saved is only tested, in a town of each of the eight characters.
 - That a plan has one to four squares, and that a report is in order and within 1 to 500, is checked at run time when a save is read. A save that fails is set aside, and the player is told.
 
@@ -61,8 +64,10 @@ These are proved for every town, every choice and every save that can be read. T
 - How the birds behave: that they're caught at all, how flocks wander, and that greedy birds, wary birds and unmoved traps mislead the textbook in the way that the page says. That holds on average, and not in every town.
 - The ends of the textbook's 95% range, the notebook's regulars, the birds in the cages, the parade's order and its table, the ranks, the gossip, and writing a save as JSON and reading it back.
 - Everything on the page. Page tests compare the tables, the verdict and points on the canvas with figures that were worked out separately. They play town 7, and also greedy, wary and restless towns, towns of 120 and of 420 birds, and weeks whose textbook range passes 500. Others try mistakes in the form, two tabs, a tab that missed a report, a career of 1,000 towns, full or damaged storage, the keyboard and a phone.
+- The words of "Your counts", its figure for unfinished counts, that it keeps up, and that a row opens its town and saves nothing. Drawn careers are compared with a plain model.
+- That everything fits its card, in each scene at ten widths from 320 to 1,280 px, in the fonts that the tests' Chromium has.
 - That a double click doesn't file a report or skip an evening. Stet drops most such clicks by itself, which hides the page's own guards from a page test, so test/second_click.py tries those in the built site.
-- That a count outlasts a browser that's killed, and that the buttons' words can be read. The other two scripts in test/ try those.
+- That a count outlasts a browser that's killed, that the plain address then leads back to it, and that the buttons' words can be read. The other three scripts in test/ try those.
 
 ## Choices that the brief left open
 
@@ -78,4 +83,4 @@ These are proved for every town, every choice and every save that can be read. T
 
 site/src/rules has the game, with no vars or views. site/src/art lays out and paints the picture. The files beside them are the views, and session.stet holds the state that they share.
 
-The tables, tabs, slider, dialog and toasts are Stet's own parts. The card about a bird doesn't use widgets/tooltips, which needs an element to point at, because a bird is only paint on the canvas. Nor does it use widgets/floating, which would keep it in the window after a phone has scrolled away from the bird. Its keys come from widgets/list_keys.
+The tables, including the list of counts, and the tabs, slider, dialogs and toasts are Stet's own parts. The card about a bird doesn't use widgets/tooltips, which needs an element to point at, because a bird is only paint on the canvas. Nor does it use widgets/floating, which would keep it in the window after a phone has scrolled away from the bird. Its keys come from widgets/list_keys.
