@@ -20,7 +20,8 @@ pub spec fn comes_before(first: Count, second: Count) -> Bool {
     (:in_parade(_), :in_parade(_)) => is_lower
     (:in_parade(_), _) => true
     (_, :in_parade(_)) => false
-    (:judged(_, _, points), :judged(_, _, other)) => points > other or (points == other and is_lower)
+    (:judged(_, _, points), :judged(_, _, other)) =>
+      points > other or (points == other and is_lower)
   }
 }
 
