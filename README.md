@@ -29,7 +29,7 @@ Once anything is saved, "Your counts" says how many are unfinished, and lists ea
 
 - After a crash, the site's plain address may open on another town. The count that you were playing turns up in "Your counts" a moment later.
 - All the towns are one saved value. So if two tabs save within a few milliseconds, one change is lost, and one damaged entry sets the whole career aside.
-- A reload drops traps that haven't been sprung, and a range that hasn't been filed.
+- A reload drops traps that haven't been sprung, and a range that hasn't been filed. Leaving a town drops that range too, and its traps stay only until you begin a morning in another.
 - A tab knows only of its own parade. Its list gives another tab's result as soon as that report is filed.
 
 ## The rules, and what's proved
