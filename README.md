@@ -15,6 +15,17 @@ In any window from 320 px wide, every table, figure and control fits its card, w
 
 It's written in Stet, whose pages are experimental. This one has only been tried in Chromium.
 
+## Spotters
+
+Once some bird has a band, a spotter can take a trap's place for a day. Traps and spotters cover four squares at most, a square has only one or the other, and a day needs a trap. The council pays for six spotters in each town's week, and one is spent when the traps are sprung.
+
+- The morning's card chooses whether a square gets a trap or a spotter, and each morning begins on traps. Choosing a square again picks up what's there, or swaps it if it's of the other kind.
+- A spotter sees every bird that spends the day in the square, whatever its temper. A greedy bird that crosses the street to bait is at the bait. Being seen changes nothing about a bird, and an unbanded one has no name.
+- The spotters' figure is each day's birds seen times the number that had bands that morning, added up, and divided by all the sightings of banded birds. There's none until a banded bird has been seen. Its rounding and range are the textbook's, and neither goes below the number banded by now.
+- On Sunday their range gets a bar on the ruler, and the verdict says what it would have scored. The verdict also says when their range or the textbook's was cut to fit the form.
+- The textbook, the notebook's other tabs, and the parade's table and findings go by traps alone.
+- A save is set aside if it breaks any of these limits, or has a spotter out before any bird had a band.
+
 ## Your counts
 
 Once anything is saved, "Your counts" says how many are unfinished, and lists each town that has a saved day or report.
@@ -29,7 +40,7 @@ Once anything is saved, "Your counts" says how many are unfinished, and lists ea
 
 - After a crash, the site's plain address may open on another town. The count that you were playing turns up in "Your counts" a moment later.
 - All the towns are one saved value. So if two tabs save within a few milliseconds, one change is lost, and one damaged entry sets the whole career aside.
-- A reload drops traps that haven't been sprung, and a range that hasn't been filed. Leaving a town drops that range too, and its traps stay only until you begin a morning in another.
+- A reload drops traps and spotters that haven't gone out, and a range that hasn't been filed. Leaving a town drops that range too, and its traps and spotters stay only until you begin a morning in another.
 - A tab knows only of its own parade. Its list gives another tab's result as soon as that report is filed.
 
 ## The rules, and what's proved
