@@ -54,7 +54,7 @@ view BaitButton(square: Square) {
           " {words.weekdays[i].first_bytes(3)}: {words.short_tally(day.captures_in(square))}"
         </span>
       }
-      if session.game.sightings.has(square) { <span class="sr-only">"Busy yesterday"</span> }
+      if session.game.busy_squares.has(square) { <span class="sr-only">"Busy yesterday"</span> }
     </span>
     <span class="sign">{square.title}</span>
   </button>

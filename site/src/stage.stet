@@ -35,7 +35,7 @@ fn paint_scene(pen: Pen) {
   match session.scene {
     :morning(_) => {
       trapping.paint_set_traps(pen, @shape, session.baited, session.band)
-      trapping.paint_morning_birds(pen, @shape, game.sightings, game.days, timeline.seconds)
+      trapping.paint_morning_birds(pen, @shape, game.busy_squares, game.days, timeline.seconds)
     }
     :evening(day) => trapping.paint_evening(pen, @shape, game.days[day], timeline.seconds)
     :parade => parade.paint(pen, @shape, game, session.sorting, timeline.seconds)

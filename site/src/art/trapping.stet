@@ -22,8 +22,8 @@ pub fn paint_set_traps(pen: Pen, shape: Shape, baited: [Square], band: Band) {
   }
 }
 
-pub fn paint_morning_birds(pen: Pen, shape: Shape, sightings: [Square], days: [Day], seconds: F64) {
-  for square in sightings {
+pub fn paint_morning_birds(pen: Pen, shape: Shape, busy_squares: [Square], days: [Day], seconds: F64) {
+  for square in busy_squares {
     for bird in crowd.circling(square, shape, seconds) { pigeon.paint(pen, bird) }
   }
 

@@ -13,7 +13,7 @@ pub type Census {
   pub readonly town: Town,
   pub readonly days: List<Day> = [],
   // The squares that were busiest yesterday, before the flocks had a night to wander.
-  pub readonly sightings: List<Square>,
+  pub readonly busy_squares: List<Square>,
   pub readonly report: Report? = none,
 }
   claim @days.size <= 6
@@ -43,9 +43,9 @@ pub fn Census.new(number: TownNumber) -> Census {
   claim result.town.number == number and result.days.is_empty() and result.report is none
 
   var new_town = Town(number)
-  sightings = new_town.busiest_squares()
+  busy_squares = new_town.busiest_squares()
   new_town.pass_night()
-  Census { town: new_town, sightings }
+  Census { town: new_town, busy_squares }
 }
 
 pub fn Census.can_trap(self) -> Bool { @report is none and @days.size < week_length }
@@ -66,7 +66,7 @@ pub fn Census.run_day(edit self, plan: Plan) {
 
   if not @can_trap() { return }
   @days.push(@town.trap(plan))
-  @sightings = @town.busiest_squares()
+  @busy_squares = @town.busiest_squares()
   @town.pass_night()
 }
 

@@ -9,7 +9,7 @@ const fewest_birds = 120
 const most_birds = 420
 const flock_count = 16
 const stray_percent = 25
-const sighting_count = 3
+const busy_count = 3
 
 pub const last_number = 99_999
 
@@ -141,6 +141,6 @@ fn step_from(square: Square, edit rng: Rng) -> Square {
 
 pub fn Town.busiest_squares(self) -> List<Square> {
   var ranked = Square.all.sorted_by(square => -@birds.count(bird => @roosts[bird.flock] == square))
-  ranked.truncate(sighting_count)
+  ranked.truncate(busy_count)
   ranked
 }
