@@ -1,10 +1,17 @@
 // All that the player decides and finds in a day.
+import json { Json }
 import ./birds { Band, Plumage }
 import ./squares { Square }
 
 pub const trap_count = 4
 
-pub data Plan { squares: List<Square>, band: Band } where 1 <= squares.size <= trap_count
+// `squares` have traps, and `watched` have spotters, each of which takes a trap's place.
+pub data Plan { squares: List<Square>, band: Band, watched: List<Square> = [] }
+  where 1 <= squares.size <= trap_count - watched.size
+    and watched.all(square => not squares.has(square) and watched.count(other => other == square) == 1)
+
+// A day without spotters takes no more room in a save than it used to.
+pub Plan is Json { omits_defaults = true }
 
 // Each square once, in reading order. A save that was edited by hand may list one twice.
 pub fn Plan.baited(self) -> List<Square> { Square.all.filter(square => @squares.has(square)) }
@@ -14,18 +21,46 @@ pub data Capture { bird: Size, square: Square, plumage: Plumage, worn: List<Band
 
 pub fn Capture.is_recapture(self) -> Bool { not @worn.is_empty() }
 
-pub type Day { pub readonly plan: Plan, pub readonly captures: List<Capture> }
+// A bird that a spotter saw.
+pub data Sighting { bird: Size, square: Square, plumage: Plumage, worn: List<Band> }
+
+pub fn Sighting.is_banded(self) -> Bool { not @worn.is_empty() }
+
+pub type Day {
+  pub readonly plan: Plan,
+  pub readonly captures: List<Capture>,
+  pub readonly sightings: List<Sighting> = [],
+}
   // No bird is caught twice in one day.
   claim every later in 0..@captures.size {
     every earlier in 0..later { @captures[earlier].bird != @captures[later].bird }
   }
 
+  // Nor is one seen twice, or both seen and caught.
+  claim every later in 0..@sightings.size {
+    every earlier in 0..later { @sightings[earlier].bird != @sightings[later].bird }
+  }
+
+  claim every sighting in @sightings {
+    every capture in @captures { sighting.bird != capture.bird }
+  }
+
 pub fn Day.new(plan: Plan) -> Day { Day { plan, captures: [] } }
 
 pub fn Day.record(edit self, take capture: Capture) {
-  proved require not @has_caught(capture.bird)
+  proved require not @has_caught(capture.bird) and not @has_seen(capture.bird)
 
   @captures.push(capture)
+}
+
+pub fn Day.note(edit self, take sighting: Sighting) {
+  proved require not @has_caught(sighting.bird) and not @has_seen(sighting.bird)
+
+  @sightings.push(sighting)
+}
+
+pub spec fn Day.has_seen(self, bird: Int) -> Bool {
+  any sighting in @sightings { sighting.bird == bird }
 }
 
 pub fn Day.has_caught(self, bird: Int) -> Bool {
@@ -37,4 +72,8 @@ pub fn Day.has_caught(self, bird: Int) -> Bool {
 
 pub fn Day.captures_in(self, square: Square) -> List<Capture> {
   @captures.filter(capture => capture.square == square)
+}
+
+pub fn Day.sightings_in(self, square: Square) -> List<Sighting> {
+  @sightings.filter(sighting => sighting.square == square)
 }

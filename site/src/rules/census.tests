@@ -57,3 +57,25 @@ test "greedy regulars outweigh wary birds, as the baker says" {
 test "never moving the traps makes the textbook guess low" {
   expect textbook_percent(kind => not kind.is_greedy and not kind.is_wary, _ => center) <= 75
 }
+
+test "a spotter counts the birds in its square, and their bands" {
+  var count = Census(7)
+  count.run_day(center)
+  count.run_day(Plan { squares: [:hall, :statue], band: :blue, watched: [:market, :park] })
+  seen = [Square.market, :park].map(square => count.days[1].sightings_in(square))
+  expect seen.map(birds => (birds.size, birds.count(bird => bird.is_banded())))
+    == [(18, 6), (41, 1)]
+  expect count.days[1].captures.size == 36 and textbook.banded_count(count.days) == 74
+}
+
+test "a week goes the same way with spotters as without" (number: TownNumber, plans: List<Plan>) {
+  var watched = Census(number), unwatched = Census(number)
+  for plan in plans {
+    watched.run_day(plan)
+    unwatched.run_day(Plan { ..plan, watched: [] })
+  }
+
+  expect watched.town.birds == unwatched.town.birds
+    and watched.busy_squares == unwatched.busy_squares
+  expect watched.days.map(day => day.captures) == unwatched.days.map(day => day.captures)
+}

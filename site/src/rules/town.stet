@@ -1,7 +1,7 @@
 // The truth that the player can't see: every bird in a town, and where its flock is.
 import random { Rng }
 import ./birds { Bird, Plumage, entry_percent }
-import ./catches { Capture, Day, Plan }
+import ./catches { Capture, Day, Plan, Sighting }
 import ./character { Character }
 import ./squares { Square }
 
@@ -68,7 +68,7 @@ table plumage_for(roll: Int) -> Plumage {
   else    => :white
 }
 
-// Springs the day's traps, and bands every bird that's in them.
+// Springs the day's traps, bands every bird that's in them, and notes what the spotters saw.
 pub fn Town.trap(edit self, plan: Plan) -> Day {
   claim @number == old @number and result.plan == plan
 
@@ -99,20 +99,37 @@ pub fn Town.trap(edit self, plan: Plan) -> Day {
     == old @birds.count(bird => bird.bands.size > 0)
       + result.captures.count(capture => capture.worn.size == 0)
 
+  outings = forage_all(@birds, @roosts, plan.squares, edit @rng)
   var day = Day(plan)
-  for id in 0..@birds.size {
+  for id, outing in outings {
     bird = @birds[id]
-    square = forage(bird, @roosts[bird.flock], plan.squares, edit @rng) else continue
-    day.record(Capture { bird: id, square, plumage: bird.plumage, worn: bird.bands })
-    @birds[id].bands.push(plan.band)
+    square = outing.square
+    if outing.is_caught {
+      day.record(Capture { bird: id, square, plumage: bird.plumage, worn: bird.bands })
+      @birds[id].bands.push(plan.band)
+    } else if plan.watched.has(square) {
+      day.note(Sighting { bird: id, square, plumage: bird.plumage, worn: bird.bands })
+    }
   }
 
   day
 }
 
-// Follows a bird through its day, and returns the square whose trap it ends up in, if any.
-fn forage(bird: Bird, roost: Square, baited: [Square], edit rng: Rng) -> Square? {
-  claim if result is some(square) { baited.has(square) }
+// Where a bird spends its day, and whether it walks into a trap there.
+data Outing { square: Square, is_caught: Bool }
+
+// All of the day's luck is drawn here. It isn't told of the spotters, so they can't disturb a bird.
+fn forage_all(birds: [Bird], roosts: [Square], baited: [Square], edit rng: Rng) -> List<Outing> {
+  var outings = List<Outing>()
+  for bird in birds {
+    outings.push(forage(bird, roosts[bird.flock], baited, edit rng))
+  }
+
+  outings
+}
+
+fn forage(bird: Bird, roost: Square, baited: [Square], edit rng: Rng) -> Outing {
+  claim if result.is_caught { baited.has(result.square) }
 
   knows_traps = not bird.bands.is_empty()
   var place = if rng.below(100) < stray_percent { step_from(roost, edit rng) } else { roost }
@@ -123,7 +140,7 @@ fn forage(bird: Bird, roost: Square, baited: [Square], edit rng: Rng) -> Square?
   }
 
   enters = baited.has(place) and rng.below(100) < entry_percent(bird.temper, knows_traps)
-  if enters { place } else { none }
+  Outing { square: place, is_caught: enters }
 }
 
 // Each flock either stays where it is or moves one street over.

@@ -40,7 +40,7 @@ fn percent_caught(temper: Temper, bands: List<Band>, baited: [Square]) -> Int {
   bird = Bird { flock: 0, temper, plumage: :slate, bands }
   var rng = random.new(1), caught = 0
   for _ in 0..2000 {
-    if forage(bird, :hall, baited, edit rng) is not none { caught += 1 }
+    if forage(bird, :hall, baited, edit rng).is_caught { caught += 1 }
   }
 
   caught / 20
@@ -80,4 +80,29 @@ test "no square has more birds than one of the three busiest" (number: TownNumbe
   crowds = Square.all.map(square => town.birds.count(bird => town.roosts[bird.flock] == square))
   expect town.busiest_squares().map(square => crowds[Int(square)])
     == crowds.sorted().reversed()[..3]
+}
+
+test "a spotter sees every bird that isn't at a trap, whatever its temper" (number: TownNumber) {
+  var town = Town(number)
+  _ = town.trap(Plan { squares: [:hall, :statue, :market, :church], band: :red })
+
+  // The same day is played once for each square, since a day has room for only three spotters.
+  var seen = List<Size>()
+  for square in Square.all.filter(other => other != :hall) {
+    var again = copy town
+    day = again.trap(Plan { squares: [:hall], band: :blue, watched: [square] })
+    seen.extend(day.sightings.map(sighting => sighting.bird))
+  }
+
+  outings = forage_all(town.birds, town.roosts, [:hall], edit town.rng)
+  expect seen.size == Set.of(seen).size
+  for id, outing in outings { expect seen.has(id) == (outing.square != :hall) }
+}
+
+test "a greedy bird that crosses the street to bait isn't in its own square" {
+  bird = Bird { flock: 0, temper: :greedy, plumage: :slate, bands: [:red] }
+  var rng = random.new(1)
+  for _ in 0..200 {
+    expect forage(bird, :hall, [:bakery], edit rng).square != :hall
+  }
 }
