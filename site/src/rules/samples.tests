@@ -1,6 +1,8 @@
 // Days that are written by hand, for other tests.
 import ./birds { Band }
 import ./catches { Capture, Day, Plan }
+import ./census { Census }
+import ./town { TownNumber }
 
 // Each entry has a day's band and the ids of the birds that were caught.
 pub fn days_of(catches: List<(Band, List<Size>)>) -> List<Day> {
@@ -23,4 +25,18 @@ pub fn ids(first: Size, last: Size) -> List<Size> {
   var found = List<Size>()
   for id in first..=last { found.push(id) }
   found
+}
+
+// Town 7 from Monday to Thursday, with all six spotters.
+pub const watched_week: List<Plan> = [
+  Plan { squares: [:hall, :statue, :market, :church], band: :red },
+  Plan { squares: [:hall, :statue], band: :blue, watched: [:market, :park] },
+  Plan { squares: [:mill, :school], band: :red, watched: [:cinema, :church] },
+  Plan { squares: [:hall, :observatory], band: :green, watched: [:station, :statue] },
+]
+
+pub fn game_of(number: TownNumber, plans: [Plan]) -> Census {
+  var game = Census(number)
+  for plan in plans { game.run_day(plan) }
+  game
 }

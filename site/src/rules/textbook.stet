@@ -50,11 +50,13 @@ pub fn estimate(days: [Day]) -> Estimate? {
   // The player is never told that there may be fewer birds than they've banded.
   claim if result is some(found) { banded_count(days) <= found.low <= found.best <= found.high }
 
-  recaptures = recapture_count(days)
+  schnabel(pairings(days), recapture_count(days), banded_count(days))
+}
+
+// The ratio of `pairs` to `recaptures`, and its range, neither of which goes below `banded`.
+pub fn schnabel(pairs: Int, recaptures: Int, banded: Int) -> Estimate? {
   if recaptures == 0 { return none }
 
-  banded = banded_count(days)
-  pairs = pairings(days)
   best = max(banded, (2 * pairs + recaptures) / (2 * recaptures))
   (fewest, most) = likely_recaptures(recaptures)
   Estimate {

@@ -1,0 +1,55 @@
+import ./catches { Plan }
+import ./samples { game_of, watched_week }
+import ./town { TownNumber }
+
+test "each day's sightings are set against the bands of that morning" {
+  days = game_of(7, watched_week).days
+  expect estimate(days[..1]) is none and not went_out(days[..1])
+  expect pairings(days[..2]) == 51 * 59 and banded_sightings(days[..2]) == 7
+  expect estimate(days[..2]) == Estimate { low: 208, best: 430, high: 888 }
+  expect estimate(days[..3]) == Estimate { low: 275, best: 447, high: 726 }
+  expect estimate(days) == Estimate { low: 247, best: 375, high: 567 }
+}
+
+test "there's no number until a banded bird has been seen" {
+  tuesday = Plan { squares: [:hall, :statue], band: :blue, watched: [:observatory] }
+  days = game_of(7, [watched_week[0], tuesday]).days
+  expect watches(days) == [Watch { day: 1, square: :observatory, seen: 20, banded: 0 }]
+  expect went_out(days) and estimate(days) is none
+}
+
+test "birds that are banded after the last watch raise the range, but not the ratio" {
+  days = game_of(7, [
+    watched_week[0],
+    Plan { squares: [:bakery, :park, :school], band: :blue, watched: [:hall] },
+    Plan { squares: [:mill, :station, :cinema, :lighthouse], band: :red },
+  ]).days
+  expect estimate(days[..2]) == Estimate { low: 92, best: 176, high: 334 }
+  expect estimate(days) == Estimate { low: 116, best: 176, high: 334 }
+}
+
+// The ticket's words, worked out from the town's own birds and not from the days' records of bands.
+test "the figure and the watches agree with a plain model" (number: TownNumber, plans: List<Plan>) {
+  var game = game_of(number, []), pairs = 0.0, hits = 0.0, rows = List<Watch>()
+  for day, plan in plans[..min(plans.size, 6)] {
+    has_band = game.town.birds.map(bird => not bird.bands.is_empty())
+    game.run_day(plan)
+    for square in plan.watched.sorted_by(square => (square.row(), square.column())) {
+      seen = game.days[day].sightings.filter(sighting => sighting.square == square)
+      banded = seen.count(sighting => has_band[sighting.bird])
+      rows.push(Watch { day, square, seen: seen.size, banded })
+      pairs += F64(seen.size * has_band.count(it => it))
+      hits += F64(banded)
+    }
+  }
+
+  expect watches(game.days) == rows
+  expect (estimate(game.days) is none) == (hits == 0.0)
+  found = estimate(game.days) else return
+  by_now = F64(game.town.birds.count(bird => not bird.bands.is_empty()))
+  spread = 1.96 * (hits + 0.96).sqrt()
+  expect [found.low, found.best, found.high].map(figure => F64(figure))
+    == [hits + 1.92 + spread, hits, hits + 1.92 - spread].map(
+      by => max(by_now, (pairs / by).round())
+    )
+}
