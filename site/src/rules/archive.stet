@@ -14,11 +14,35 @@ pub type Archive {
   pub readonly latest: TownNumber? = none,
   diaries: Map<TownNumber, Diary> = Map(),
 }
+  // No count uses more than six spotters, whichever tabs its days came from.
+  claim every _, diary in @diaries { diary.plans.sum(plan => plan.watched.size) <= 6 }
+
+  // No spotter goes out before some bird has a band.
+  claim every number, diary in @diaries { bands_came_first(number, diary.plans) }
+
   // No method, even one that's added later, loses or rewrites a saved day, and a count that has
   // been reported on is closed for good.
   claim every method {
     every number: TownNumber { carries_on((old self).diary(number), @diary(number)) }
   }
+
+// This runs on each town of a save that's read, so it plays no more days than it has to.
+fn bands_came_first(number: TownNumber, plans: [Plan]) -> Bool {
+  first_watch = plans.find_where(plan => not plan.watched.is_empty()) else return true
+  catches_a_bird(number, plans[..first_watch])
+}
+
+fn catches_a_bird(number: TownNumber, plans: [Plan]) -> Bool {
+  claim if history.played(number, plans) is some(played) { result == played.has_bands() }
+
+  var game = Census(number)
+  for plan in plans {
+    game.run_day(plan)
+    if game.has_bands() { return true }
+  }
+
+  false
+}
 
 spec fn carries_on(earlier: Diary, later: Diary) -> Bool {
   if earlier.report is not none { return identical(later, earlier) }
@@ -45,6 +69,9 @@ pub fn Archive.replay(self, number: TownNumber) -> Census {
   claim result.town.number == number and result.report == saved.report
   claim result.days.size == min(saved.plans.size, 6)
   claim every i, day in result.days { day.plan == saved.plans[i] }
+
+  // So the game on show never has more than six spotters either.
+  claim result.days.sum(day => day.plan.watched.size) <= 6
 
   // Its catches and birds are those that the player saw when they made those plans.
   claim history.played(number, saved.plans) is some(played)
@@ -75,13 +102,15 @@ pub proof fn replay_keeps_the_past(earlier: Archive, later: Archive, number: Tow
   history.later_plans_keep_the_past(number, after, before.size)
 }
 
-// Does nothing unless `day` is the town's next, which it won't be if another tab has played it.
+// Does nothing unless `day` is the town's next, which it won't be if another tab has played it,
+// and the saved count has the spotters to send.
 pub fn Archive.add_plan(edit self, number: TownNumber, day: Int, plan: Plan) {
   claim never panics
 
   spec before = (old self).diary(number)
+  spec has_spotters = (old self).replay(number).can_send(plan.watched.size)
   claim @diary(number).plans
-    == if before.report is none and day == before.plans.size and day < 6 {
+    == if before.report is none and day == before.plans.size and day < 6 and has_spotters {
       before.plans + [plan]
     } else {
       before.plans
@@ -91,6 +120,7 @@ pub fn Archive.add_plan(edit self, number: TownNumber, day: Int, plan: Plan) {
   claim every other: TownNumber { other == number or @diary(other) == (old self).diary(other) }
 
   @latest = number
+  if not plan.watched.is_empty() and not @replay(number).can_send(plan.watched.size) { return }
   edit diary = @diaries.get_or_insert(number, Diary {})
   if diary.report is none and diary.plans.size == day and day < week_length {
     diary.plans.push(plan)

@@ -1,3 +1,5 @@
+import ./samples { watched_week }
+
 const market = Plan { squares: [:market], band: :red }
 
 test "a day that two tabs both play is only played once" {
@@ -19,7 +21,8 @@ test "a plan or a report from a tab that's behind leaves the filed report alone"
 
 test "a game that's saved and read back has the same catches" (plans: List<Plan>, report: Report) {
   var saved = Archive(), game = Census(7)
-  for day, plan in plans {
+  for day, drawn in plans {
+    plan = if game.can_send(drawn.watched.size) { drawn } else { Plan { ..drawn, watched: [] } }
     saved.add_plan(7, day, plan)
     game.run_day(plan)
   }
@@ -121,4 +124,58 @@ test "the last town without a count is always picked, and after that any is" {
 
   saved.add_plan(12, 0, market)
   expect saved.new_town(on_show: 7, start: 500) == 500
+}
+
+fn saved_days(number: TownNumber, plans: [Plan]) -> Archive {
+  var saved = Archive()
+  for day, plan in plans { saved.add_plan(number, day, plan) }
+  saved
+}
+
+const market_and_mill = Plan { ..market, watched: [:mill] }
+
+test "a day with a seventh spotter isn't saved, but its traps alone are" {
+  var saved = saved_days(7, watched_week)
+  saved.add_plan(7, 4, market_and_mill)
+  expect saved.replay(7).days.size == 4 and saved.replay(7).spotters_left() == 0
+  saved.add_plan(7, 4, market)
+  expect saved.replay(7).days.size == 5
+}
+
+// In town 9, this catches nothing on Monday.
+const roxy = Plan { squares: [:cinema], band: :red }
+
+test "a day with a spotter isn't saved until some bird has a band" {
+  expect saved_days(7, [market_and_mill]).replay(7).days.is_empty()
+  expect saved_days(9, [roxy, market_and_mill]).replay(9).days.size == 1
+  late = saved_days(9, [roxy, Plan { squares: [:hall], band: :red }, market_and_mill])
+  expect json.decode<Archive>(json.encode(late)).replay(9).days.size == 3
+}
+
+test "a day without spotters is saved as it always was" {
+  expect json.encode(saved_days(7, [market, market_and_mill]))
+    == `{"latest":7,"diaries":[[7,{"plans":[{"squares":["market"],"band":"red"},`
+      + `{"squares":["market"],"band":"red","watched":["mill"]}]}]]}`
+}
+
+fn day_of(traps: [Str], watched: [Str]) -> Text {
+  json.fill(`{"squares":?,"band":"red","watched":?}`, traps, watched)
+}
+
+fn can_be_read(number: Int, days: [Text]) -> Bool {
+  diary = `{"plans":[` + days.join(",") + "]}"
+  json.try_decode<Archive>(`{"diaries":` + "[[{number},{diary}]]}") is not none
+}
+
+test "a save that breaks a limit on spotters can't be read" {
+  (monday, three) = (day_of(["cinema"], []), day_of(["hall"], ["mill", "park", "market"]))
+  expect can_be_read(7, [monday, three, three])
+  expect not can_be_read(7, [monday, three, three, day_of(["hall"], ["mill"])])
+  expect not can_be_read(7, [monday, day_of(["hall", "statue"], ["mill", "park", "market"])])
+  expect not can_be_read(7, [monday, day_of(["hall"], ["hall"])])
+  expect not can_be_read(7, [monday, day_of(["hall"], ["mill", "mill"])])
+  expect not can_be_read(7, [monday, day_of([], ["mill"])])
+
+  // In these, no bird has a band yet.
+  expect not can_be_read(7, [three]) and not can_be_read(9, [monday, three])
 }

@@ -5,6 +5,9 @@ import ./squares { Square }
 
 pub const trap_count = 4
 
+// This is for a whole week.
+pub const spotter_count = 6
+
 // `squares` have traps, and `watched` have spotters, each of which takes a trap's place.
 pub data Plan { squares: List<Square>, band: Band, watched: List<Square> = [] }
   where 1 <= squares.size <= trap_count - watched.size

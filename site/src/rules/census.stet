@@ -1,6 +1,6 @@
 // A whole game: up to six days of trapping, and then one report.
 import ./birds { Band }
-import ./catches { Day, Plan }
+import ./catches { Day, Plan, spotter_count }
 import ./history
 import ./scoring { Report }
 import ./squares { Square }
@@ -49,6 +49,20 @@ pub fn Census.new(number: TownNumber) -> Census {
 }
 
 pub fn Census.can_trap(self) -> Bool { @report is none and @days.size < week_length }
+
+pub fn Census.has_bands(self) -> Bool { @days.any(day => not day.captures.is_empty()) }
+
+pub fn Census.spotters_left(self) -> Int { spotter_count - @days.sum(day => day.plan.watched.size) }
+
+// Whether this many spotters may go out on the next day.
+pub fn Census.can_send(self, count: Size) -> Bool {
+  claim result
+    == (count == 0
+      or (@town.birds.any(bird => bird.bands.size > 0)
+        and @days.sum(day => day.plan.watched.size) + count <= 6))
+
+  count == 0 or (@has_bands() and count <= @spotters_left())
+}
 
 // Does nothing once the week is over or the report is in.
 pub fn Census.run_day(edit self, plan: Plan) {
