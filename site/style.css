@@ -9,6 +9,7 @@
   --rule: #dccfb2;
   --seal: #b23f2c;
   --gold: #ffd15c;
+  --mint: #a5e6cf;
   --font-heading: "Iowan Old Style", "Palatino Linotype", Palatino, Georgia, "Liberation Serif", serif;
 }
 

@@ -1,3 +1,5 @@
+.tools { display: flex; flex-wrap: wrap; align-items: center; gap: 0.3rem 0.6rem }
+
 .bands { display: grid; grid-template-columns: repeat(5, minmax(0, 3.1rem)) 2.3rem; gap: 0; margin: 0; padding: 0 0 0.3rem; border: 0 }
 .bands legend { margin-bottom: 0.6rem; padding: 0; font-size: inherit; font-weight: 400 }
 

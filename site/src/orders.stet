@@ -3,7 +3,7 @@ import ./hearsay { Hearsay }
 import ./report_form { ReportForm }
 import ./rules/birds { Band }
 import ./rules/catches { Day, trap_count }
-import ./session
+import ./session { Tool }
 import ./timeline
 import ./verdict { Verdict }
 import ./words { weekdays }
@@ -33,6 +33,7 @@ table advice(day: Int) -> Str {
 view Morning(day: Int) {
   <h2>"{weekdays[day]} morning"</h2>
   <p>{advice(day)}</p>
+  <Tools/>
   <fieldset class="bands">
     <legend>"Today's band: " <b>{session.band.title}</b></legend>
     for band in Band.all {
@@ -51,9 +52,35 @@ view Morning(day: Int) {
       "Spring the traps"
     </button>
     <span class="muted" id="traps-set" role="status">
-      "{session.baited.size} of {trap_count} set"
+      "{session.baited.size + session.watched.size} of {trap_count} set"
+      if session.baited.is_empty() and not session.watched.is_empty() {
+        ", but a day needs at least one trap"
+      }
     </span>
   </footer>
+}
+
+view Tools() {
+  live left = session.game.spotters_left()
+
+  if not session.game.has_bands() {
+    <p class="hint" id="spotters-left">"Spotters can go out once some bird has a band."</p>
+    return
+  }
+
+  <div class="tools">
+    <div class="segmented" role="group" aria-label="What to put in a square">
+      for tool in Tool.all {
+        <button aria-pressed={session.tool == tool} on.click={session.choose_tool(tool)}>
+          {tool.title}
+        </button>
+      }
+    </div>
+    <span class="muted" id="spotters-left" role="status">
+      if @left == 0 { "No spotters left" } else { "{@left.with_noun("spotter", "spotters")} left" }
+      if not session.watched.is_empty() { ", {session.watched.size} posted" }
+    </span>
+  </div>
 }
 
 view Evening(day: Int, on.report) {

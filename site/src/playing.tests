@@ -27,8 +27,16 @@ pub fn open_town() -> BrowserTab {
 
 // Opens any town on the evening of a later day, from a save that has the week's first days.
 pub fn resume(number: TownNumber, days: Int, area: TabStorageArea = :unsent) -> BrowserTab {
+  resume_after(number, week[..days], area: area)
+}
+
+pub fn resume_after(
+  number: TownNumber,
+  plans: [Plan],
+  area: TabStorageArea = :unsent,
+) -> BrowserTab {
   var saved = Archive()
-  for day, plan in week[..days] { saved.add_plan(number, day, plan) }
+  for day, plan in plans { saved.add_plan(number, day, plan) }
   tab = open_tab("/?town={number}")
   tab.store(area, "pigeon-count", json.encode(saved))
   tab.reload()
@@ -36,9 +44,15 @@ pub fn resume(number: TownNumber, days: Int, area: TabStorageArea = :unsent) -> 
   tab
 }
 
-pub fn spring(tab: BrowserTab, plan: Plan) {
+pub fn lay_out(tab: BrowserTab, plan: Plan) {
   for square in plan.squares { tab.click(square.title) }
+  if not plan.watched.is_empty() { tab.click("Spotter") }
+  for square in plan.watched { tab.click(square.title) }
   tab.click("{plan.band.title} band")
+}
+
+pub fn spring(tab: BrowserTab, plan: Plan) {
+  lay_out(tab, plan)
   tab.click("Spring the traps")
 }
 

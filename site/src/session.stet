@@ -15,8 +15,24 @@ import ./rules/town { TownNumber }
 // Days count from 0, which is Monday.
 pub type Scene = morning(day: Int) | evening(day: Int) | parade
 
-// One morning's choices. They lapse if the town or the day changes, by whatever means.
-data Draft { number: TownNumber, day: Int, baited: List<Square> = [], band: Band? = none }
+// What choosing a square puts there.
+pub table Tool | title: Str {
+  trap         | "Trap"
+  spotter      | "Spotter"
+}
+
+pub type Refusal = no_square_left | no_spotter_left
+
+// One morning's choices. They lapse if the town or the day changes, by whatever means, or if the
+// count no longer has those spotters to send.
+data Draft {
+  number: TownNumber,
+  day: Int,
+  baited: List<Square> = [],
+  watched: List<Square> = [],
+  band: Band? = none,
+  tool: Tool = :trap,
+}
 
 // Earlier versions saved in the local area. What they left there is carried over by the next save.
 live older = storage.slot("pigeon-count", Archive())
@@ -31,11 +47,16 @@ pub live scores = @saved.value.scores()
 pub live rumors = gossip.heard(@game.town.character, @game.days.size)
 
 live draft: Draft? = match @last_draft {
-  some(last) if last.number == @number and last.day == @game.days.size => last
+  some(last)
+    if last.number == @number
+      and last.day == @game.days.size
+      and @game.can_send(last.watched.size) => last
   else => none
 }
 
 pub live baited: List<Square> = @draft?.baited else []
+pub live watched: List<Square> = @draft?.watched else []
+pub live tool: Tool = if @game.has_bands() { @draft?.tool else :trap } else { :trap }
 pub live band = @draft?.band else unused_band()
 
 // Last evening's catch stays on show until the player starts on the next day.
@@ -82,26 +103,31 @@ pub fn wake() {
   if @game.can_trap() { @last_draft = todays_draft() }
 }
 
-// Returns false if the square needs a trap and there's none left.
-pub fn toggle_bait(square: Square) -> Bool {
+// Picks up what's in the square, and puts the chosen tool there, unless that's what was picked up.
+// A refusal changes nothing.
+pub fn toggle(square: Square) -> Refusal? {
   var changed = todays_draft()
-  if changed.baited.has(square) {
-    changed.baited.retain(other => other != square)
-  } else {
-    if changed.baited.size == trap_count { return false }
-    changed.baited.push(square)
+  changed.baited.retain(other => other != square)
+  changed.watched.retain(other => other != square)
+  match @tool {
+    :trap => if not @baited.has(square) { changed.baited.push(square) }
+    :spotter => if not @watched.has(square) { changed.watched.push(square) }
   }
 
+  if not @game.can_send(changed.watched.size) { return :no_spotter_left }
+  if changed.baited.size + changed.watched.size > trap_count { return :no_square_left }
   @last_draft = changed
-  true
+  none
 }
+
+pub fn choose_tool(choice: Tool) { @last_draft = Draft { ..todays_draft(), tool: choice } }
 
 pub fn choose_band(choice: Band) { @last_draft = Draft { ..todays_draft(), band: choice } }
 
 pub fn spring_traps() {
   ready = todays_draft()
   if ready.baited.is_empty() { return }
-  plan = Plan { squares: ready.baited, band: @band }
+  plan = Plan { squares: ready.baited, band: @band, watched: ready.watched }
   @saved.change(it => it.add_plan(ready.number, ready.day, plan))
 }
 

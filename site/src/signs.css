@@ -27,6 +27,7 @@
 }
 
 [aria-pressed="true"] .sign, .tally { border-color: var(--ink); background: var(--gold); color: var(--ink) }
+.square .sign.watched { background: var(--mint) }
 
 /* The notes end above the sign, which stops shrinking with the picture. If need be they grow upward. */
 .notes { position: absolute; inset: auto 0 max(14%, 2% + 19px); min-height: 34%; display: grid; place-content: center; color: #54482f; text-align: left; line-height: 1.3 }

@@ -1,27 +1,17 @@
 // The buttons and street signs that lie over the picture of the town.
 import widgets/toasts
-import ./rules/catches { trap_count }
+import ./rules/catches { spotter_count, trap_count }
 import ./rules/squares { Square }
-import ./session
+import ./session { Refusal }
 import ./swatch { Swatch }
 import ./words
 
 pub view Signs() {
-  live spare = trap_count - session.baited.size
-
-  if session.scene is :morning(_) {
-    <p class="prompt">
-      if @spare == 0 {
-        "All set. Now spring the traps."
-      } else {
-        "Pick a square to bait: {@spare.with_noun("trap", "traps")} left"
-      }
-    </p>
-  }
+  if session.scene is :morning(_) { <p class="prompt">{prompt()}</p> }
   <div class="squares" role="group" aria-label="The town's squares">
     for square in Square.all {
       match session.scene {
-        :morning(_) => <BaitButton square={square}/>
+        :morning(_) => <SquareButton square={square}/>
         :evening(day) => <CatchSign square={square} day={day}/>
         :parade => {}
       }
@@ -29,24 +19,59 @@ pub view Signs() {
   </div>
 }
 
-fn toggle(square: Square) {
-  if not session.toggle_bait(square) {
-    toasts.show("The budget covers only {trap_count} traps. Pick one up first.", duration: 3s)
+fn prompt() -> Text {
+  spare = trap_count - session.baited.size - session.watched.size
+  if spare == 0 {
+    return if session.baited.is_empty() {
+      "Swap a spotter for a trap."
+    } else {
+      "All set. Now spring the traps."
+    }
+  }
+
+  if session.tool == :trap {
+    return "Pick a square to bait: {spare.with_noun("trap", "traps")} left"
+  }
+
+  if session.game.can_send(session.watched.size + 1) {
+    "Pick a square to watch"
+  } else {
+    "No more spotters this week"
   }
 }
 
-view BaitButton(square: Square) {
-  live is_baited = session.baited.has(square)
+fn toggle(square: Square) {
+  if session.toggle(square) is some(refusal) { toasts.show(reason(refusal), duration: 3s) }
+}
+
+fn reason(refusal: Refusal) -> Text {
+  match refusal {
+    :no_spotter_left =>
+      "The council pays for only {spotter_count} spotters a week. Set a trap instead."
+    :no_square_left if session.tool == :trap and session.watched.is_empty() =>
+      "The budget covers only {trap_count} traps. Pick one up first."
+    :no_square_left => "Traps and spotters can cover only {trap_count} squares. Pick one up first."
+  }
+}
+
+view SquareButton(square: Square) {
+  live is_watched = session.watched.has(square)
+  live is_taken = @is_watched or session.baited.has(square)
 
   <button
     class="square plain"
     id="square-{square.name}"
     aria-label={square.title}
     aria-describedby="notes-{square.name}"
-    aria-pressed={@is_baited}
+    aria-pressed={@is_taken}
     on.click={toggle(square)}
   >
-    <span class="notes" id="notes-{square.name}" class.sr-only={@is_baited}>
+    <span class="notes" id="notes-{square.name}" class.sr-only={@is_taken}>
+      if @is_taken {
+        <span>
+          if @is_watched { "Has a spotter" } else { "Has a trap" }
+        </span>
+      }
       for i, day in session.game.days key i {
         if not day.plan.squares.has(square) { continue }
         <span class="visit">
@@ -56,7 +81,7 @@ view BaitButton(square: Square) {
       }
       if session.game.busy_squares.has(square) { <span class="sr-only">"Busy yesterday"</span> }
     </span>
-    <span class="sign">{square.title}</span>
+    <span class="sign" class.watched={@is_watched}>{square.title}</span>
   </button>
 }
 

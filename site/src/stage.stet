@@ -35,6 +35,7 @@ fn paint_scene(pen: Pen) {
   match session.scene {
     :morning(_) => {
       trapping.paint_set_traps(pen, @shape, session.baited, session.band)
+      trapping.paint_posted_spotters(pen, @shape, session.watched)
       trapping.paint_morning_birds(pen, @shape, game.busy_squares, game.days, timeline.seconds)
     }
     :evening(day) => trapping.paint_evening(pen, @shape, game.days[day], timeline.seconds)
@@ -79,6 +80,7 @@ pub view Stage() {
       session.number,
       session.scene,
       session.baited,
+      session.watched,
       session.band,
       session.sorting
 

@@ -8,6 +8,7 @@ import ./crowd
 import ./figure { progress }
 import ./geometry { Shape, jitter }
 import ./pigeon
+import ./spotter
 
 pub fn paint_set_traps(pen: Pen, shape: Shape, baited: [Square], band: Band) {
   for square in baited {
@@ -22,7 +23,17 @@ pub fn paint_set_traps(pen: Pen, shape: Shape, baited: [Square], band: Band) {
   }
 }
 
-pub fn paint_morning_birds(pen: Pen, shape: Shape, busy_squares: [Square], days: [Day], seconds: F64) {
+pub fn paint_posted_spotters(pen: Pen, shape: Shape, watched: [Square]) {
+  for square in watched { spotter.paint(pen, shape.doorstep(square).moved(0, 80)) }
+}
+
+pub fn paint_morning_birds(
+  pen: Pen,
+  shape: Shape,
+  busy_squares: [Square],
+  days: [Day],
+  seconds: F64,
+) {
   for square in busy_squares {
     for bird in crowd.circling(square, shape, seconds) { pigeon.paint(pen, bird) }
   }

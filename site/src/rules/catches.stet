@@ -11,7 +11,9 @@ pub const spotter_count = 6
 // `squares` have traps, and `watched` have spotters, each of which takes a trap's place.
 pub data Plan { squares: List<Square>, band: Band, watched: List<Square> = [] }
   where 1 <= squares.size <= trap_count - watched.size
-    and watched.all(square => not squares.has(square) and watched.count(other => other == square) == 1)
+    and watched.all(
+      square => not squares.has(square) and watched.count(other => other == square) == 1
+    )
 
 // A day without spotters takes no more room in a save than it used to.
 pub Plan is Json { omits_defaults = true }
