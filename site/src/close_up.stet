@@ -63,7 +63,14 @@ view Card(shape: Shape, bird: Figure) {
   >
     <div class="close-up">
       <Portrait plumage={bird.plumage} bands={bird.bands}/>
-      <b>{words.bird_name(bird.id)}</b>
+      // Until the parade, only a band tells one bird from another.
+      <b>
+        if bird.bands.is_empty() and not timeline.is_counted {
+          "No name"
+        } else {
+          {words.bird_name(bird.id)}
+        }
+      </b>
       <span>
         if bird.bands.is_empty() {
           "Never caught"

@@ -2,7 +2,10 @@ import test_tabs { BrowserTab, css, wait }
 import ./art/crowd
 import ./art/formation { Formation }
 import ./art/geometry { Shape }
-import ./playing { file, play, resume, text_of }
+import ./playing { file, play, resume, resume_after, text_of }
+import ./rules/catches { Plan }
+import ./rules/samples { game_of, watched_week }
+import ./rules/squares { Square }
 
 with test_tabs
 
@@ -110,4 +113,26 @@ test "the arrow keys reach every bird on show, in the cages and in the parade" {
 
   expect seen.size == if is_parade { 120 } else { 19 }
   expect seen.sorted() == expected.sorted()
+}
+
+test "a bird that's seen shows the bands that it had, and has a name only if it has one" {
+  set_time_limit(120s)
+  (square, seen, banded) = each((Square.observatory, 20, 0), (Square.market, 18, 6))
+  plans = [watched_week[0], Plan { squares: [:hall, :statue], band: :blue, watched: [square] }]
+  tab = resume_after(7, plans)
+  wait(3s)
+  expect text_of(tab, "#catch-{square.name}") == "{square.title}: {seen} seen, {banded} banded"
+
+  // The traps caught 36, and each of those has a blue band.
+  var cards = List<Text>()
+  tab.press_in("New town", "tab")
+  for _ in 0..36 + seen {
+    tab.press("right")
+    cards.push(text_of(tab, ".close-up"))
+  }
+
+  known = game_of(7, plans).days[1].sightings.filter(sighting => sighting.is_banded())
+  expect cards.filter(card => not card.ends_with("blue"))
+    == List<Text>.filled(seen - banded, "No name Never caught")
+      + known.map(sighting => "{words.bird_name(sighting.bird)} red")
 }

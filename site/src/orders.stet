@@ -3,6 +3,7 @@ import ./hearsay { Hearsay }
 import ./report_form { ReportForm }
 import ./rules/birds { Band }
 import ./rules/catches { Day, trap_count }
+import ./rules/spotters
 import ./session { Tool }
 import ./timeline
 import ./verdict { Verdict }
@@ -89,6 +90,9 @@ view Evening(day: Int, on.report) {
   <h2>"{weekdays[day]} evening"</h2>
   <p id="summary" role="status">{summary(today)}</p>
   if not today.captures.is_empty() { <Beads day={today}/> }
+  if not today.plan.watched.is_empty() {
+    <p id="watch-summary" role="status">{watch_summary(today)}</p>
+  }
   for rumor in session.rumors {
     if rumor.day == day { <Hearsay rumor={rumor}/> }
   }
@@ -127,6 +131,16 @@ fn summary(day: Day) -> Text {
   again = day.captures.count(capture => capture.is_recapture())
   known = if again == 0 { "none" } else { "{again} ({words.percent(again, caught)})" }
   "You caught {caught.with_noun("pigeon", "pigeons")}, and {known} had been caught before. Each leaves with a new {day.plan.band.name} band."
+}
+
+fn watch_summary(day: Day) -> Text {
+  who = if day.plan.watched.size == 1 { "Your spotter" } else { "Your spotters" }
+  seen = day.sightings.size
+  if seen == 0 { return "{who} saw no pigeons." }
+
+  banded = spotters.banded_among(day.sightings)
+  known = if banded == 0 { "none" } else { "{banded} ({words.percent(banded, seen)})" }
+  "{who} saw {seen.with_noun("pigeon", "pigeons")}, and {known} had a band."
 }
 
 view RollCall() {

@@ -1,6 +1,8 @@
 // The figures here were worked out separately, from the ids of the birds in each of town 7's traps.
 import test_tabs { css, role }
-import ./playing { open_town, play, text_of }
+import ./playing { open_town, play, resume_after, text_of }
+import ./rules/catches { Plan }
+import ./rules/samples { watched_week }
 
 with test_tabs
 
@@ -53,4 +55,30 @@ test "the evening has a bead for each bird, in the colors that it arrived wearin
   tab = play(3)
   expect tab.count(css(".bead")) == 43 and tab.count(css(".bead:has(span)")) == 10
   expect tab.count(css(".bead [style*='rgb(31, 116, 232)']")) == 4
+}
+
+test "the evening gives what the spotters saw, and later mornings recall it among the catches" {
+  tab = resume_after(7, watched_week[..2])
+  expect text_of(tab, "#summary").starts_with("You caught 36 pigeons, and 13 (36%) had been")
+  expect text_of(tab, "#watch-summary") == "Your spotters saw 59 pigeons, and 7 (12%) had a band."
+  expect text_of(tab, ".tally.watched")
+    == "Bandstand: 41 seen, 1 banded | Market: 18 seen, 6 banded"
+  expect tab.count(css(".tally")) == 4 and tab.count(css(".bead")) == 36
+
+  tab.click("On to Wednesday")
+  playing.spring(tab, Plan { squares: [:market], band: :pink })
+  expect tab.count(css("#watch-summary")) == 0
+  tab.click("On to Thursday")
+  notes = tab.texts(css("#notes-market .visit"))
+  expect notes[..2] == ["Mon: 9 caught, 0 again", "Tue: 18 seen, 6 banded"]
+  expect notes.size == 3 and notes[2].starts_with("Wed: ")
+}
+
+test "a spotter who sees no bird says so, and is spent" {
+  hall = Plan { squares: [:hall], band: :red }
+  tab = resume_after(96, [hall, Plan { ..hall, watched: [:mill] }])
+  expect text_of(tab, "#watch-summary") == "Your spotter saw no pigeons."
+  expect text_of(tab, "#catch-mill") == "Mill Lane: 0 seen, 0 banded"
+  tab.click("On to Wednesday")
+  expect text_of(tab, "#spotters-left") == "5 spotters left"
 }

@@ -71,7 +71,7 @@ test "a spotter can't go out without a trap" {
 }
 
 test "a square has a trap or a spotter, and one that's picked up or reloaded away isn't spent" {
-  coat = "#1c7a63"
+  coat = "#a5e6cf"
   tab = morning_after(1)
   wait(2s)  // Monday's catch flies off.
   tab.click("Town Hall")

@@ -32,6 +32,7 @@
 /* The notes end above the sign, which stops shrinking with the picture. If need be they grow upward. */
 .notes { position: absolute; inset: auto 0 max(14%, 2% + 19px); min-height: 34%; display: grid; place-content: center; color: #54482f; text-align: left; line-height: 1.3 }
 .notes:has(.visit:nth-child(4)) { font-size: calc(13 * var(--unit)); line-height: 1.05 }
+.visit :global(svg) { display: inline-block; width: 0.85em; height: 0.85em; vertical-align: -0.08em }
 
 @media (hover: hover) {
   button.square:hover { background: rgb(255 250 240 / 0.25) }

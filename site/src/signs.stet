@@ -1,6 +1,7 @@
 // The buttons and street signs that lie over the picture of the town.
+import icons { Icon }
 import widgets/toasts
-import ./rules/catches { spotter_count, trap_count }
+import ./rules/catches { Day, spotter_count, trap_count }
 import ./rules/squares { Square }
 import ./session { Refusal }
 import ./swatch { Swatch }
@@ -54,6 +55,12 @@ fn reason(refusal: Refusal) -> Text {
   }
 }
 
+// What a day found in a square, if it had a trap or a spotter there.
+fn tally(day: Day, square: Square) -> Text? {
+  if day.plan.squares.has(square) { return words.short_tally(day.captures_in(square)) }
+  if day.plan.watched.has(square) { words.watch_tally(day.sightings_in(square)) } else { none }
+}
+
 view SquareButton(square: Square) {
   live is_watched = session.watched.has(square)
   live is_taken = @is_watched or session.baited.has(square)
@@ -73,10 +80,14 @@ view SquareButton(square: Square) {
         </span>
       }
       for i, day in session.game.days key i {
-        if not day.plan.squares.has(square) { continue }
+        found = tally(day, square) else continue
         <span class="visit">
-          <Swatch band={day.plan.band}/>
-          " {words.weekdays[i].first_bytes(3)}: {words.short_tally(day.captures_in(square))}"
+          if day.plan.watched.has(square) {
+            <Icon name={icons.binoculars}/>
+          } else {
+            <Swatch band={day.plan.band}/>
+          }
+          " {words.weekdays[i].first_bytes(3)}: {found}"
         </span>
       }
       if session.game.busy_squares.has(square) { <span class="sr-only">"Busy yesterday"</span> }
@@ -89,10 +100,10 @@ view CatchSign(square: Square, day: Int) {
   today = session.game.days.get(day) else return
 
   <div class="square" id="catch-{square.name}">
-    if today.plan.squares.has(square) {
-      <span class="sign tally">
+    if tally(today, square) is some(found) {
+      <span class="sign tally" class.watched={today.plan.watched.has(square)}>
         <span class="sr-only">"{square.title}: "</span>
-        {words.short_tally(today.captures_in(square))}
+        {found}
       </span>
     }
   </div>

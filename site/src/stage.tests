@@ -1,7 +1,8 @@
 import test_tabs { BrowserTab, css, wait }
 import ./art/crowd
 import ./art/geometry { Shape }
-import ./playing { color_at, file, open_town, play, resume, text_of }
+import ./playing { color_at, file, open_town, play, resume, resume_after, text_of }
+import ./rules/samples { watched_week }
 import ./rules/squares { Square }
 
 with test_tabs
@@ -22,6 +23,15 @@ test "dusk falls on the squares that weren't baited, and cages on those that wer
   wait(3s)
   expect color_at(tab, 360, 340) == "clear" and color_at(tab, 120, 100) != "clear"
   expect color_at(tab, 277, 366) == "#1f74e8"
+}
+
+test "a watched square is lit, and has a spotter and no cage" {
+  tab = resume_after(7, watched_week[..2])
+  wait(3s)
+
+  // The Town Hall is baited, and the Market, which is 220 below it, is watched.
+  expect color_at(tab, 277, 366) == "#1f74e8" and color_at(tab, 267, 584) == "#a5e6cf"
+  expect color_at(tab, 360, 383) != "clear" and color_at(tab, 360, 603) == "clear"
 }
 
 // Where a number is, on a ruler that ends at 400.

@@ -1,5 +1,6 @@
 // Names and phrases that several parts of the page share.
-import ./rules/catches { Capture }
+import ./rules/catches { Capture, Sighting }
+import ./rules/spotters
 import ./rules/town { TownNumber }
 
 pub const weekdays: List<Text> = [
@@ -21,6 +22,10 @@ pub fn town_name(number: TownNumber) -> Text {
 
 pub fn short_tally(captures: [Capture]) -> Text {
   "{captures.size} caught, {captures.count(capture => capture.is_recapture())} again"
+}
+
+pub fn watch_tally(sightings: [Sighting]) -> Text {
+  "{sightings.size} seen, {spotters.banded_among(sightings)} banded"
 }
 
 pub fn percent(part: Int, whole: Int) -> Text {

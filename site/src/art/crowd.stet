@@ -1,5 +1,6 @@
 // Where the birds in the town are, at each moment of a morning or an evening.
-import ../rules/catches { Capture, Day }
+import ../rules/birds { Band, Plumage }
+import ../rules/catches { Day }
 import ../rules/squares { Square }
 import ./figure { Figure, flapping, idling, progress }
 import ./geometry { Point, Shape, jitter }
@@ -8,34 +9,40 @@ import ./geometry { Point, Shape, jitter }
 pub const drop_time = 1.7
 const banding_time = 2.3
 
-// The day's catch as it stands in the cages, with the birds that were caught before at the front.
-fn caged(day: Day, shape: Shape) -> List<Figure> {
-  day.plan.baited().flat_map(square => {
-    captures = day.captures_in(square).sorted_by(capture => capture.worn.size)
-    arrange(captures, shape.doorstep(square))
+// A bird as it came to a square.
+data Visitor { id: Int, plumage: Plumage, worn: List<Band> }
+
+// The birds that were caught or seen, square by square, with the banded ones at the front.
+fn gathered(day: Day, shape: Shape) -> List<Figure> {
+  Square.all.flat_map(square => {
+    caught =
+      day.captures_in(square).map(it => Visitor { id: it.bird, plumage: it.plumage, worn: it.worn })
+    seen = day.sightings_in(square)
+      .map(it => Visitor { id: it.bird, plumage: it.plumage, worn: it.worn })
+    arrange((caught + seen).sorted_by(visitor => visitor.worn.size), shape.doorstep(square))
   })
 }
 
 // Stands the birds in rows, and shrinks them if that's what it takes to fit one cage.
-fn arrange(captures: [Capture], doorstep: Point) -> List<Figure> {
-  if captures.is_empty() { return [] }
+fn arrange(visitors: [Visitor], doorstep: Point) -> List<Figure> {
+  if visitors.is_empty() { return [] }
 
-  rows = (F64(captures.size) / 3.2).sqrt().round().to_int_clamped(low: 1)
-  columns = captures.size.ceil_div(rows)
+  rows = (F64(visitors.size) / 3.2).sqrt().round().to_int_clamped(low: 1)
+  columns = visitors.size.ceil_div(rows)
   gap = min(42.0, 186.0 / F64(columns))
   row_gap = 66.0 / F64(rows)
-  List.filled_by(captures.size, i => {
-    capture = captures[i]
+  List.filled_by(visitors.size, i => {
+    visitor = visitors[i]
     row = i / columns
-    in_row = min(columns, captures.size - row * columns)
+    in_row = min(columns, visitors.size - row * columns)
     x = (F64(i % columns) - F64(in_row - 1) / 2.0) * gap
-    y = 83.0 - F64(rows - 1 - row) * row_gap - 3.0 * jitter(capture.bird, 7)
+    y = 83.0 - F64(rows - 1 - row) * row_gap - 3.0 * jitter(visitor.id, 7)
     Figure {
-      id: capture.bird,
+      id: visitor.id,
       place: doorstep.moved(x, y),
       size: min(1.2, gap / 31.0),
-      plumage: capture.plumage,
-      bands: capture.worn,
+      plumage: visitor.plumage,
+      bands: visitor.worn,
       faces_left: row % 2 == 1,
     }
   })
@@ -47,20 +54,20 @@ fn hideout(bird: Figure) -> Point {
 }
 
 pub fn arriving(day: Day, shape: Shape, seconds: F64) -> List<Figure> {
-  caged(day, shape).map(bird => {
+  gathered(day, shape).map(bird => {
     var landed = Figure { ..bird, pose: idling(bird.id, seconds) }
-    if seconds >= banding_time { landed.bands.push(day.plan.band) }
+    if seconds >= banding_time and day.has_caught(bird.id) { landed.bands.push(day.plan.band) }
     landed.arriving(hideout(bird), progress(seconds, 0.6 * jitter(bird.id, 9), 1), seconds)
   })
 }
 
 pub fn leaving(day: Day, shape: Shape, seconds: F64) -> List<Figure> {
   var flying = List<Figure>()
-  for bird in caged(day, shape) {
+  for bird in gathered(day, shape) {
     gone = progress(seconds, 0, 0.9 + 0.8 * jitter(bird.id, 9))
     if gone >= 1.0 { continue }
     backward = bird.arriving(hideout(bird), 1.0 - gone, seconds)
-    bands = bird.bands + [day.plan.band]
+    bands = if day.has_caught(bird.id) { bird.bands + [day.plan.band] } else { bird.bands }
     flying.push(Figure { ..backward, bands, faces_left: not backward.faces_left })
   }
 

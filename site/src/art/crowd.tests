@@ -37,7 +37,7 @@ test "birds fly off in the band that they were just given" {
   expect leaving(day, :wide, 0).map(bird => bird.bands) == [[:blue], [:red, :blue]]
 }
 
-test "the cages have the day's birds, once each, in the bands that they really wear" (
+test "the picture has the birds that were caught or seen, once each, in the bands that they really wear" (
   number: TownNumber,
   first: Plan,
   second: Plan,
@@ -46,9 +46,10 @@ test "the cages have the day's birds, once each, in the bands that they really w
   var town = Town(number)
   for plan in [first, second] {
     day = town.trap(plan)
-    caught = day.captures.map(capture => (Int(capture.bird), town.birds[capture.bird].bands))
+    met = day.captures.map(capture => capture.bird) + day.sightings.map(sighting => sighting.bird)
+    expected = met.sorted().map(id => (Int(id), town.birds[id].bands))
     for figures in [arriving(day, shape, banding_time), leaving(day, shape, 0)] {
-      expect figures.sorted_by(bird => bird.id).map(bird => (bird.id, bird.bands)) == caught
+      expect figures.sorted_by(bird => bird.id).map(bird => (bird.id, bird.bands)) == expected
     }
   }
 }

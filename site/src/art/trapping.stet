@@ -43,7 +43,7 @@ pub fn paint_morning_birds(
 }
 
 pub fn paint_evening(pen: Pen, shape: Shape, day: Day, seconds: F64) {
-  paint_dusk(pen, shape, day.plan.baited(), progress(seconds, 0, 1.5))
+  paint_dusk(pen, shape, day.plan.baited() + day.plan.watched, progress(seconds, 0, 1.5))
 
   // The cages go behind the birds, where their bars can't hide a band.
   fallen = progress(seconds, crowd.drop_time, 0.25)
@@ -57,14 +57,18 @@ pub fn paint_evening(pen: Pen, shape: Shape, day: Day, seconds: F64) {
     })
   }
 
+  // A spotter stands back, and leaves the paving to the birds.
+  for square in day.plan.watched { spotter.paint(pen, shape.doorstep(square).moved(-88, 12)) }
+
   for bird in crowd.arriving(day, shape, seconds) {
     is_known = day.captures.any(capture => capture.bird == bird.id and capture.is_recapture())
+      or day.sightings.any(sighting => sighting.bird == bird.id and sighting.is_banded())
     if is_known and bird.pose is :standing(_) { pigeon.paint_spot(pen, bird, brush.gold) }
     pigeon.paint(pen, bird)
   }
 }
 
-// Darkens all of the town but the squares that were baited.
+// Darkens all of the town but the squares that were baited or watched.
 fn paint_dusk(pen: Pen, shape: Shape, lit: [Square], depth: F64) {
   block(pen, "rgb(26 32 96 / {0.6 * depth})", 0, 0, shape.width, shape.height)
   for square in lit {
