@@ -1,9 +1,10 @@
-// The notebook's two tables.
+// The notebook's tables.
 import fields
 import extra/data_table
 import ./rules/birds { Band }
 import ./rules/catches { Day }
 import ./rules/clues { ColorShare }
+import ./rules/spotters { Watch }
 import ./rules/textbook
 import ./swatch { Swatch }
 import ./words
@@ -85,4 +86,34 @@ pub view ColorLedger(days: List<Day>) {
   <p class="hint">
     "If 40 birds wear a color and it's on 20% of later catches, there are about 200 birds. If the colors give different totals, the flocks may not be mixing. Using a color again restarts its share."
   </p>
+}
+
+data WatchRow { day: Text, square: Text, seen: Int, banded: Int }
+WatchRow is fields.Fields
+
+fn watch_row(watch: Watch) -> WatchRow {
+  WatchRow {
+    day: words.weekdays[watch.day],
+    square: watch.square.title,
+    seen: watch.seen,
+    banded: watch.banded,
+  }
+}
+
+pub view WatchLedger(days: List<Day>) {
+  live columns = [
+    data_table.column("day", "Day", sortable: false),
+    data_table.column("square", "Square", sortable: false),
+    figures("seen", "Seen"),
+    figures("banded", "Banded"),
+  ]
+  live rows = spotters.watches(days).map(watch_row)
+  live table = data_table.table(@rows, row => "{row.day} {row.square}", @columns)
+
+  <data_table.Table
+    table={@table}
+    label="Watches"
+    empty="No spotter has gone out yet."
+    cards={false}
+  />
 }

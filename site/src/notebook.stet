@@ -1,11 +1,12 @@
 // All that the player has learned so far.
 import widgets/tabs
 import ./hearsay { Hearsay }
-import ./ledgers { ColorLedger, DayLedger }
+import ./ledgers { ColorLedger, DayLedger, WatchLedger }
 import ./portrait { Portrait }
 import ./rules/catches { Day }
 import ./rules/clues
-import ./rules/textbook
+import ./rules/spotters
+import ./rules/textbook { Estimate }
 import ./session
 import ./words
 
@@ -16,6 +17,7 @@ table Topic | title: Str {
   colors    | "Colors"
   regulars  | "Regulars"
   gossip    | "Gossip"
+  spotters  | "Spotters"
 }
 
 pub view Notebook() {
@@ -26,6 +28,7 @@ pub view Notebook() {
     <Headline days={@days}/>
     <tabs.Tabs
       id="topics"
+      class="topics"
       aria-label="Notes"
       items={Topic.all}
       selected={@topic}
@@ -39,13 +42,14 @@ pub view Notebook() {
         :colors => <ColorLedger days={@days}/>
         :regulars => <Regulars days={@days}/>
         :gossip => for rumor in session.rumors { <Hearsay rumor={rumor}/> }
+        :spotters => <WatchLedger days={@days}/>
       }
     </tabs.Panel>
   </section>
 }
 
 view Headline(days: List<Day>) {
-  <dl class="figures">
+  <dl class="figures" class.paired={spotters.went_out(days)}>
     <div>
       <dt>"Birds banded"</dt>
       <dd id="banded">{textbook.banded_count(days)}</dd>
@@ -53,14 +57,29 @@ view Headline(days: List<Day>) {
     <div>
       <dt>"The textbook says"</dt>
       <dd id="estimate">
-        if textbook.estimate(days) is some(found) {
-          "{found.best} " <small>"or {found.low} to {found.high}"</small>
-        } else {
-          <small>"No number until a bird is caught again."</small>
-        }
+        <Guess estimate={textbook.estimate(days)} excuse="No number until a bird is caught again."/>
       </dd>
     </div>
+    if spotters.went_out(days) {
+      <div>
+        <dt>"The spotters say"</dt>
+        <dd id="spotters-estimate">
+          <Guess
+            estimate={spotters.estimate(days)}
+            excuse="No number until a banded bird is seen."
+          />
+        </dd>
+      </div>
+    }
   </dl>
+}
+
+view Guess(estimate: Estimate?, excuse: Str) {
+  if estimate is some(found) {
+    "{found.best} " <small>"or {found.low} to {found.high}"</small>
+  } else {
+    <small>{excuse}</small>
+  }
 }
 
 view Regulars(days: List<Day>) {

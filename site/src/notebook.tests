@@ -1,7 +1,8 @@
 // The figures here were worked out separately, from the ids of the birds in each of town 7's traps.
-import test_tabs
-import ./playing { play, spring, text_of }
+import test_tabs { css }
+import ./playing { play, resume_after, spring, text_of }
 import ./rules/catches { Plan }
+import ./rules/samples { wary_week, watched_week }
 
 with test_tabs
 
@@ -47,4 +48,67 @@ test "a color's share is never set beside birds that got it afterward" {
   spring(tab, Plan { ..playing.week[1], band: :red })
   tab.click("Colors")
   expect text_of(tab, "tbody tr") == "Red 100 – –"
+}
+
+const figures = "#banded, #estimate, #spotters-estimate"
+
+test "the spotters' figure stands beside the textbook's, which is the same without them" {
+  unwatched = resume_after(7, [watched_week[0], Plan { ..watched_week[1], watched: [] }])
+  expect text_of(unwatched, figures) == "74 | 141 or 83 to 242"
+  expect not unwatched.is_visible("The spotters say")
+  catch_alone = text_of(unwatched, "#summary, tbody tr")
+  unwatched.click("Spotters")
+  expect unwatched.is_visible("No spotter has gone out yet.")
+
+  tab = resume_after(7, watched_week[..2])
+  expect text_of(tab, figures) == "74 | 141 or 83 to 242 | 430 or 208 to 888"
+  expect tab.is_visible("The spotters say") and text_of(tab, "#summary, tbody tr") == catch_alone
+}
+
+test "the spotters' figure follows the week, and their tab lists each watch in reading order" {
+  tab = resume_after(7, watched_week[..2])
+  tab.click("On to Wednesday")
+  spring(tab, watched_week[2])
+  expect text_of(tab, "#spotters-estimate") == "447 or 275 to 726"
+  tab.click("On to Thursday")
+  spring(tab, watched_week[3])
+  tab.reload()
+  expect text_of(tab, "#estimate, #spotters-estimate") == "219 or 164 to 293 | 375 or 247 to 567"
+
+  tab.press_in("Days", "end")
+  expect tab.texts(css("tbody tr")) == [
+    "Tuesday Bandstand 41 1", "Tuesday Market 18 6", "Wednesday Church Yard 50 9",
+    "Wednesday The Roxy 6 0", "Thursday Old General 9 5", "Thursday Station 2 1",
+  ]
+}
+
+test "the spotters give no number until they've seen a band, but their watch has a row" {
+  hall = Plan { squares: [:hall], band: :red }
+  (number, plans, row) = each(
+    (
+      7,
+      [watched_week[0], Plan { ..watched_week[1], watched: [:observatory] }],
+      "Tuesday Star Hill 20 0",
+    ),
+    (96, [hall, Plan { ..hall, watched: [:mill] }], "Tuesday Mill Lane 0 0"),
+  )
+  tab = resume_after(number, plans)
+  expect text_of(tab, "#spotters-estimate") == "No number until a banded bird is seen."
+  tab.click("Spotters")
+  expect text_of(tab, "tbody tr") == row
+}
+
+test "the spotters' range keeps up with the number banded, on a day without them" {
+  tuesday = Plan { squares: [:bakery, :park, :school], band: :blue, watched: [:hall] }
+  tab = resume_after(7, [watched_week[0], tuesday])
+  expect text_of(tab, "#catch-hall, #spotters-estimate")
+    == "Town Hall: 31 seen, 9 banded | 176 or 92 to 334"
+  tab.click("On to Wednesday")
+  spring(tab, Plan { squares: [:mill, :station, :cinema, :lighthouse], band: :red })
+  expect text_of(tab, "#banded, #spotters-estimate") == "116 | 176 or 116 to 334"
+}
+
+test "wary birds fool the textbook, but not the spotters" {
+  expect text_of(resume_after(100, wary_week), figures)
+    == "90 | 224 or 144 to 350 | 134 or 98 to 183"
 }

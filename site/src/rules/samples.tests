@@ -35,6 +35,16 @@ pub const watched_week: List<Plan> = [
   Plan { squares: [:hall, :observatory], band: :green, watched: [:station, :statue] },
 ]
 
+// Town 100, which is wary: a row of traps on each of three days, and then two spotters a day.
+pub const wary_week: List<Plan> = [
+  Plan { squares: [:mill, :church, :school, :observatory], band: :red },
+  Plan { squares: [:bakery, :hall, :statue, :park], band: :yellow },
+  Plan { squares: [:station, :market, :cinema, :lighthouse], band: :blue },
+  Plan { squares: [:mill, :school], band: :green, watched: [:church, :observatory] },
+  Plan { squares: [:hall, :park], band: :pink, watched: [:bakery, :statue] },
+  Plan { squares: [:station, :cinema], band: :violet, watched: [:market, :lighthouse] },
+]
+
 pub fn game_of(number: TownNumber, plans: [Plan]) -> Census {
   var game = Census(number)
   for plan in plans { game.run_day(plan) }
