@@ -2,6 +2,7 @@ import test_tabs { BrowserTab, css, wait }
 import ./art/crowd
 import ./art/geometry { Shape }
 import ./playing { color_at, file, open_town, play, resume, resume_after, text_of }
+import ./rules/catches { Plan }
 import ./rules/samples { watched_week }
 import ./rules/squares { Square }
 
@@ -91,6 +92,42 @@ test "a textbook range that's longer than the ruler runs off its end" {
   marks =
     [378.0, 384.0, 552.0, 620.0].map(number => color_at(tab, 40.0 + 880.0 * number / 600.0, 660))
   expect marks == ["clear", "#2c5fa8", "#fffaf0", "#2c5fa8"]
+}
+
+const spotters_green = "#176b56"
+
+test "the spotters' range has a third bar, on a desk and on a phone" {
+  (width, picture, rows) =
+    each((1280, Shape.wide, [548.0, 604.0, 660.0]), (320, Shape.tall, [715.0, 795.0, 874.0]))
+  tab = resume_after(7, watched_week)
+  tab.resize(width, 800)
+  file(tab, 300, 350)
+
+  // The ruler ends at 400, to take in the spotters' 375. Their range starts at 247.
+  marks = [(320.0, 0), (180.0, 1), (241.0, 2), (251.0, 2), (375.0, 2), (410.0, 2)].map(
+    ((number, bar)) => color_at(
+      tab,
+      40.0 + (picture.width - 80.0) * number / 400.0,
+      rows[bar],
+      shape: picture,
+    )
+  )
+  expect marks == ["#b23f2c", "#2c5fa8", "clear", spotters_green, "#fffaf0", spotters_green]
+}
+
+test "spotters with no number have no bar, and the others stay where they were" {
+  tab = resume_after(7, [watched_week[0], Plan { ..watched_week[1], watched: [:observatory] }])
+  file(tab, 300, 400)
+  expect color_at(tab, along(350), 604) == "#b23f2c" and color_at(tab, along(100), 660) == "#2c5fa8"
+  expect color_at(tab, along(350), 660) == "clear" and color_at(tab, along(350), 716) == "clear"
+}
+
+test "a spotters' range that's all beyond the ruler has a stub at the picture's edge" {
+  tuesday = Plan { squares: [:hall], band: :blue, watched: [:park, :observatory, :lighthouse] }
+  tab = resume_after(7, [watched_week[0], tuesday])
+  expect text_of(tab, "#spotters-estimate") == "4029 or 711 to 22892"
+  file(tab, 300, 350)
+  expect color_at(tab, 920, 660) == "clear" and color_at(tab, 950, 660) == spotters_green
 }
 
 test "with reduced motion, the cages and the verdict are there at once" {

@@ -2,8 +2,9 @@
 import browser
 import widgets/toasts
 import ./rules/census { Census }
-import ./rules/scoring { Report }
-import ./rules/textbook
+import ./rules/scoring { Report, largest_answer }
+import ./rules/spotters
+import ./rules/textbook { Estimate }
 import ./session
 import ./words
 
@@ -21,6 +22,7 @@ pub view Verdict() {
     </p>
     <p id="yours">"You said {report.low} to {report.high}, {outcome(report, truth)}."</p>
     <p id="textbooks">{textbook_outcome(game)}</p>
+    if spotters.went_out(game.days) { <p id="spotters">{spotters_outcome(game)}</p> }
     <footer>
       <button class="primary" on.click={session.visit_new_town()}>"Count another town"</button>
       <button on.click={await copy_challenge(points)}>"Challenge a friend"</button>
@@ -45,8 +47,21 @@ fn outcome(report: Report, truth: Int) -> Text {
 }
 
 fn textbook_outcome(game: Census) -> Text {
-  (some(found), some(points)) = (textbook.estimate(game.days), game.textbook_points())
+  found = textbook.estimate(game.days)
     else return "The textbook gave no number, since no bird was caught again."
 
-  "The textbook said {found.best}. Its range of {found.low} to {found.high} would have scored {points}."
+  "The textbook said {found.best}. Its {range_outcome(game, found)}."
+}
+
+fn spotters_outcome(game: Census) -> Text {
+  found = spotters.estimate(game.days)
+    else return "The spotters gave no number, since they saw no banded bird."
+
+  "The spotters said {found.best}. Their {range_outcome(game, found)}."
+}
+
+// Only the top of a range is ever cut, since its bottom is at least the number banded.
+fn range_outcome(game: Census, found: Estimate) -> Text {
+  cut = if found.high > largest_answer { ", cut to {largest_answer} to fit the form," } else { "" }
+  "range of {found.low} to {found.high}{cut} would have scored {game.points_for(found)}"
 }

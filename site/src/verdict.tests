@@ -1,7 +1,9 @@
 // Towns unlike town 7. The figures here were worked out separately, from the ids of the birds in
 // each day's traps.
 import test_tabs { BrowserTab, css }
-import ./playing { file, resume, text_of }
+import ./playing { file, resume, resume_after, text_of }
+import ./rules/catches { Plan }
+import ./rules/samples { wary_week, watched_week }
 
 with test_tabs
 
@@ -48,7 +50,7 @@ test "in a restless town, the gossip warns of it, and the parade agrees with the
     == "Three or more 13 13 30 | Caught twice 20 20 20 | Caught once 40 40 0 | Never caught 47 0 0"
 }
 
-test "a textbook range that passes 500 is shown whole, and cut before it's scored" {
+test "a textbook range that passes 500 is shown whole, and is said to be cut before it's scored" {
   (number, days, best, low, high, points) = each(
     (2964, 3, 552, 382, 797, 604),  // Uncut, this would earn 87.
     (96, 2, 442, 78, 2511, 79),     // One recapture gives a range that's wider than the whole form.
@@ -59,5 +61,41 @@ test "a textbook range that passes 500 is shown whole, and cut before it's score
   file(tab, 1, 500)
   expect text_of(tab, "#points") == "1 point"
   expect text_of(tab, "#textbooks")
-    == "The textbook said {best}. Its range of {low} to {high} would have scored {points}."
+    == "The textbook said {best}. Its range of {low} to {high}, cut to 500 to fit the form, "
+      + "would have scored {points}."
+}
+
+test "the spotters' range is cut and scored, and the rest of Sunday goes by traps alone" {
+  tab = resume_after(7, watched_week)
+  file(tab, 300, 350)
+  expect text_of(tab, "#verdict h2, #points") == "There are 330 pigeons. | 814 points"
+  expect text_of(tab, "#textbooks")
+    == "The textbook said 219. Its range of 164 to 293 would have scored 0."
+  expect text_of(tab, "#spotters")
+    == "The spotters said 375. Their range of 247 to 567, cut to 500 to fit the form, "
+      + "would have scored 307."
+  expect text_of(tab, "tbody tr:last-child") == "Never caught 197 0 0"
+  expect text_of(tab, "#findings li:last-child") == "You tried 7 of the 12 squares."
+
+  with_spotters = text_of(tab, "#points, #textbooks, tbody tr, #findings li")
+  unwatched = resume_after(7, watched_week.map(plan => Plan { ..plan, watched: [] }))
+  file(unwatched, 300, 350)
+  expect text_of(unwatched, "#points, #textbooks, tbody tr, #findings li") == with_spotters
+  expect unwatched.count(css("#spotters")) == 0
+}
+
+test "in a wary town the spotters beat the textbook, and neither range is cut" {
+  tab = resume_after(100, wary_week)
+  file(tab, 1, 500)
+  expect tab.texts(css("#verdict h2, #textbooks, #spotters")) == [
+    "There are 132 pigeons.",
+    "The textbook said 224. Its range of 144 to 350 would have scored 0.",
+    "The spotters said 134. Their range of 98 to 183 would have scored 700.",
+  ]
+}
+
+test "spotters who saw no band are said to have given no number" {
+  tab = resume_after(7, [watched_week[0], Plan { ..watched_week[1], watched: [:observatory] }])
+  file(tab, 300, 350)
+  expect text_of(tab, "#spotters") == "The spotters gave no number, since they saw no banded bird."
 }

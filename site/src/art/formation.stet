@@ -10,21 +10,28 @@ pub const top = 222.0
 // A wild estimate runs off the ruler, so that it doesn't shrink the birds to specks.
 const longest_ruler = 600
 
-pub data Formation { shape: Shape, ruler_end: Int }
+pub data Formation { shape: Shape, ruler_end: Int, has_spotters_bar: Bool }
 
 // Makes the ruler long enough for all of `numbers`.
-pub fn Formation.new(shape: Shape, numbers: [Int]) -> Formation {
+pub fn Formation.new(shape: Shape, numbers: [Int], has_spotters_bar: Bool = false) -> Formation {
   claim every number in numbers { result.ruler_end >= min(number, 600) }
 
-  Formation { shape, ruler_end: min(longest_ruler, 50 * (numbers.max() else 1).ceil_div(50)) }
+  ruler_end = min(longest_ruler, 50 * (numbers.max() else 1).ceil_div(50))
+  Formation { shape, ruler_end, has_spotters_bar }
 }
 
 fn Formation.depth(self) -> Int {
   if @shape == :wide { 10 } else { 20 }
 }
 
-pub fn Formation.bottom(self) -> F64 {
-  @shape.height - if @shape == :wide { 165.0 } else { 215.0 }
+pub fn Formation.bottom(self) -> F64 { @shape.height - footer_height(@shape, @has_spotters_bar) }
+
+// The room that's left below the ruler, for the bars and their labels.
+table footer_height(shape: Shape, has_spotters_bar: Bool) -> F64 {
+  :wide | false => 165.0
+  :wide | true  => 221.0
+  :tall | false => 215.0
+  :tall | true  => 294.0
 }
 
 pub fn Formation.column_width(self) -> F64 { @x_of(@depth()) - margin }

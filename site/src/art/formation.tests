@@ -4,9 +4,10 @@ test "every bird has a place of its own on the parade ground" (
   number: TownNumber,
   shape: Shape,
   guess: u16,
+  has_spotters_bar: Bool,
 ) {
   birds = Town(number).birds
-  formation = Formation(shape, [birds.size, guess])
+  formation = Formation(shape, [birds.size, guess], has_spotters_bar: has_spotters_bar)
   places = formation.figures(birds, :temper, 0).map(bird => bird.place)
   expect Set.of(places.map(place => (place.x.to_int_clamped(), place.y.to_int_clamped()))).size
     == birds.size

@@ -1,6 +1,7 @@
 // The last scene, in which every bird in town comes down to be counted.
 import ../rules/census { Census }
 import ../rules/roll_call { Sorting, group_of }
+import ../rules/spotters
 import ../rules/textbook
 import ./brush { Pen, block }
 import ./figure { progress }
@@ -25,7 +26,9 @@ pub fn layout_for(game: Census, shape: Shape) -> Formation {
   claim if game.report is some(report) { report.high <= result.ruler_end }
 
   guess = textbook.estimate(game.days)?.best else 0
-  Formation(shape, [game.town.birds.size, game.report?.high else 0, guess])
+  spotted = spotters.estimate(game.days)
+  numbers = [game.town.birds.size, game.report?.high else 0, guess, spotted?.best else 0]
+  Formation(shape, numbers, has_spotters_bar: spotted is not none)
 }
 
 pub fn paint(pen: Pen, shape: Shape, game: Census, sorting: Sorting, seconds: F64) {
@@ -59,6 +62,7 @@ pub fn paint(pen: Pen, shape: Shape, game: Census, sorting: Sorting, seconds: F6
     if done > 0.0 { pigeon.paint(pen, bird.arriving(sky, done, seconds)) }
   }
 
-  ruler.paint_estimate(pen, layout, textbook.estimate(game.days))
+  ruler.paint_textbook(pen, layout, textbook.estimate(game.days))
+  if spotters.estimate(game.days) is some(found) { ruler.paint_spotters(pen, layout, found) }
   ruler.paint_count(pen, layout, landed)
 }

@@ -7,6 +7,7 @@ import ./formation { Formation, margin, top }
 
 const player_color = "#b23f2c"
 const textbook_color = "#2c5fa8"
+const spotters_color = "#176b56"
 
 // A phone shows the picture at about half size, so its lettering has to be larger.
 fn letter_size(layout: Formation) -> F64 {
@@ -47,7 +48,7 @@ pub fn paint_report(pen: Pen, layout: Formation, report: Report) {
   )
 }
 
-pub fn paint_estimate(pen: Pen, layout: Formation, estimate: Estimate?) {
+pub fn paint_textbook(pen: Pen, layout: Formation, estimate: Estimate?) {
   size = letter_size(layout)
   y = layout.bottom() + 6.2 * size
   found = estimate else {
@@ -63,15 +64,24 @@ pub fn paint_estimate(pen: Pen, layout: Formation, estimate: Estimate?) {
     return
   }
 
+  paint_estimate(pen, layout, "Textbook", textbook_color, found, y)
+}
+
+pub fn paint_spotters(pen: Pen, layout: Formation, found: Estimate) {
+  y = layout.bottom() + 9.5 * letter_size(layout)
+  paint_estimate(pen, layout, "Spotters", spotters_color, found, y)
+}
+
+fn paint_estimate(pen: Pen, layout: Formation, name: Str, color: Str, found: Estimate, y: F64) {
   arrow = if found.high > layout.ruler_end { " →" } else { "" }
-  label = "Textbook: {found.best}, or {found.low} to {found.high}{arrow}"
-  paint_span(pen, layout, label, textbook_color, (found.low, found.high), y)
+  label = "{name}: {found.best}, or {found.low} to {found.high}{arrow}"
+  paint_span(pen, layout, label, color, (found.low, found.high), y)
 
   x = layout.x_of(found.best)
   pen.set_line_dash([7, 7])
-  line(pen, textbook_color, 3, "M{x} {top}V{layout.bottom()}")
+  line(pen, color, 3, "M{x} {top}V{layout.bottom()}")
   pen.set_line_dash(List<F64>())
-  brush.dot(pen, textbook_color, x, y, 10)
+  brush.dot(pen, color, x, y, 10)
   brush.dot(pen, paper, x, y, 5)
 }
 
@@ -86,15 +96,10 @@ pub fn paint_count(pen: Pen, layout: Formation, count: Int) {
 fn paint_span(pen: Pen, layout: Formation, label: Str, color: Str, span: (Int, Int), y: F64) {
   (low, high) = span
   size = letter_size(layout)
-  block(
-    pen,
-    color,
-    layout.x_of(low) - 2.0,
-    y - 5.0,
-    layout.x_of(high) - layout.x_of(low) + 4.0,
-    10,
-    rounding: 3,
-  )
+
+  // A range that's all beyond the picture still gets a stub, past the ruler's end.
+  left = min(layout.x_of(low), layout.shape.width - margin / 2.0)
+  block(pen, color, left - 2.0, y - 5.0, layout.x_of(high) - left + 4.0, 10, rounding: 3)
   write(pen, layout, label, color, (low + high) / 2, y + 1.4 * size, size)
 }
 

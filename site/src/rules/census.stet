@@ -4,7 +4,7 @@ import ./catches { Day, Plan, spotter_count }
 import ./history
 import ./scoring { Report }
 import ./squares { Square }
-import ./textbook
+import ./textbook { Estimate }
 import ./town { Town, TownNumber }
 
 pub const week_length = 6
@@ -129,16 +129,15 @@ pub proof fn estimate_needs_a_second_catch(game: Census) {
   }
 }
 
-// What the textbook's range would have earned, if it had been cut to fit the form and filed.
-pub fn Census.textbook_points(self) -> Int? {
+// What the textbook's or the spotters' range would have earned, if it had been cut to fit the form
+// and filed.
+pub fn Census.points_for(self, range: Estimate) -> Int {
   spec truth = town.population(@town.number)
-  claim match textbook.estimate(@days) {
-    none => result is none
-    some(range) if range.low <= truth <= range.high => result
-      == scoring.points_due(Report { low: max(range.low, 1), high: min(range.high, 500) }, truth)
-    some(_) => result == 0
+  claim if range.low <= truth <= range.high {
+    result == scoring.points_due(Report { low: max(range.low, 1), high: min(range.high, 500) }, truth)
+  } else {
+    result == 0
   }
 
-  found = try textbook.estimate(@days)
-  scoring.score(Report.nearest(found.low, found.high), @town.birds.size)
+  scoring.score(Report.nearest(range.low, range.high), @town.birds.size)
 }
