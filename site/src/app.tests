@@ -1,6 +1,7 @@
 import test_tabs { BrowserTab, TestColor, css, wait }
 import ./art/geometry { Shape }
 import ./playing
+import ./rules/samples { watched_week }
 import ./rules/squares { Square }
 
 with test_tabs
@@ -82,4 +83,20 @@ test "towns that share a name are told apart by their numbers" {
     tab.visit("/?town={number}")
     expect playing.text_of(tab, "hgroup p").starts_with("Town {number}: Great Roostford Council")
   }
+}
+
+test "the handbook says what can fool a spotter, and what can't" {
+  tab = playing.open_town()
+  tab.click("How to play")
+  for part in ["Temper can't fool a spotter", "you've banded reads low", "you haven't reads high"] {
+    expect tab.has_text(css("#on-spotters"), part)
+  }
+}
+
+test "random use never breaks a morning that has spotters posted" {
+  set_time_limit(120s)
+  tab = playing.resume_after(7, watched_week[..3])
+  tab.click("On to Thursday")
+  playing.lay_out(tab, watched_week[3])
+  tab.run_random_steps(40)
 }

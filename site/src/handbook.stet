@@ -2,7 +2,7 @@
 import widgets/dialog { Dialog }
 import ./portrait { Portrait }
 import ./rules/birds { Plumage }
-import ./rules/catches { trap_count }
+import ./rules/catches { spotter_count, trap_count }
 import ./rules/census { week_length }
 
 const sample_catch: List<Plumage> = [
@@ -43,6 +43,10 @@ pub view Handbook(on.close) {
         <li><b>"Greedy regulars "</b> "come back for more, so it guesses low."</li>
         <li><b>"Wary birds "</b> "are seldom caught twice, so it guesses high."</li>
       </ul>
+      <p id="on-spotters">
+        "Once a bird has a band, you can post a " <b>"spotter"</b>
+        " in place of a trap, up to {spotter_count} times in the week. A spotter reads the bands of every bird in the square, and catches none. Temper can't fool a spotter, but your choice of square can: watching only where you've banded reads low, and only where you haven't reads high. Bait next door can also draw banded regulars out of sight."
+      </p>
       <p>
         "Listen to the gossip, which is always true, and then report a range. A narrower one earns more, up to 1,000 points, but a miss earns nothing."
       </p>

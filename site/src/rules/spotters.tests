@@ -1,6 +1,7 @@
 import ./catches { Plan }
-import ./samples { game_of, watched_week }
-import ./town { TownNumber }
+import ./character { Character }
+import ./samples { game_of, wary_week, watched_week }
+import ./town { Town, TownNumber }
 
 test "each day's sightings are set against the bands of that morning" {
   days = game_of(7, watched_week).days
@@ -52,4 +53,39 @@ test "the figure and the watches agree with a plain model" (number: TownNumber, 
     == [hits + 1.92 + spread, hits, hits + 1.92 - spread].map(
       by => max(by_now, (pairs / by).round())
     )
+}
+
+// The spotters' figure as a percentage of the truth, in the middle one of 25 towns of one kind.
+// Where they saw no band, it counts as higher than any other.
+fn usual_percent(plans: [Plan], is_wanted: fn(Character) -> Bool) -> Int {
+  var percents = List<Int>()
+  for number in 1..=400 {
+    if not is_wanted(Town(number).character) { continue }
+    game = game_of(number, plans)
+    percents.push(
+      estimate(game.days).map(found => 100 * found.best / game.town.birds.size) else Int.max_value()
+    )
+    if percents.size == 25 { break }
+  }
+
+  percents.sorted()[12]
+}
+
+test "spotters are close in a town that's banded all over, whether or not it's wary" {
+  is_wary = each(false, true)
+  expect 92
+    <= usual_percent(wary_week, kind => not kind.is_greedy and kind.is_wary == is_wary)
+    <= 112
+}
+
+test "bait lures banded greedy birds away from the spotters, who then read a little high" {
+  expect 108 <= usual_percent(wary_week, kind => kind.is_greedy) <= 122
+}
+
+test "watching only where birds were banded reads low, and only elsewhere reads high" {
+  west = Plan { squares: [:mill, :church, :bakery, :hall], band: :red }
+  near = Plan { squares: [:station], band: :blue, watched: [:mill, :church, :hall] }
+  far = Plan { ..near, watched: [:school, :statue, :park] }
+  expect usual_percent([west, west, near, near], _ => true) <= 75
+  expect usual_percent([west, west, far, far], _ => true) >= 125
 }
