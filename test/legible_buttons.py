@@ -35,7 +35,8 @@ def expect_legible(tab):
 # A game in which nothing can be saved, which has every scene, both dialogs, a toast and a notice.
 STEPS = [
     "How to play", "Back to the pigeons", "Market", "Spring the traps", "Dismiss",
-    "Your counts (1 unfinished)", "Close", "Report early", "File the report", "Challenge a friend",
+    "Your counts (1 unfinished)", "Close", "On to Tuesday", "Market", "Spotter", "Station",
+    "Spring the traps", "Report early", "File the report", "Challenge a friend",
 ]
 
 address = serve_site() + "?town=7"

@@ -1,8 +1,10 @@
 // Whether the page fits its window.
 import json
 import test_tabs { BrowserTab, css, wait }
-import ./playing { file, play, resume, week }
+import ./playing { file, play, resume, resume_after, week }
 import ./rules/archive { Archive }
+import ./rules/catches { Plan }
+import ./rules/samples { watched_week }
 import ./rules/scoring { Report }
 import ./rules/town
 
@@ -109,7 +111,17 @@ test "the list of counts fits, and so does the top of the page, at each width" {
 test "no sign covers a square's earlier catches, however many there are" {
   set_time_limit(120s)
   var saved = Archive()
-  for day in 0..each(3, 4, 5) { saved.add_plan(1330, day, week[0]) }
+  has_watches = each(false, true)
+  for day in 0..each(3, 4, 5) {
+    plan = if has_watches and day > 0 {
+      Plan { squares: [:hall, :market, :church], band: :red, watched: [:statue] }
+    } else {
+      week[0]
+    }
+
+    saved.add_plan(1330, day, plan)
+  }
+
   tab = resume(1330, 0)
   tab.store(:unsent, "pigeon-count", json.encode(saved))
   tab.click(css("#orders .primary"))
@@ -120,4 +132,47 @@ test "no sign covers a square's earlier catches, however many there are" {
       expect not signs.any(sign => sign.overlaps(visit))
     }
   }
+}
+
+// On Thursday in town 3076, the Old General's sign is the longest that a search of towns found.
+const crowded = Plan { squares: [:mill], band: :red, watched: [:statue, :school, :cinema] }
+
+test "the spotters' signs, notes, controls and figures fit, at each width" {
+  set_time_limit(120s)
+  tab = resume_after(3076, [week[0], week[0], week[0], crowded])
+  expect tab.texts(css("#catch-statue")) == ["Old General: 157 seen, 69 banded"]
+  steps = each(
+    ["Spotters"],
+    ["On to Friday", "Spotter", "Market"],
+    ["On to Friday", "Spotter", "Market", "Station", "Quayside", "Star Hill"],
+  )
+  for step in steps { tab.click(step) }
+  expect_fit(tab)
+  if tab.count(css(".sign.tally")) == 0 { return }
+
+  // Two such signs could be side by side, or one at the picture's edge.
+  for width in widths {
+    tab.resize(width, 800)
+    square = tab.bounding_box(css("#catch-statue"))
+    expect tab.bounding_box(css("#catch-statue .sign")).width <= square.width
+  }
+}
+
+test "a wild figure from the spotters fits the notebook and the verdict, at each width" {
+  set_time_limit(120s)
+  tuesday = Plan { squares: [:hall], band: :blue, watched: [:park, :observatory, :lighthouse] }
+  tab = resume_after(7, [watched_week[0], tuesday])
+  if each(false, true) { file(tab, 300, 350) }
+  wait(1s)
+  expect_fit(tab)
+}
+
+test "at 320 px, the handbook opens at its top, and the keyboard reaches its end" {
+  tab = playing.open_town()
+  tab.resize(320, 640)
+  tab.click("How to play")
+  wait(1s)
+  expect tab.bounding_box(css("dialog h2")).y >= tab.bounding_box(css("dialog")).y
+  tab.press("tab")
+  expect tab.is_focused("Back to the pigeons")
 }

@@ -4,5 +4,5 @@
 
 .handbook { display: grid; gap: 0.8rem }
 .handbook :is(h2, p, ul) { margin: 0 }
-.handbook h2 { font-size: 1.5rem }
+.handbook h2 { font-size: 1.5rem; outline: none }
 .handbook button { justify-self: start }

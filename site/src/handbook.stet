@@ -28,7 +28,8 @@ pub view Trick() {
 pub view Handbook(on.close) {
   <Dialog aria-label="Handbook" on.close={on.close()}>
     <div class="handbook">
-      <h2>"The counter's handbook"</h2>
+      // With the focus on the button, a phone would open this scrolled to its end.
+      <h2 tabindex="-1" autofocus>"The counter's handbook"</h2>
       <p>
         "You have {week_length} days. Each morning, bait up to {trap_count} squares and pick a band. Every bird that you catch gets that band, keeps its old ones, and goes free. Point at one, or tap it, for a closer look. You can also tab to the picture and use the arrow keys."
       </p>

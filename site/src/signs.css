@@ -42,6 +42,9 @@
   .squares { --unit: calc(100cqw / 720); grid-template: repeat(4, 1fr) / repeat(3, 1fr); grid-auto-flow: column }
   .tally { bottom: -2.5%; padding: 0 0.3em; font-size: min(1em, 23.5 * var(--unit)); line-height: 1.15 }
 
+  /* A spotter may see over a hundred birds, so its sign needs room for more digits. */
+  .tally.watched { font-size: min(1em, 22.5 * var(--unit)); letter-spacing: -0.025em }
+
   /* There's only room for a square's last three visits. */
   .notes { min-height: 28% }
   .visit { font-size: calc(17 * var(--unit)); line-height: 1.1 }
