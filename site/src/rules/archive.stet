@@ -1,7 +1,7 @@
 // What's kept between visits. A town's luck comes from its number, so only the player's choices
 // have to be saved, and the answer never is.
 import json { Json }
-import ./catches { Plan }
+import ./catches { Plan, spotter_count }
 import ./census { Census, week_length }
 import ./history
 import ./listing { Count, Standing }
@@ -28,7 +28,22 @@ pub type Archive {
 
 // This runs on each town of a save that's read, so it plays no more days than it has to.
 fn bands_came_first(number: TownNumber, plans: [Plan]) -> Bool {
+  claim every i, plan in plans {
+    if result and plan.watched.size > 0 and history.played(number, plans[..i]) is some(morning) {
+      morning.has_bands()
+    }
+  }
+
   first_watch = plans.find_where(plan => not plan.watched.is_empty()) else return true
+  prove every i in first_watch..plans.size {
+    if history.played(number, plans[..i]) is some(later) {
+      history.played(number, plans[..first_watch]) is some(first)
+        and (not first.has_bands() or later.has_bands())
+    }
+  } by {
+    history.later_plans_keep_the_past(number, plans[..i], first_watch)
+  }
+
   catches_a_bird(number, plans[..first_watch])
 }
 
@@ -36,9 +51,14 @@ fn catches_a_bird(number: TownNumber, plans: [Plan]) -> Bool {
   claim if history.played(number, plans) is some(played) { result == played.has_bands() }
 
   var game = Census(number)
-  for plan in plans {
+  for done, plan in plans {
+    invariant identical(history.played(number, plans[..done]), some(game)) and not game.has_bands()
+
     game.run_day(plan)
-    if game.has_bands() { return true }
+    if game.has_bands() {
+      proof history.later_plans_keep_the_past(number, plans, done + 1)
+      return true
+    }
   }
 
   false
@@ -71,7 +91,9 @@ pub fn Archive.replay(self, number: TownNumber) -> Census {
   claim every i, day in result.days { day.plan == saved.plans[i] }
 
   // So the game on show never has more than six spotters either.
-  claim result.days.sum(day => day.plan.watched.size) <= 6
+  claim result.days.sum(day => day.plan.watched.size)
+    == saved.plans[..result.days.size].sum(plan => plan.watched.size)
+    <= 6
 
   // Its catches and birds are those that the player saw when they made those plans.
   claim history.played(number, saved.plans) is some(played)
@@ -84,6 +106,8 @@ pub fn Archive.replay(self, number: TownNumber) -> Census {
     invariant game.town.number == number and game.report is none
     invariant game.days.size == min(done, 6)
     invariant every i, day in game.days { day.plan == diary.plans[i] }
+    invariant game.days.sum(day => day.plan.watched.size)
+      == diary.plans[..min(done, 6)].sum(it => it.watched.size)
     invariant identical(history.played(number, diary.plans[..done]), some(game))
 
     game.run_day(plan)
@@ -108,7 +132,8 @@ pub fn Archive.add_plan(edit self, number: TownNumber, day: Int, plan: Plan) {
   claim never panics
 
   spec before = (old self).diary(number)
-  spec has_spotters = (old self).replay(number).can_send(plan.watched.size)
+  spec has_spotters =
+    plan.watched.is_empty() or (old self).replay(number).can_send(plan.watched.size)
   claim @diary(number).plans
     == if before.report is none and day == before.plans.size and day < 6 and has_spotters {
       before.plans + [plan]
@@ -120,10 +145,15 @@ pub fn Archive.add_plan(edit self, number: TownNumber, day: Int, plan: Plan) {
   claim every other: TownNumber { other == number or @diary(other) == (old self).diary(other) }
 
   @latest = number
-  if not plan.watched.is_empty() and not @replay(number).can_send(plan.watched.size) { return }
   edit diary = @diaries.get_or_insert(number, Diary {})
-  if diary.report is none and diary.plans.size == day and day < week_length {
-    diary.plans.push(plan)
+  if diary.report is not none or diary.plans.size != day or day >= week_length { return }
+
+  // A day that broke a limit would make the whole save unreadable.
+  plans = diary.plans + [plan]
+  prove plans[..day] == before.plans and plans[day] == plan
+  if plans.sum(each_plan => each_plan.watched.size) <= spotter_count
+      and bands_came_first(number, plans) {
+    diary.plans = plans
   }
 }
 

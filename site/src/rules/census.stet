@@ -32,6 +32,15 @@ pub type Census {
     }
   }
 
+  // The same goes for every sighting, in a square that was watched.
+  claim every i, day in @days {
+    every sighting in day.sightings {
+      sighting.bird < @town.birds.size
+        and day.plan.watched.has(sighting.square)
+        and sighting.worn == bands_given(@days[..i], sighting.bird)
+    }
+  }
+
   // The notebook's count of banded birds is the number that really wear a band.
   claim textbook.first_catches(@days) == @town.birds.count(bird => bird.bands.size > 0)
 
@@ -50,16 +59,24 @@ pub fn Census.new(number: TownNumber) -> Census {
 
 pub fn Census.can_trap(self) -> Bool { @report is none and @days.size < week_length }
 
-pub fn Census.has_bands(self) -> Bool { @days.any(day => not day.captures.is_empty()) }
+pub fn Census.has_bands(self) -> Bool {
+  claim result == any bird in @town.birds { bird.bands.size > 0 }
+
+  prove every day in @days {
+    if day.captures.size > 0 {
+      day.has_caught(day.captures[0].bird) and @town.birds[day.captures[0].bird].bands.size > 0
+    }
+  }
+
+  @days.any(day => not day.captures.is_empty())
+}
 
 pub fn Census.spotters_left(self) -> Int { spotter_count - @days.sum(day => day.plan.watched.size) }
 
 // Whether this many spotters may go out on the next day.
 pub fn Census.can_send(self, count: Size) -> Bool {
   claim result
-    == (count == 0
-      or (@town.birds.any(bird => bird.bands.size > 0)
-        and @days.sum(day => day.plan.watched.size) + count <= 6))
+    == (count == 0 or (@has_bands() and @days.sum(day => day.plan.watched.size) + count <= 6))
 
   count == 0 or (@has_bands() and count <= @spotters_left())
 }
@@ -134,7 +151,8 @@ pub proof fn estimate_needs_a_second_catch(game: Census) {
 pub fn Census.points_for(self, range: Estimate) -> Int {
   spec truth = town.population(@town.number)
   claim if range.low <= truth <= range.high {
-    result == scoring.points_due(Report { low: max(range.low, 1), high: min(range.high, 500) }, truth)
+    result
+      == scoring.points_due(Report { low: max(range.low, 1), high: min(range.high, 500) }, truth)
   } else {
     result == 0
   }

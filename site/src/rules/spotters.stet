@@ -68,3 +68,25 @@ pub fn estimate(days: [Day]) -> Estimate? {
 
   textbook.schnabel(pairings(days), banded_sightings(days), textbook.banded_count(days))
 }
+
+// A sighting has its bird's id too, so this rules out a peek: the whole estimate depends on just
+// how many birds were banded and seen each day, and how many of those that were seen had bands.
+pub proof fn only_tallies_count(days: [Day], others: [Day]) {
+  require days.size == others.size
+  require every i, day in days {
+    textbook.first_catches([day]) == textbook.first_catches([others[i]])
+      and day.sightings.size == others[i].sightings.size
+      and day.sightings.count(it => it.worn.size > 0)
+        == others[i].sightings.count(it => it.worn.size > 0)
+  }
+
+  claim estimate(days) == estimate(others)
+
+  prove every n in 0..=days.size {
+    textbook.first_catches(days[..n]) == textbook.first_catches(others[..n])
+  }
+
+  prove textbook.first_catches(days) == textbook.first_catches(others)
+  prove pairings(days) == pairings(others)
+  prove banded_sightings(days) == banded_sightings(others)
+}

@@ -31,7 +31,7 @@ pub fn pairings(days: [Day]) -> Int {
 }
 
 // The best guess, and the range that would hold the truth 19 times in 20 if all birds were alike.
-pub data Estimate { low: Int, best: Int, high: Int }
+pub data Estimate { low: Int, best: Int, high: Int } where low <= best <= high
 
 pub fn estimate(days: [Day]) -> Estimate? {
   // It declines to give a number exactly when no bird has arrived wearing a band.

@@ -94,14 +94,42 @@ pub fn Town.trap(edit self, plan: Plan) -> Day {
       and capture.worn == (old @birds)[capture.bird].bands
   }
 
+  claim every sighting in result.sightings {
+    sighting.bird < @birds.size
+      and plan.watched.has(sighting.square)
+      and sighting.plumage == @birds[sighting.bird].plumage
+      and sighting.worn == (old @birds)[sighting.bird].bands
+  }
+
   // The town gains a banded bird for each one that arrived without a band.
   claim @birds.count(bird => bird.bands.size > 0)
     == old @birds.count(bird => bird.bands.size > 0)
       + result.captures.count(capture => capture.worn.size == 0)
 
+  // What's caught, and the luck that's left for later days, go by the traps alone. The spotters see
+  // just the birds that spend the day in their squares.
+  claim foraged(old self, plan.squares) is some((spent, rng))
+    and identical(@rng, rng)
+    and @roosts == old @roosts
+    and @character == old @character
+    and result.captures == captures_of(old @birds, spent, spent.size)
+    and every id, outing in spent { result.has_seen(id) == plan.watched.has(outing.square) }
+    and every sighting in result.sightings { sighting.square == spent[sighting.bird].square }
+
   outings = forage_all(@birds, @roosts, plan.squares, edit @rng)
   var day = Day(plan)
   for id, outing in outings {
+    invariant day.captures == captures_of(old @birds, outings, id)
+    invariant every sighting in day.sightings {
+      sighting.bird < id
+        and sighting.square == outings[sighting.bird].square
+        and plan.watched.has(sighting.square)
+    }
+
+    invariant every done in 0..id {
+      if plan.watched.has(outings[done].square) { day.has_seen(done) }
+    }
+
     bird = @birds[id]
     square = outing.square
     if outing.is_caught {
@@ -115,11 +143,48 @@ pub fn Town.trap(edit self, plan: Plan) -> Day {
   day
 }
 
+// The town and the day that come of a plan. This is for claims, which can't call `trap`.
+pub fn trapped(town: Town, plan: Plan) -> (Town, Day)? {
+  var after = copy town
+  day = after.trap(plan)
+  (after, day)
+}
+
+// A day with the same traps and color leaves the town the same, wherever the spotters stood.
+pub proof fn spotters_change_no_day(town: Town, plan: Plan, other: Plan) {
+  require plan.squares == other.squares and plan.band == other.band
+  claim if (trapped(town, plan), trapped(town, other))
+      is (some((first, day)), some((second, other_day))) {
+    identical(first, second) and day.captures == other_day.captures
+  }
+}
+
 // Where a bird spends its day, and whether it walks into a trap there.
 data Outing { square: Square, is_caught: Bool }
 
+// This is for claims, which can't call what edits its argument.
+fn foraged(town: Town, baited: [Square]) -> (List<Outing>, Rng)? {
+  var rng = copy town.rng
+  outings = forage_all(town.birds, town.roosts, baited, edit rng)
+  (outings, rng)
+}
+
+spec fn captures_of(birds: [Bird], outings: [Outing], done: Int) -> [Capture] {
+  range_list(0, done).filter(id => outings[id].is_caught).map(id => Capture {
+    bird: id,
+    square: outings[id].square,
+    plumage: birds[id].plumage,
+    worn: birds[id].bands,
+  })
+}
+
 // All of the day's luck is drawn here. It isn't told of the spotters, so they can't disturb a bird.
 fn forage_all(birds: [Bird], roosts: [Square], baited: [Square], edit rng: Rng) -> List<Outing> {
+  claim result.size == birds.size
+  claim every outing in result {
+    if outing.is_caught { baited.has(outing.square) }
+  }
+
   var outings = List<Outing>()
   for bird in birds {
     outings.push(forage(bird, roosts[bird.flock], baited, edit rng))
