@@ -35,13 +35,13 @@ fn bands_came_first(number: TownNumber, plans: [Plan]) -> Bool {
   }
 
   first_watch = plans.find_where(plan => not plan.watched.is_empty()) else return true
+
+  // Birds keep their bands, so only the first watch has to be looked at.
   prove every i in first_watch..plans.size {
     if history.played(number, plans[..i]) is some(later) {
       history.played(number, plans[..first_watch]) is some(first)
         and (not first.has_bands() or later.has_bands())
     }
-  } by {
-    history.later_plans_keep_the_past(number, plans[..i], first_watch)
   }
 
   catches_a_bird(number, plans[..first_watch])

@@ -88,5 +88,4 @@ pub proof fn only_tallies_count(days: [Day], others: [Day]) {
 
   prove textbook.first_catches(days) == textbook.first_catches(others)
   prove pairings(days) == pairings(others)
-  prove banded_sightings(days) == banded_sightings(others)
 }

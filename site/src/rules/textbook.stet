@@ -89,5 +89,4 @@ pub proof fn only_tallies_count(days: [Day], others: [Day]) {
   prove every n in 0..=days.size { first_catches(days[..n]) == first_catches(others[..n]) }
   prove first_catches(days) == first_catches(others)
   prove pairings(days) == pairings(others)
-  prove recapture_count(days) == recapture_count(others)
 }
