@@ -2,7 +2,7 @@
 
 The council wants to know how many pigeons it has, and they will not hold still. This is a small game about mark and recapture, drawn on a 2D canvas.
 
-You have six days. Each morning, bait up to four of the town's twelve squares and pick a band color. Every bird that you catch gets a band and goes free. The textbook turns the banded share of your catches into an estimate, but hidden flocks and greedy regulars push it down, and wary birds push it up. Your notebook and the town's gossip hint at which you're facing. Then file a range, and watch every bird line up along a ruler, beside your answer and the textbook's. To see a bird's name and bands, point at it, tap it, or tab to the picture and use the arrow keys.
+You have six days. Each morning, bait up to four of the town's twelve squares and pick a band color. Every bird that you catch gets a band and goes free. The textbook turns the banded share of your catches into an estimate, but hidden flocks and greedy regulars push it down, and wary birds push it up. Your notebook and the town's gossip hint at which you're facing, and spotters can give a second opinion. Then file a range, and watch every bird line up along a ruler, beside your answer and the textbook's. To see a bird's name and bands, point at it, tap it, or tab to the picture and use the arrow keys.
 
 The browser saves each town's count, and the page opens on the town where you last set traps. The town's number then goes in the address, which leads back to that count. An address such as `?town=7` always gives the same birds, so a friend can try to beat your score. Several towns share each name, so the top of the page gives the number too.
 
@@ -39,6 +39,8 @@ Once anything is saved, "Your counts" says how many are unfinished, and lists ea
 ## Limits
 
 - After a crash, the site's plain address may open on another town. The count that you were playing turns up in "Your counts" a moment later.
+- A tab that still has the page from before there were spotters drops them from every count when it next saves. The catches are kept, and so is the earlier text, under "pigeon-count.replaced", if there's room.
+- Reading a save replays the first day or so of each count that used a spotter, to see that a bird had a band. That takes about 0.15 s for 1,000 such towns.
 - All the towns are one saved value. So if two tabs save within a few milliseconds, one change is lost, and one damaged entry sets the whole career aside.
 - A reload drops traps and spotters that haven't gone out, and a range that hasn't been filed. Leaving a town drops that range too, and its traps and spotters stay only until you begin a morning in another.
 - A tab knows only of its own parade. Its list gives another tab's result as soon as that report is filed.
@@ -53,9 +55,13 @@ These are proved for every town, every choice and every save that can be read. T
 | Each bird keeps its bands. | A bird always wears the band of each day that caught it, in order, and no other. Every catch on record is of a real bird, in a square that was baited, with just the bands that it arrived in. The count of banded birds is the number that wear a band. | census.stet, town.stet, textbook.stet |
 | No bird is caught twice in one day. | No day's record can hold the same bird twice. | catches.stet |
 | The estimator uses only the player's catches, and needs a recapture. | It depends on just how many birds were caught each day, and how many of those had bands. It gives a number exactly when some bird has been caught on two days. Its guess is Schnabel's ratio, or the number banded if that's more, and its range holds the guess and never goes below the number banded. | textbook.stet, census.stet |
-| Narrow ranges score more only when they contain the truth. | Of two games in one town, the narrower report gets more points exactly when it contains the truth. A miss scores 0, and a hit from 1 to 1,000. The form's stake, the verdict's points, the textbook's points and the career's scores all follow the formula below. Cutting the textbook's range never changes whether it's right. | scoring.stet, census.stet, archive.stet |
+| Watching never disturbs a bird. | Two games with the same traps and colors have the same birds, bands, flocks and luck, the same catches on every day, and so the same textbook figures, wherever their spotters stood. | town.stet, history.stet |
+| A spotter sees each bird in the square, once. | The birds that are seen are just those whose day is spent in a watched square, in the bands that they wear. No day's record can hold a bird that's seen twice, or both seen and caught. Where a bird spends its day is only tested. | town.stet, catches.stet, census.stet |
+| The spotters' figure uses only what was caught and seen. | It depends on just how many birds were banded and seen each day, and how many of those that were seen had bands. It's a number exactly when a banded bird has been seen. Its guess is the ratio given above, or the number banded if that's more, and its range holds the guess and never goes below the number banded. | spotters.stet |
+| No count uses more than six spotters. | No archive, and no game that's replayed from one, has a seventh, or one that went out before a bird had a band. Both limits are checked whenever a day is added or a save is read, and a day is refused for its spotters only if it would break one. | archive.stet, census.stet |
+| Narrow ranges score more only when they contain the truth. | Of two games in one town, the narrower report gets more points exactly when it contains the truth. A miss scores 0, and a hit from 1 to 1,000. The form's stake, the verdict's points, the textbook's and the spotters' points, and the career's scores all follow the formula below. Cutting either of those ranges never changes whether it's right. | scoring.stet, census.stet, archive.stet |
 | A count ends. | There's no seventh day, no trapping after the report, and no changing a report, either in a game or in its save. | census.stet, archive.stet |
-| A save keeps the game. | A plan is saved exactly when it's for the next day of a count that's still open, and the first report always is. Neither touches another town's count. No method of the archive loses or rewrites a saved day. | archive.stet |
+| A save keeps the game. | A plan is saved exactly when it's for the next day of a count that's still open and has its spotters to send, and the first report always is. Neither touches another town's count. No method of the archive loses or rewrites a saved day. | archive.stet |
 | The game on show is the one that was played. | A replay has the saved report, and a day for each saved plan, up to six, with the catches that those plans gave. After a day or a report is added, it has the same earlier days, and the same birds, which still wear their earlier bands. | archive.stet, history.stet |
 | Every count is in the list, once. | The rows are just the towns that have a saved day or report, in the order given above. Each has the days or the range of the game that its town replays. | archive.stet, listing.stet |
 | The list keeps the answer until the verdict. | A row has a number of birds and points exactly when its town has a report and isn't named as the one being counted. They're the verdict's, and a row's place goes by just what the rows show. That the page names the right town is only tested. | archive.stet, listing.stet |
@@ -66,15 +72,15 @@ These are proved for every town, every choice and every save that can be read. T
 ### Where the proofs stop
 
 - They're about values, and say nothing of what a view draws or what it passes to the rules. The compiler does check that only `spring_traps` and `file_report`, in session.stet, write to storage. What those two write is only tested, since the claim that nothing saved is lost covers just the archive's methods.
-- Adding a plan or a report, replaying a save, listing the counts, picking a new town and scoring the player's report are proved never to panic. Nothing else is, so the claims about the textbook suppose that its sums don't overflow.
+- Adding a plan or a report, replaying a save, listing the counts, picking a new town and scoring the player's report are proved never to panic. Nothing else is, so the claims about the textbook and the spotters' figure suppose that their sums don't overflow.
 - A replay is proved to agree with today's simulation. That the simulation hasn't changed since a game was saved is only tested, in a town of each of the eight characters.
-- That a plan has one to four squares, and that a report is in order and within 1 to 500, is checked at run time when a save is read. A save that fails is set aside, and the player is told.
+- That a plan has a trap, covers at most four squares and has nothing else in a spotter's square, and that a report is in order and within 1 to 500, is checked at run time when a save is read. A save that fails is set aside, and the player is told.
 
 ## What's only tested
 
-- How the birds behave: that they're caught at all, how flocks wander, and that greedy birds, wary birds and unmoved traps mislead the textbook in the way that the page says. That holds on average, and not in every town.
-- The ends of the textbook's 95% range, the notebook's regulars, the birds in the cages, the parade's order and its table, the ranks, the gossip, and writing a save as JSON and reading it back.
-- Everything on the page. Page tests compare the tables, the verdict and points on the canvas with figures that were worked out separately. They play town 7, and also greedy, wary and restless towns, towns of 120 and of 420 birds, and weeks whose textbook range passes 500. Others try mistakes in the form, two tabs, a tab that missed a report, a career of 1,000 towns, full or damaged storage, the keyboard and a phone.
+- How the birds behave: that they're caught at all, how flocks wander, and that greedy birds, wary birds and unmoved traps mislead the textbook in the way that the page says. The same goes for what misleads the spotters. That holds on average, and not in every town.
+- The ends of both 95% ranges, the notebook's regulars and its list of watches, the birds in the cages and those that are seen, the parade's order and its table, the ranks, the gossip, and writing a save as JSON and reading it back.
+- Everything on the page. Page tests compare the tables, the verdict and points on the canvas with figures that were worked out separately. They play town 7, and also greedy, wary and restless towns, towns of 120 and of 420 birds, and weeks whose textbook range passes 500. Others try posting and refusing spotters, mistakes in the form, two tabs, a tab that missed a report, a career of 1,000 towns, full or damaged storage, the keyboard and a phone.
 - The words of "Your counts", its figure for unfinished counts, that it keeps up, and that a row opens its town and saves nothing. Drawn careers are compared with a plain model.
 - That everything fits its card, in each scene at ten widths from 320 to 1,280 px, in the fonts that the tests' Chromium has.
 - That a double click doesn't file a report or skip an evening. Stet drops most such clicks by itself, which hides the page's own guards from a page test, so test/second_click.py tries those in the built site.
@@ -83,10 +89,12 @@ These are proved for every town, every choice and every save that can be read. T
 ## Choices that the brief left open
 
 - The textbook uses Schnabel's estimator, with Ricker's 95% limits. The ratio can come out below the number of birds already banded, and is then raised to that.
-- A range includes both ends, and lies within 1 to 500. If it's right, it earns p + p³ / 500², rounded down, where p is 500 less its width. The textbook's range is cut to the same form before it's scored.
+- A range includes both ends, and lies within 1 to 500. If it's right, it earns p + p³ / 500², rounded down, where p is 500 less its width. The textbook's and the spotters' ranges are cut to the same form before they're scored.
+- Temper doesn't hide a bird from a spotter, but bait draws banded greedy birds out of the squares beside it. So in a greedy town the spotters tend to read about 15% high, and "How to play" warns of that.
+- The "Spotters" tab is there from the first evening. A range that's all beyond the ruler is shown as a stub at the picture's edge.
 - A report can be filed on any evening.
 - The notebook counts a color's share from the last day that used it, so that its wearers divided by its share is a fair estimate.
-- Only your choices are saved, and a game is replayed from them. So a change to the simulation would change the games that people have saved, and the figures in the page tests.
+- Only your choices are saved, and a game is replayed from them. So a change to the simulation would change the games that people have saved, and the figures in the page tests. Whether a save can be read depends on the simulation too, so after a change to that code or its claims, `stet check` may ask you to vouch for the saved types again.
 - Saves go in Stet's `:unsent` area, which brings them back a moment after the page opens if the browser has crashed. One that's in `:local` is read until there's one there, and is never changed.
 - In the report's form, Enter files only from the "At most" field or the button.
 
