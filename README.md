@@ -15,6 +15,14 @@ In any window from 320 px wide, every table, figure and control fits its card, w
 
 It's written in Stet, whose pages are experimental. This one has only been tried in Chromium.
 
+## The colors' totals
+
+The notebook's "Colors" tab has a row for each color that a bird wears. Its last column, "Suggests", is the textbook's method for that color alone: the birds that wear it, times the catches since it was last used, divided by those catches that wore it.
+
+- It's worked out from the counts, and rounded to the nearest bird, with a half going up. It has no range, and goes by traps alone.
+- It's a dash while the color has no share, and also while its share is "0 of" some catches, since there's then nothing to divide by.
+- It isn't cut to 500. Nor is it raised to the number banded in all colors, as the textbook's figure is, so a color that keeps to one corner of the town can suggest fewer birds than you've banded.
+
 ## Spotters
 
 Once some bird has a band, a spotter can take a trap's place for a day. Traps and spotters cover four squares at most, a square has only one or the other, and a day needs a trap. The council pays for six spotters in each town's week, and one is spent when the traps are sprung.
@@ -90,7 +98,7 @@ These are proved for every town, every choice and every save that can be read. T
 
 - The textbook uses Schnabel's estimator, with Ricker's 95% limits. The ratio can come out below the number of birds already banded, and is then raised to that.
 - A range includes both ends, and lies within 1 to 500. If it's right, it earns p + p³ / 500², rounded down, where p is 500 less its width. The textbook's and the spotters' ranges are cut to the same form before they're scored.
-- Temper doesn't hide a bird from a spotter, but bait draws banded greedy birds out of the squares beside it. So in a greedy town the spotters tend to read about 15% high, and "How to play" warns of that.
+- Wary birds can't hide from a spotter, but bait draws banded greedy birds out of the squares beside it. So in a greedy town the spotters tend to read about 15% high, and "How to play" warns of that.
 - The "Spotters" tab is there from the first evening. A range that's all beyond the ruler is shown as a stub at the picture's edge.
 - A report can be filed on any evening.
 - The notebook counts a color's share from the last day that used it, so that its wearers divided by its share is a fair estimate.
