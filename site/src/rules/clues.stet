@@ -3,7 +3,21 @@ import ./birds { Band, Plumage }
 import ./catches { Day }
 
 // How many birds wear a color, and how often it has turned up since it was last used.
-pub data ColorShare { band: Band, wearers: Int = 0, later_catches: Int = 0, seen: Int = 0 }
+pub data ColorShare { band: Band, wearers: Size = 0, later_catches: Size = 0, seen: Size = 0 }
+
+// The number of pigeons in the town, by the textbook's method for this color alone.
+pub fn ColorShare.suggests(self) -> Int? {
+  // Like the textbook, it gives no number without a recapture.
+  claim (result is none) == (@seen == 0)
+
+  // It's the ratio to the nearest bird, with a half going up.
+  claim if result is some(total) {
+    (2 * total - 1) * @seen <= 2 * @wearers * @later_catches < (2 * total + 1) * @seen
+  }
+
+  if @seen == 0 { return none }
+  (2 * @wearers * @later_catches + @seen) / (2 * @seen)
+}
 
 pub fn color_shares(days: [Day]) -> List<ColorShare> {
   Band.all.map(band => color_share(days, band)).filter(share => share.wearers > 0)

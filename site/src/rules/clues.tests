@@ -1,4 +1,6 @@
-import ./samples { days_of }
+import ./catches { Plan }
+import ./samples { days_of, game_of, ids }
+import ./town { TownNumber }
 
 fn three_days() -> List<Day> {
   days_of([(:red, [1, 2, 3]), (:blue, [2, 3, 4, 5]), (:red, [3, 4, 6])])
@@ -20,4 +22,48 @@ test "the regulars have all their bands, and the keenest is first" {
 test "an empty catch gives no clues" {
   days = days_of([(:red, [])])
   expect color_shares(days).is_empty() and regulars(days).is_empty()
+}
+
+test "a color's total is rounded to the nearest bird, with a half going up, and isn't cut" {
+  (wearers, later_catches, seen, total) = each(
+    (51, 62, 13, 243),   // 243.2
+    (85, 135, 38, 302),  // 301.97
+    (62, 43, 4, 667),    // 666.5
+    (40, 10, 10, 40),
+  )
+  expect ColorShare { band: :red, wearers, later_catches, seen }.suggests() == total
+}
+
+test "a color suggests nothing until it's been caught since it was last used" {
+  later: List<Size> = each([], [4, 5])
+  expect color_shares(days_of([(:red, [1, 2, 3]), (:blue, later)]))[0].suggests() is none
+}
+
+test "a color's total isn't raised by the birds that wear other colors" {
+  days = days_of([(:blue, ids(100, 199)), (:red, ids(1, 10)), (:green, ids(6, 15))])
+  expect color_shares(days).map(color => color.suggests()) == [20, none, none]
+}
+
+// The ticket's words, worked out from the town's own birds and not from the days' records of bands.
+test "the colors' totals agree with a plain model, with or without spotters" (
+  number: TownNumber,
+  plans: List<Plan>,
+) {
+  week = plans[..min(plans.size, 6)]
+  game = game_of(number, week)
+  var expected = List<(Band, Int?)>()
+  for band in Band.all {
+    wears = game.town.birds.map(bird => bird.bands.has(band))
+    last_used = week.find_last_where(plan => plan.band == band) else continue
+    if not wears.has(true) { continue }
+    caught = game.days[last_used + 1..].flat_map(day => day.captures)
+    hits = caught.count(capture => wears[capture.bird])
+    ratio = F64(wears.count(it => it) * caught.size) / F64(hits)
+    expected.push((band, if hits == 0 { none } else { (ratio + 0.5).floor().to_int() }))
+  }
+
+  unwatched = game_of(number, week.map(plan => Plan { ..plan, watched: [] }))
+  for days in [game.days, unwatched.days] {
+    expect color_shares(days).map(color => (color.band, color.suggests())) == expected
+  }
 }
