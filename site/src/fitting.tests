@@ -3,6 +3,7 @@ import json
 import test_tabs { BrowserTab, css, wait }
 import ./playing { file, play, resume, resume_after, week }
 import ./rules/archive { Archive }
+import ./rules/birds { Band }
 import ./rules/catches { Plan }
 import ./rules/samples { watched_week }
 import ./rules/scoring { Report }
@@ -35,8 +36,21 @@ test "at 320 px, all of the parade's figures are in view" {
   expect_inside(tab, css("th, td"), css("div:has(> table)"))
 }
 
+test "at 320 px, all five of the colors' columns are in view, also beside the report's form" {
+  tab = resume(4242, 6)
+  tab.resize(320, 640)
+  if each(false, true) { tab.click("Write the report") }
+  tab.click("Colors")
+  expect tab.texts(css("tbody tr")) == [
+    "Red 88 34 of 178 19% 461", "Blue 51 31 of 207 15% 341", "Green 76 23 of 102 23% 337",
+    "Pink 48 8 of 54 15% 324", "Violet 54 – – –",
+  ]
+  expect_inside(tab, css("th, td"), css(".topic"))
+  expect not tab.overflows_horizontally(css("html, div:has(> table)"))
+}
+
 // The usual phones, and both sides of each width at which the layout changes.
-const widths = [320, 340, 360, 390, 430, 560, 561, 940, 941, 1280]
+const widths = [320, 340, 360, 380, 381, 390, 430, 560, 561, 940, 941, 1280]
 
 // Each of these holds its contents, if it's on show.
 const cards = [".masthead", ".desk > ol", ".orders", ".desk > .paper", "dialog", ".toast"]
@@ -78,6 +92,18 @@ test "every table, figure and control fits its card, in each scene and at each w
   tab = resume(number, days)
   for step in steps { tab.click(step) }
   expect_fit(tab)
+}
+
+test "all six colors fit, with a line for each, at each width" {
+  set_time_limit(120s)
+  tab = resume_after(1330, List.filled_by(6, day => Plan { ..week[day], band: Band.all[day] }))
+  tab.click("Colors")
+  expect tab.count(css("tbody tr")) == 6
+  expect_fit(tab)
+  for width in widths {
+    tab.resize(width, 800)
+    expect tab.bounding_boxes(css("tbody tr")).all(row => row.height < 35.0)
+  }
 }
 
 test "the verdict and both of the parade's tables fit their cards, at each width" {

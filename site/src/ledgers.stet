@@ -45,7 +45,7 @@ pub view DayLedger(days: List<Day>) {
   </data_table.Table>
 }
 
-data ColorRow { band: Band, wearers: Int, seen: Text, share: Text }
+data ColorRow { band: Band, wearers: Int, seen: Text, share: Text, suggests: Text }
 ColorRow is fields.Fields
 
 fn color_row(color: ColorShare) -> ColorRow {
@@ -55,6 +55,7 @@ fn color_row(color: ColorShare) -> ColorRow {
     wearers: color.wearers,
     seen: if is_new { "–" } else { "{color.seen} of {color.later_catches}" },
     share: if is_new { "–" } else { words.percent(color.seen, color.later_catches) },
+    suggests: color.suggests().map(total => "{total}") else "–",
   }
 }
 
@@ -62,14 +63,16 @@ pub view ColorLedger(days: List<Day>) {
   live columns = [
     data_table.column("band", "Color", sortable: false),
     figures("wearers", "Worn by"),
-    figures("seen", "Seen since"),
+    figures("seen", "Caught since"),
     figures("share", "Share"),
+    figures("suggests", "Suggests"),
   ]
   live rows = clues.color_shares(days).map(color_row)
   live table = data_table.table(@rows, row => row.band.name, @columns)
 
   <data_table.Table
     table={@table}
+    class="colors"
     label="Catches by color"
     empty="No bird has a band yet."
     cards={false}
@@ -84,7 +87,7 @@ pub view ColorLedger(days: List<Day>) {
     }
   </data_table.Table>
   <p class="hint">
-    "If 40 birds wear a color and it's on 20% of later catches, there are about 200 birds. If the colors give different totals, the flocks may not be mixing. Using a color again restarts its share."
+    "“Suggests” is the town's total by that color alone. If 40 birds wear it and it's on 10 of the 50 caught since, that's 40 times 50, divided by 10, or 200 birds. There's no total until one that wears it is caught again. If the colors give different totals, the flocks may not be mixing. Using a color again restarts its share and its total."
   </p>
 }
 

@@ -1,6 +1,6 @@
 // The figures here were worked out separately, from the ids of the birds in each of town 7's traps.
-import test_tabs { css }
-import ./playing { play, resume_after, spring, text_of }
+import test_tabs { BrowserTab, css }
+import ./playing { play, resume, resume_after, spring, text_of, week }
 import ./rules/catches { Plan }
 import ./rules/samples { wary_week, watched_week }
 
@@ -25,8 +25,8 @@ test "the notebook adds up a whole week" {
 
   tab.click("Colors")
   expect text_of(tab, "tbody tr")
-    == "Red 85 65 of 208 31% | Blue 62 43 of 251 17% | "
-      + "Green 41 34 of 167 20% | Pink 94 20 of 73 27% | Violet 73 – –"
+    == "Red 85 65 of 208 31% 272 | Blue 62 43 of 251 17% 362 | "
+      + "Green 41 34 of 167 20% 201 | Pink 94 20 of 73 27% 343 | Violet 73 – – –"
 
   tab.click("Regulars")
   expect text_of(tab, "#frequencies") == "Caught once: 134. Twice: 68. More often: 27."
@@ -47,7 +47,56 @@ test "a color's share is never set beside birds that got it afterward" {
   tab.click("On to Tuesday")
   spring(tab, Plan { ..playing.week[1], band: :red })
   tab.click("Colors")
-  expect text_of(tab, "tbody tr") == "Red 100 – –"
+  expect text_of(tab, "tbody tr") == "Red 100 – – –"
+}
+
+fn color_rows(tab: BrowserTab) -> List<Text> {
+  tab.click("Colors")
+  tab.texts(css("tbody tr"))
+}
+
+test "each color suggests a total from its counts, until it's used again" {
+  tab = play(2)
+  on_tuesday: List<Text> = ["Red 51 13 of 62 21% 243", "Blue 62 – – –"]
+  expect color_rows(tab) == on_tuesday and text_of(tab, "#estimate").starts_with("243 or")
+  expect tab.texts(css("th")) == ["Color", "Worn by", "Caught since", "Share", "Suggests"]
+  for part in ["“Suggests” is", "may not be mixing", "Using a color again restarts"] {
+    expect tab.has_text(css(".topic .hint"), part)
+  }
+
+  tab.click("On to Wednesday")
+  expect color_rows(tab) == on_tuesday
+
+  // This is 666.5 rounded up, where 62 divided by 9% would be 689.
+  spring(tab, week[2])
+  expect color_rows(tab) == ["Red 85 – – –", "Blue 62 4 of 43 9% 667"]
+}
+
+test "a reload keeps the colors' totals" {
+  set_time_limit(120s)
+  tab = play(5)
+  on_friday: List<Text> = [
+    "Red 85 38 of 135 28% 302",
+    "Blue 62 31 of 178 17% 356",
+    "Green 41 17 of 94 18% 227",
+    "Pink 94 – – –",
+  ]
+  expect color_rows(tab) == on_friday and text_of(tab, "#estimate").starts_with("319 or")
+  tab.reload()
+  expect color_rows(tab) == on_friday
+}
+
+test "a color's total isn't cut to 500" { expect color_rows(resume(4242, 2))[0].ends_with("% 778") }
+
+test "a color that's on none of the later catches has a share, but no total" {
+  tab = resume_after(7, [week[0], Plan { squares: [:lighthouse], band: :blue }])
+  expect color_rows(tab) == ["Red 51 0 of 12 0% –", "Blue 12 – – –"]
+}
+
+test "the colors' totals are the same with or without spotters" {
+  plans = each(watched_week, watched_week.map(plan => Plan { ..plan, watched: [] }))
+  expect color_rows(resume_after(7, plans))
+    == ["Red 80 14 of 52 27% 297", "Blue 36 18 of 91 20% 182", "Green 52 – – –"]
 }
 
 const figures = "#banded, #estimate, #spotters-estimate"
