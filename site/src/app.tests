@@ -88,9 +88,16 @@ test "towns that share a name are told apart by their numbers" {
 test "the handbook says what can fool a spotter, and what can't" {
   tab = playing.open_town()
   tab.click("How to play")
-  for part in ["Temper can't fool a spotter", "you've banded reads low", "you haven't reads high"] {
+  for part in [
+    "Wary birds can't hide from a spotter",
+    "you've banded reads low",
+    "you haven't reads high",
+    "Bait next door can also draw banded regulars out of sight",
+  ] {
     expect tab.has_text(css("#on-spotters"), part)
   }
+
+  expect not tab.has_text(css("dialog"), "Temper can't fool")
 }
 
 test "random use never breaks a morning that has spotters posted" {

@@ -46,7 +46,7 @@ pub view Handbook(on.close) {
       </ul>
       <p id="on-spotters">
         "Once a bird has a band, you can post a " <b>"spotter"</b>
-        " in place of a trap, up to {spotter_count} times in the week. A spotter reads the bands of every bird in the square, and catches none. Temper can't fool a spotter, but your choice of square can: watching only where you've banded reads low, and only where you haven't reads high. Bait next door can also draw banded regulars out of sight."
+        " in place of a trap, up to {spotter_count} times in the week. A spotter reads the bands of every bird in the square, and catches none. Wary birds can't hide from a spotter, but your choice of square can fool one: watching only where you've banded reads low, and only where you haven't reads high. Bait next door can also draw banded regulars out of sight."
       </p>
       <p>
         "Listen to the gossip, which is always true, and then report a range. A narrower one earns more, up to 1,000 points, but a miss earns nothing."
