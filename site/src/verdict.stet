@@ -47,21 +47,32 @@ fn outcome(report: Report, truth: Int) -> Text {
 }
 
 fn textbook_outcome(game: Census) -> Text {
-  found = textbook.estimate(game.days)
+  // The sentence gives the textbook's own points, and no others.
+  claim match game.textbook_points() {
+    none => result == "The textbook gave no number, since no bird was caught again."
+    some(points) => result.ends_with(" would have scored {points}.")
+  }
+
+  (some(found), some(points)) = (textbook.estimate(game.days), game.textbook_points())
     else return "The textbook gave no number, since no bird was caught again."
 
-  "The textbook said {found.best}. Its {range_outcome(game, found)}."
+  "The textbook said {found.best}. Its {range_words(found)} would have scored {points}."
 }
 
 fn spotters_outcome(game: Census) -> Text {
-  found = spotters.estimate(game.days)
+  claim match game.spotters_points() {
+    none => result == "The spotters gave no number, since they saw no banded bird."
+    some(points) => result.ends_with(" would have scored {points}.")
+  }
+
+  (some(found), some(points)) = (spotters.estimate(game.days), game.spotters_points())
     else return "The spotters gave no number, since they saw no banded bird."
 
-  "The spotters said {found.best}. Their {range_outcome(game, found)}."
+  "The spotters said {found.best}. Their {range_words(found)} would have scored {points}."
 }
 
 // Only the top of a range is ever cut, since its bottom is at least the number banded.
-fn range_outcome(game: Census, found: Estimate) -> Text {
+fn range_words(found: Estimate) -> Text {
   cut = if found.high > largest_answer { ", cut to {largest_answer} to fit the form," } else { "" }
-  "range of {found.low} to {found.high}{cut} would have scored {game.points_for(found)}"
+  "range of {found.low} to {found.high}{cut}"
 }

@@ -3,6 +3,7 @@ import ./birds { Band }
 import ./catches { Day, Plan, spotter_count }
 import ./history
 import ./scoring { Report }
+import ./spotters
 import ./squares { Square }
 import ./textbook { Estimate }
 import ./town { Town, TownNumber }
@@ -146,16 +147,40 @@ pub proof fn estimate_needs_a_second_catch(game: Census) {
   }
 }
 
-// What the textbook's or the spotters' range would have earned, if it had been cut to fit the form
-// and filed.
-pub fn Census.points_for(self, range: Estimate) -> Int {
-  spec truth = town.population(@town.number)
-  claim if range.low <= truth <= range.high {
-    result
+// The textbook gets the points of its own range, and none without one.
+pub fn Census.textbook_points(self) -> Int? {
+  claim match textbook.estimate(@days) {
+    none => result is none
+    some(range) => result is some(points) and @is_due(range, points)
+  }
+
+  @points_for(try textbook.estimate(@days))
+}
+
+// So do the spotters.
+pub fn Census.spotters_points(self) -> Int? {
+  claim match spotters.estimate(@days) {
+    none => result is none
+    some(range) => result is some(points) and @is_due(range, points)
+  }
+
+  @points_for(try spotters.estimate(@days))
+}
+
+// Whether a range would have earned these points, if it had been cut to fit the form and filed.
+spec fn Census.is_due(self, range: Estimate, points: Int) -> Bool {
+  truth = town.population(@town.number)
+  if range.low <= truth <= range.high {
+    points
       == scoring.points_due(Report { low: max(range.low, 1), high: min(range.high, 500) }, truth)
   } else {
-    result == 0
+    points == 0
   }
+}
+
+// This is private, so that a view can't score some other range.
+fn Census.points_for(self, range: Estimate) -> Int {
+  claim @is_due(range, result)
 
   scoring.score(Report.nearest(range.low, range.high), @town.birds.size)
 }
