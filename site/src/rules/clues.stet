@@ -35,6 +35,12 @@ fn color_share(days: [Day], band: Band) -> ColorShare {
         == days[first..].sum(day => day.captures.count(capture => capture.worn.has(band)))
   }
 
+  // It has every catch since the color was last used.
+  claim result.band == band
+  claim result.later_catches == days[since(days, band)..].sum(day => day.captures.size)
+  claim result.seen
+    == days[since(days, band)..].sum(day => day.captures.count(capture => capture.worn.has(band)))
+
   var share = ColorShare { band }
   for day in days {
     wearing = day.captures.count(capture => capture.worn.has(band))
@@ -55,6 +61,54 @@ spec fn wearers_after(days: [Day], band: Band) -> Int {
   } else {
     0
   })
+}
+
+// The day after the last one that used the color, or the first day if none did.
+spec fn since(days: [Day], band: Band) -> Int {
+  claim 0 <= result <= days.size
+  claim every i in result..days.size { days[i].plan.band != band }
+  claim result == 0 or days[result - 1].plan.band == band
+
+  last = days.last() else return 0
+  if last.plan.band == band { days.size } else { since(days[..days.size - 1], band) }
+}
+
+// The rows, and so their totals, go by each day's color and catches alone.
+pub proof fn only_traps_count(days: [Day], others: [Day]) {
+  require days.size == others.size
+  require every i, day in days {
+    day.plan.band == others[i].plan.band and day.captures == others[i].captures
+  }
+
+  claim if color_shares(days) returns rows and color_shares(others) returns other_rows {
+    rows == other_rows
+  }
+
+  prove every band: Band {
+    if color_share(days, band) returns share and color_share(others, band) returns other {
+      share == other
+    }
+  } by {
+    same_catches_give_same_share(days, others, band)
+  }
+}
+
+proof fn same_catches_give_same_share(days: [Day], others: [Day], band: Band) {
+  require days.size == others.size
+  require every i, day in days {
+    day.plan.band == others[i].plan.band and day.captures == others[i].captures
+  }
+
+  claim if color_share(days, band) returns share and color_share(others, band) returns other {
+    share == other
+  }
+
+  first = since(days, band)
+  prove first == since(others, band)
+  prove wearers_after(days, band) == wearers_after(others, band)
+  prove days[first..].sum(day => day.captures.size) == others[first..].sum(day => day.captures.size)
+  prove days[first..].sum(day => day.captures.count(capture => capture.worn.has(band)))
+    == others[first..].sum(day => day.captures.count(capture => capture.worn.has(band)))
 }
 
 // A bird as it was when the player last let it go.

@@ -2,6 +2,7 @@
 import ./birds { Bird }
 import ./catches { Day, Plan }
 import ./census { Census }
+import ./clues
 import ./textbook
 import ./town { TownNumber }
 
@@ -60,7 +61,9 @@ pub proof fn spotters_change_nothing(number: TownNumber, plans: [Plan], others: 
       and other.report is none
       and game.busy_squares == other.busy_squares
       and game.days.size == other.days.size
-      and every i, day in game.days { day.captures == other.days[i].captures }
+      and every i, day in game.days {
+        day.captures == other.days[i].captures and day.plan.band == other.days[i].plan.band
+      }
   }
 
   if plans.size > 0 {
@@ -78,4 +81,24 @@ pub proof fn spotters_leave_the_textbook_alone(days: [Day], others: [Day]) {
   claim textbook.estimate(days) == textbook.estimate(others)
 
   textbook.only_tallies_count(days, others)
+}
+
+// And so are the colors' rows, from which their totals come.
+pub proof fn spotters_leave_the_colors_alone(number: TownNumber, plans: [Plan], others: [Plan]) {
+  require plans.size == others.size
+  require every i, plan in plans {
+    plan.squares == others[i].squares and plan.band == others[i].band
+  }
+
+  claim if (played(number, plans), played(number, others)) is (some(game), some(other)) {
+    if clues.color_shares(game.days) returns rows
+        and clues.color_shares(other.days) returns other_rows {
+      rows == other_rows
+    }
+  }
+
+  spotters_change_nothing(number, plans, others)
+  if (played(number, plans), played(number, others)) is (some(game), some(other)) {
+    clues.only_traps_count(game.days, other.days)
+  }
 }
