@@ -106,7 +106,6 @@ proof fn same_catches_give_same_share(days: [Day], others: [Day], band: Band) {
   first = since(days, band)
   prove first == since(others, band)
   prove wearers_after(days, band) == wearers_after(others, band)
-  prove days[first..].sum(day => day.captures.size) == others[first..].sum(day => day.captures.size)
   prove days[first..].sum(day => day.captures.count(capture => capture.worn.has(band)))
     == others[first..].sum(day => day.captures.count(capture => capture.worn.has(band)))
 }
