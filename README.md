@@ -55,7 +55,7 @@ Once anything is saved, "Your counts" says how many are unfinished, and lists ea
 
 ## The rules, and what's proved
 
-These are proved for every town, every choice and every save that can be read. The files are in site/src/rules, unless they're marked art/.
+These are proved for every town, every choice and every save that can be read. The files are in site/src/rules, apart from verdict.stet and the art/ folder, which are in site/src.
 
 | Rule | What's proved | Where |
 |-|-|-|
@@ -63,24 +63,26 @@ These are proved for every town, every choice and every save that can be read. T
 | Each bird keeps its bands. | A bird always wears the band of each day that caught it, in order, and no other. Every catch on record is of a real bird, in a square that was baited, with just the bands that it arrived in. The count of banded birds is the number that wear a band. | census.stet, town.stet, textbook.stet |
 | No bird is caught twice in one day. | No day's record can hold the same bird twice. | catches.stet |
 | The estimator uses only the player's catches, and needs a recapture. | It depends on just how many birds were caught each day, and how many of those had bands. It gives a number exactly when some bird has been caught on two days. Its guess is Schnabel's ratio, or the number banded if that's more, and its range holds the guess and never goes below the number banded. | textbook.stet, census.stet |
-| Watching never disturbs a bird. | Two games with the same traps and colors have the same birds, bands, flocks and luck, the same catches on every day, and so the same textbook figures, wherever their spotters stood. | town.stet, history.stet |
+| Watching never disturbs a bird. | Two games with the same traps and colors have the same birds, bands, flocks and luck, the same catches on every day, and so the same textbook figures and the same rows and totals for the colors, wherever their spotters stood. | town.stet, history.stet, clues.stet |
 | A spotter sees each bird in the square, once. | The birds that are seen are just those whose day is spent in a watched square, in the bands that they wear. No day's record can hold a bird that's seen twice, or both seen and caught. Where a bird spends its day is only tested. | town.stet, catches.stet, census.stet |
 | The spotters' figure uses only what was caught and seen. | It depends on just how many birds were banded and seen each day, and how many of those that were seen had bands. It's a number exactly when a banded bird has been seen. Its guess is the ratio given above, or the number banded if that's more, and its range holds the guess and never goes below the number banded. | spotters.stet |
 | No count uses more than six spotters. | No archive, and no game that's replayed from one, has a seventh, or one that went out before a bird had a band. Both limits are checked whenever a day is added or a save is read, and a day is refused for its spotters only if it would break one. | archive.stet, census.stet |
 | Narrow ranges score more only when they contain the truth. | Of two games in one town, the narrower report gets more points exactly when it contains the truth. A miss scores 0, and a hit from 1 to 1,000. The form's stake, the verdict's points, the textbook's and the spotters' points, and the career's scores all follow the formula below. Cutting either of those ranges never changes whether it's right. | scoring.stet, census.stet, archive.stet |
+| The textbook and the spotters are scored on their own ranges. | Each has points exactly when it has a figure. They're what its own range earns once it's cut to the form, or 0 if that range misses. Each one's sentence in the verdict ends with just those points, or else says that it gave no number. The rest of the sentence is only tested. | census.stet, verdict.stet |
 | A count ends. | There's no seventh day, no trapping after the report, and no changing a report, either in a game or in its save. | census.stet, archive.stet |
 | A save keeps the game. | A plan is saved exactly when it's for the next day of a count that's still open and has its spotters to send, and the first report always is. Neither touches another town's count. No method of the archive loses or rewrites a saved day. | archive.stet |
 | The game on show is the one that was played. | A replay has the saved report, and a day for each saved plan, up to six, with the catches that those plans gave. After a day or a report is added, it has the same earlier days, and the same birds, which still wear their earlier bands. | archive.stet, history.stet |
 | Every count is in the list, once. | The rows are just the towns that have a saved day or report, in the order given above. Each has the days or the range of the game that its town replays. | archive.stet, listing.stet |
 | The list keeps the answer until the verdict. | A row has a number of birds and points exactly when its town has a report and isn't named as the one being counted. They're the verdict's, and a row's place goes by just what the rows show. That the page names the right town is only tested. | archive.stet, listing.stet |
 | A new town is one that you haven't played. | The town that's picked has no row, if any town has none, and isn't the one on show, if another such is left. | archive.stet |
-| A color's share goes with its wearers. | The share has no catch from before the last of those birds got the color. That it has every catch since the color was last used is only tested. | clues.stet |
+| A color's share goes with its wearers. | The share has every catch since the color was last used, and none from before the last of those birds got the color. | clues.stet |
+| A color's total is the textbook's method for that color. | It's the wearers times those catches, divided by the ones that wore the color, to the nearest bird, with a half going up. There's none exactly when no such catch wore it. The wearers are the catches that were given the color and didn't have it yet. That this is how many of the town's birds wear it, and which colors get a row, is only tested. | clues.stet |
 | Every bird is in the parade. | The figures to be painted are the town's birds, once each, in their own bands. The ruler reaches both the truth and the top of the player's range. | roll_call.stet, art/formation.stet, art/parade.stet |
 
 ### Where the proofs stop
 
 - They're about values, and say nothing of what a view draws or what it passes to the rules. The compiler does check that only `spring_traps` and `file_report`, in session.stet, write to storage. What those two write is only tested, since the claim that nothing saved is lost covers just the archive's methods.
-- Adding a plan or a report, replaying a save, listing the counts, picking a new town and scoring the player's report are proved never to panic. Nothing else is, so the claims about the textbook and the spotters' figure suppose that their sums don't overflow.
+- Adding a plan or a report, replaying a save, listing the counts, picking a new town and scoring the player's report are proved never to panic. Nothing else is, so the claims about the textbook, the spotters' figure and the colors' totals suppose that their sums don't overflow.
 - A replay is proved to agree with today's simulation. That the simulation hasn't changed since a game was saved is only tested, in a town of each of the eight characters.
 - That a plan has a trap, covers at most four squares and has nothing else in a spotter's square, and that a report is in order and within 1 to 500, is checked at run time when a save is read. A save that fails is set aside, and the player is told.
 
@@ -90,7 +92,7 @@ These are proved for every town, every choice and every save that can be read. T
 - The ends of both 95% ranges, the notebook's regulars and its list of watches, the birds in the cages and those that are seen, the parade's order and its table, the ranks, the gossip, and writing a save as JSON and reading it back.
 - Everything on the page. Page tests compare the tables, the verdict and points on the canvas with figures that were worked out separately. They play town 7, and also greedy, wary and restless towns, towns of 120 and of 420 birds, and weeks whose textbook range passes 500. Others try posting and refusing spotters, mistakes in the form, two tabs, a tab that missed a report, a career of 1,000 towns, full or damaged storage, the keyboard and a phone.
 - The words of "Your counts", its figure for unfinished counts, that it keeps up, and that a row opens its town and saves nothing. Drawn careers are compared with a plain model.
-- That everything fits its card, in each scene at ten widths from 320 to 1,280 px, in the fonts that the tests' Chromium has.
+- That everything fits its card, in each scene at twelve widths from 320 to 1,280 px, in the fonts that the tests' Chromium has.
 - That a double click doesn't file a report or skip an evening. Stet drops most such clicks by itself, which hides the page's own guards from a page test, so test/second_click.py tries those in the built site.
 - That a count outlasts a browser that's killed, that the plain address then leads back to it, and that the buttons' words can be read. The other three scripts in test/ try those.
 
@@ -101,7 +103,7 @@ These are proved for every town, every choice and every save that can be read. T
 - Wary birds can't hide from a spotter, but bait draws banded greedy birds out of the squares beside it. So in a greedy town the spotters tend to read about 15% high, and "How to play" warns of that.
 - The "Spotters" tab is there from the first evening. A range that's all beyond the ruler is shown as a stub at the picture's edge.
 - A report can be filed on any evening.
-- The notebook counts a color's share from the last day that used it, so that its wearers divided by its share is a fair estimate.
+- The notebook counts a color's share from the last day that used it, so that the total it suggests is a fair estimate.
 - Only your choices are saved, and a game is replayed from them. So a change to the simulation would change the games that people have saved, and the figures in the page tests. Whether a save can be read depends on the simulation too, so after a change to that code or its claims, `stet check` may ask you to vouch for the saved types again.
 - Saves go in Stet's `:unsent` area, which brings them back a moment after the page opens if the browser has crashed. One that's in `:local` is read until there's one there, and is never changed.
 - In the report's form, Enter files only from the "At most" field or the button.

@@ -26,8 +26,8 @@ pub fn color_shares(days: [Day]) -> List<ColorShare> {
 fn color_share(days: [Day], band: Band) -> ColorShare {
   claim result.wearers == wearers_after(days, band)
 
-  // The player divides the wearers by the share, so that has only catches which were made while
-  // all of them had the color.
+  // The color's total is the wearers divided by the share, so that has only catches which were made
+  // while all of them had the color.
   claim any first in 0..=days.size {
     wearers_after(days[..first], band) == result.wearers
       and result.later_catches == days[first..].sum(day => day.captures.size)
