@@ -55,36 +55,37 @@ Once anything is saved, "Your counts" says how many are unfinished, and lists ea
 
 ## The rules, and what's proved
 
-These are proved for every town, every choice and every save that can be read. The files are in site/src/rules, apart from verdict.stet and the art/ folder, which are in site/src.
+Except where it says "only tested", the middle column is proved for every town, every choice and every save that can be read. The proofs cover the game's rules, and not the page or the browser's storage, as "Where the proofs stop" explains. The files are in site/src/rules, apart from verdict.stet and the art/ folder, which are in site/src.
 
 | Rule | What's proved | Where |
 |-|-|-|
 | The population stays fixed. | It's between 120 and 420, and depends on the town's number alone. Playing a day changes nothing about a bird but its bands. | town.stet, census.stet |
-| Each bird keeps its bands. | A bird always wears the band of each day that caught it, in order, and no other. Every catch on record is of a real bird, in a square that was baited, with just the bands that it arrived in. The count of banded birds is the number that wear a band. | census.stet, town.stet, textbook.stet |
+| Each bird keeps its bands. | A bird always wears the band of each day that caught it, in order, and no other. Every catch on record is of a real bird, in a square that was baited, with just the bands that it arrived in. "Birds banded" is the number that really wear a band. | census.stet, town.stet, textbook.stet |
 | No bird is caught twice in one day. | No day's record can hold the same bird twice. | catches.stet |
-| The estimator uses only the player's catches, and needs a recapture. | It depends on just how many birds were caught each day, and how many of those had bands. It gives a number exactly when some bird has been caught on two days. Its guess is Schnabel's ratio, or the number banded if that's more, and its range holds the guess and never goes below the number banded. | textbook.stet, census.stet |
-| Watching never disturbs a bird. | Two games with the same traps and colors have the same birds, bands, flocks and luck, the same catches on every day, and so the same textbook figures and the same rows and totals for the colors, wherever their spotters stood. | town.stet, history.stet, clues.stet |
-| A spotter sees each bird in the square, once. | The birds that are seen are just those whose day is spent in a watched square, in the bands that they wear. No day's record can hold a bird that's seen twice, or both seen and caught. Where a bird spends its day is only tested. | town.stet, catches.stet, census.stet |
-| The spotters' figure uses only what was caught and seen. | It depends on just how many birds were banded and seen each day, and how many of those that were seen had bands. It's a number exactly when a banded bird has been seen. Its guess is the ratio given above, or the number banded if that's more, and its range holds the guess and never goes below the number banded. | spotters.stet |
-| No count uses more than six spotters. | No archive, and no game that's replayed from one, has a seventh, or one that went out before a bird had a band. Both limits are checked whenever a day is added or a save is read, and a day is refused for its spotters only if it would break one. | archive.stet, census.stet |
-| Narrow ranges score more only when they contain the truth. | Of two games in one town, the narrower report gets more points exactly when it contains the truth. A miss scores 0, and a hit from 1 to 1,000. The form's stake, the verdict's points, the textbook's and the spotters' points, and the career's scores all follow the formula below. Cutting either of those ranges never changes whether it's right. | scoring.stet, census.stet, archive.stet |
-| The textbook and the spotters are scored on their own ranges. | Each has points exactly when it has a figure. They're what its own range earns once it's cut to the form, or 0 if that range misses. Each one's sentence in the verdict ends with just those points, or else says that it gave no number. The rest of the sentence is only tested. | census.stet, verdict.stet |
-| A count ends. | There's no seventh day, no trapping after the report, and no changing a report, either in a game or in its save. | census.stet, archive.stet |
-| A save keeps the game. | A plan is saved exactly when it's for the next day of a count that's still open and has its spotters to send, and the first report always is. Neither touches another town's count. No method of the archive loses or rewrites a saved day. | archive.stet |
-| The game on show is the one that was played. | A replay has the saved report, and a day for each saved plan, up to six, with the catches that those plans gave. After a day or a report is added, it has the same earlier days, and the same birds, which still wear their earlier bands. | archive.stet, history.stet |
-| Every count is in the list, once. | The rows are just the towns that have a saved day or report, in the order given above. Each has the days or the range of the game that its town replays. | archive.stet, listing.stet |
-| The list keeps the answer until the verdict. | A row has a number of birds and points exactly when its town has a report and isn't named as the one being counted. They're the verdict's, and a row's place goes by just what the rows show. That the page names the right town is only tested. | archive.stet, listing.stet |
-| A new town is one that you haven't played. | The town that's picked has no row, if any town has none, and isn't the one on show, if another such is left. | archive.stet |
-| A color's share goes with its wearers. | The share has every catch since the color was last used, and none from before the last of those birds got the color. | clues.stet |
-| A color's total is the textbook's method for that color. | It's the wearers times those catches, divided by the ones that wore the color, to the nearest bird, with a half going up. There's none exactly when no such catch wore it. The wearers are the catches that were given the color and didn't have it yet. That this is how many of the town's birds wear it, and which colors get a row, is only tested. | clues.stet |
+| The textbook uses only the player's catches, and needs a recapture. | It depends on just how many birds were caught each day, and how many of those had bands. It gives a number exactly when some bird has been caught on two days. Its guess is Schnabel's ratio, or the number banded if that's more, and its range holds the guess and never goes below the number banded. | textbook.stet, census.stet |
+| Watching never disturbs a bird. | Two games in one town with the same traps and colors have the same birds, flocks and catches, wherever their spotters stood. So the textbook's figures and the colors' totals are the same too. | town.stet, history.stet, clues.stet |
+| A spotter sees each bird in the square, once. | A bird is seen exactly when it spends the day in a watched square, and is noted with the bands that it wears. No day's record can hold a bird that's seen twice, or both seen and caught. Where a bird spends its day is only tested. | town.stet, catches.stet, census.stet |
+| The spotters' figure uses only what was caught and seen. | It depends on just how many birds were banded and seen each day, and how many of those that were seen had bands. It's a number exactly when a banded bird has been seen. Its guess is the ratio given under "Spotters", or the number banded if that's more, and its range holds the guess and never goes below the number banded. | spotters.stet |
+| No count uses more than six spotters. | No saved count has a seventh spotter, or one that went out before a bird had a band. Both limits are checked whenever a day is added or a save is read, and a day is refused for its spotters only if it would break one. | archive.stet, census.stet |
+| Narrow ranges score more only when they contain the truth. | Of two games in one town, the narrower report gets more points exactly when it contains the truth. A miss scores 0, and a hit from 1 to 1,000. The form's stake, the verdict's points, the textbook's and the spotters' points, and the career's scores all follow the formula under "Choices that the brief left open". Cutting a range to fit the form never changes whether it's right. | scoring.stet, census.stet, archive.stet |
+| The textbook and the spotters are scored on their own ranges. | Each has points exactly when it has a figure. They're what its own range earns once it's cut to the form, or 0 if that range misses. The verdict's sentence about each ends with those points, or says that it gave no number. The guess and the range that the sentence quotes are only tested. | census.stet, verdict.stet |
+| A count ends. | A seventh day can't be played or added to a save. After the report, there's no more trapping, and the report can't be changed. | census.stet, archive.stet |
+| A save keeps the game. | A day is added to the save exactly when it's the next of the six, no report has been filed, and its spotters are allowed. The first report is always added. Adding either never loses or rewrites an earlier day, or touches another town's count. | archive.stet |
+| A saved game replays as it was played. | It has the saved report and the saved days, up to six, with the catches that those choices gave. Adding a day or a report changes no earlier day, and the birds still wear their earlier bands. | archive.stet, history.stet |
+| Every count is in the list, once. | The rows are just the towns that have a saved day or report, in the order given under "Your counts". Each has its own town's number of days, or its reported range. | archive.stet, listing.stet |
+| The list keeps the answer until the verdict. | A row gives the number of birds and the points exactly when its town has a report and its parade isn't being counted. They match the verdict, and the order of the rows gives nothing away. Which parade is being counted is only tested. | archive.stet, listing.stet |
+| A new town is one that you haven't played. | While any town is unplayed, an unplayed one is picked. It's the one on show only if no other is left. | archive.stet |
+| A color's share goes with its wearers. | "Caught since" counts just the catches after the color was last used, and those of them that wore it. No bird got the color in that time. The percentage is only tested. | clues.stet |
+| A color's total is the textbook's method for that color. | It's "Worn by" times the catches since, divided by those that wore the color, to the nearest bird, with a half going up. There's no total exactly when none of them wore it. "Worn by" counts the catches that were given the color and didn't have it yet. That this matches the town's own birds is only tested, and so is gathering each color's figures into the table's rows. | clues.stet |
 | Every bird is in the parade. | The figures to be painted are the town's birds, once each, in their own bands. The ruler reaches both the truth and the top of the player's range. | roll_call.stet, art/formation.stet, art/parade.stet |
 
 ### Where the proofs stop
 
-- They're about values, and say nothing of what a view draws or what it passes to the rules. The compiler does check that only `spring_traps` and `file_report`, in session.stet, write to storage. What those two write is only tested, since the claim that nothing saved is lost covers just the archive's methods.
-- Adding a plan or a report, replaying a save, listing the counts, picking a new town and scoring the player's report are proved never to panic. Nothing else is, so the claims about the textbook, the spotters' figure and the colors' totals suppose that their sums don't overflow.
+- They say nothing of what the page draws, or of what it hands to the rules.
+- "The save" above is the tab's own copy of your counts. Only springing the traps and filing a report can write to storage, which the compiler checks. What they write, and that it's kept, is only tested, and a save can be lost: see "Limits", and the bug in REVIEWS.md.
+- Adding a day or a report, replaying a save, listing the counts, picking a new town and scoring the player's report are proved never to crash. Nothing else is, so the proofs about the textbook, the spotters' figure and the colors' totals suppose that their sums don't overflow.
 - A replay is proved to agree with today's simulation. That the simulation hasn't changed since a game was saved is only tested, in a town of each of the eight characters.
-- That a plan has a trap, covers at most four squares and has nothing else in a spotter's square, and that a report is in order and within 1 to 500, is checked at run time when a save is read. A save that fails is set aside, and the player is told.
+- That a day has a trap, covers at most four squares and has nothing else in a spotter's square, and that a report is in order and within 1 to 500, is checked at run time when a save is read. A save that fails is set aside, and the player is told.
 
 ## What's only tested
 
