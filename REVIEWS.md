@@ -44,3 +44,54 @@ README.md gives the rule behind each of these. Each was tried, and could hurt a 
 - **Input.** Odd numbers in the form and in `?town=`, a held Enter key, and Back and Forward during a parade.
 - **Saves.** A save that's cut short, one with seven days, a career of 1,000 towns with spotters (it opens in about half a second), two kills of the browser in a row, a page brought back by Back after another tab had played, and a form left open while another tab played and reported.
 - **A tab from before there were spotters,** built with today's Stet, didn't drop them as README.md says it does. Its save was refused, and it said so.
+
+## 2027-01-09, a second review, of 81db05c
+
+This one looked at touch screens, the picture, the form's slider and the browser's settings, all in the built site in Chromium. It found three small bugs. None loses a save or gives a wrong figure. The code hasn't changed since the review above, so its bug is still open, and is worse than these.
+
+### Bug: dragging the slider's top end replaces the number typed in "At least"
+
+**Input.** In town 7, play the usual Monday and Tuesday, and choose "Report early".
+
+1. Type 200 in "At least", and 250 in "At most".
+2. Think again, and type 300 in "At least", a key at a time. The form rightly asks for the smaller number first.
+3. Mend that by dragging the slider's upper thumb to 350, and file the report.
+
+**The right answer.** The report is 300 to 350, for 814 points. The player typed 300, and then moved only the other end.
+
+**What it did.** The drag changed "At least" to 30, which was only the first two keys of 300. The verdict was "You said 30 to 350", for 203 points. The form shows the 30 and the lower stake before it's filed, but a player who's watching the thumb can miss that, and a report is final.
+
+### Bug: the town vanishes when the browser resets its graphics
+
+**Input.** Start Chromium with GPU drawing (`--enable-gpu --use-angle=swiftshader --enable-unsafe-swiftshader --ignore-gpu-blocklist --enable-gpu-rasterization`), open `?town=7`, and send `Browser.crashGpuProcess` through the debugging pipe. That stands in for a graphics driver's reset. The browser wipes each canvas, and tells the page when it can be drawn on again.
+
+**The right answer.** The town is painted again, since it's the board that the game is played on.
+
+**What it did.** The birds came back, but the sky, buildings and paving didn't, so the signs stood on a blank card. It stayed so through the next day, and after "New town". Changing the window's width brought it back. The game could still be played.
+
+### Bug: the "Spotters" tab is cut off on phones from 381 to 396 px wide
+
+**Input.** With a touch screen emulated, at 384, 390 or 393 px, open `?town=7`, bait Market and spring the traps.
+
+**The right answer.** All five of the notebook's tabs are whole. README.md says that from 320 px "every table, figure and control fits its card, with no sideways scrolling".
+
+**What it did.** The row of tabs scrolls sideways, by 16 px at 381 and 7 px at 390. At 384 the last tab reads "Spotte". It fits at those widths with a mouse, and on a touch screen at 380 or 412.
+
+### For the owner to decide
+
+README.md gives the rule behind the first two.
+
+- **A tab from before saves moved to `:unsent` loses its days, with no notice.** A tab of e5619a7, built with today's Stet, played Monday in town 7. A tab of today's page played in town 8, and then the old tab played Tuesday. After a reload, town 7 was back on Monday evening.
+- **With larger text, the page doesn't fit.** README.md promises any window, but tests only its own fonts. With the browser's font size at 20 px, on a touch screen of 390 px, the ticket's case 4 has its "Suggests" figures and the "Spotters" tab out of sight until they're scrolled to. In a window of 320 px, the whole page scrolls sideways.
+- **With forced colors, as in Windows' high contrast, the six bands are six black rings.** None is marked as chosen, though "Today's band" names it. The swatches go blank too.
+- **The verdict never rests.** With 420 birds and no GPU, it kept a core busy for all of the three minutes that it was watched.
+- **The circling birds can disagree with the spotters.** They mark where most birds roosted, and the page calls that "yesterday's busiest squares". Where two spotters watched one square that was then circled and one that wasn't, the second saw more birds in 152 of 4,955 drawn days. The worst was 55 against 36.
+
+### What else was tried
+
+- **The birds' cards.** In eight drawn weeks, every card of each evening and of the parade was read by the arrow keys, 5,862 in all. Each bird kept its name and bands, none came twice, and the cards added up to the day's catch, the regulars' tally and the parade's table by temper. 120 clicks and taps each chose the right bird.
+- **The form.** After each of 500 drawn steps of typing, dragging and keys, by mouse and by touch, it could be filed just when its fields held a proper range, and the slider and the stake then agreed with them.
+- **Fit.** Twelve scenes at 16 widths, with a mouse and with touch. Besides the tabs, the only fault was that the bottom row's evening signs lose 2 to 4 px of their lower edge on a phone. They can still be read.
+- **The gossip.** Over 6,000 towns, the textbook averaged about 76% of the truth in greedy towns, 122% in wary ones, 80% in those that are both, and 99% in the rest, much as the gossip says.
+- **Play.** Clicks and taps 80 ms apart, a parade that ends under each dialog, the challenge's link from an address with other parts, and 45 towns in one sitting, over which the page's memory hardly grew.
+- **Storage** that the browser blocks, where the player is told and can finish, and site data that's cleared in mid-week.
