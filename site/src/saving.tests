@@ -1,6 +1,7 @@
 // What happens when a save fails, and afterward.
 import json
-import test_tabs { BrowserTab, css, open_tab, wait }
+import random
+import test_tabs { BrowserTab, css, open_blank_tab, open_tab, wait }
 import ./playing { file, open_town, spring, text_of }
 import ./rules/archive { Archive }
 import ./rules/catches { Plan }
@@ -8,6 +9,14 @@ import ./rules/squares { Square }
 import ./rules/town { TownNumber }
 
 with test_tabs
+
+// With less motion, nothing is painted between steps.
+fn open_still_town() -> BrowserTab {
+  tab = open_blank_tab()
+  tab.set_reduced_motion(true)
+  tab.visit("/?town=7")
+  tab
+}
 
 const notice = "Your changes couldn't be saved on this device."
 
@@ -100,4 +109,88 @@ test "each day and report that can't be saved is told of, though the last notice
   tab.click("Dismiss")
   file(tab, 300, 350)
   expect is_told(tab)
+}
+
+// A count, as the ticket describes it. The model shares nothing with the code.
+data Played { traps: List<Square> = [:market], top: Int? = none }
+
+fn Played.row(self, number: Int) -> Text {
+  top = @top else return "{number} {@traps.size} of 6 days"
+  "{number} 1 to {top}"
+}
+
+// A tab's own counts are those that it has gone on with, and hasn't yet saved.
+data Player { tab: BrowserTab, own: Map<TownNumber, Played> = Map(), is_told: Bool = false }
+
+data World { players: List<Player>, saved: Map<TownNumber, Played>, is_full: Bool = false }
+
+const towns: List<TownNumber> = [7, 8, 9]
+
+fn World.shown(self, who: Int, number: TownNumber) -> Played {
+  @players[who].own.get(number) else @saved[number]
+}
+
+// Each tab has its own traps and reports, so that a count shows which tab it came from.
+fn World.play(edit self, who: Int, number: TownNumber, is_report: Bool) {
+  var count = @shown(who, number)
+  if count.top is not none { return }
+
+  tab = copy @players[who].tab
+  tab.click(css("#your-counts"))
+  tab.click(css("#count-{number}"))
+  if is_report or count.traps.size == 6 {
+    count.top = 400 + who
+    file(tab, 1, 400 + who, skips_parade: false)
+  } else {
+    count.traps.push(Square.all[who])
+    trap(tab, Square.all[who])
+  }
+
+  @players[who].own[number] = count
+  @players[who].is_told = @is_full
+  if @is_full { return }
+
+  for changed, kept in replace(edit @players[who].own, Map()) {
+    _ = @players[1 - who].own.swap_remove(changed)
+    @saved[changed] = kept
+  }
+}
+
+fn World.check(self) {
+  for number, count in @saved {
+    expect saved_traps(@players[0].tab, number) == count.traps
+    expect in_storage(@players[0].tab).replay(number).report?.high == count.top
+  }
+
+  for who, player in @players {
+    expect is_told(player.tab) == player.is_told
+    rows = listed(player.tab).sorted()
+    expect rows.size == towns.size
+    for i, number in towns { expect rows[i].starts_with(@shown(who, number).row(number)) }
+  }
+}
+
+test "whatever two tabs play as storage fills and empties, it's saved or they're told" {
+  set_time_limit(120s)
+  var rng = random.new(each(0..6))
+  var world = World { players: [], saved: Map.of(towns, number => (number, Played {})) }
+  var start = Archive()
+  for number in towns {
+    start.add_plan(number, 0, Plan { squares: [:market], band: :red })
+  }
+
+  for _ in 0..2 { world.players.push(Player { tab: open_still_town() }) }
+  world.players[0].tab.store(:unsent, "pigeon-count", json.encode(start))
+
+  for _ in 0..10 {
+    who = rng.below(2)
+    world.is_full = rng.chance(0.5)
+    world.players[who].tab.set_storage_full(world.is_full)
+    world.play(who, towns[rng.below(towns.size)], is_report: rng.chance(0.2))
+    world.check()
+    if world.players[who].is_told and rng.chance(0.7) {
+      world.players[who].tab.click("Dismiss")
+      world.players[who].is_told = false
+    }
+  }
 }
