@@ -44,13 +44,20 @@ Once anything is saved, "Your counts" says how many are unfinished, and lists ea
 - The button and the list keep up with other tabs, and with a count that comes back after a crash. The page never changes town by itself.
 - "New town" and "Count another town" pick a town that has no row and isn't on show. If the one on show is the last without a row, they stay there, and if every town has a row, they pick any.
 
+## When a save fails
+
+- Each day or report that can't be saved brings a notice, even if the last was dismissed. The tab keeps it, the game goes on, and "Your counts" still keeps up with other tabs.
+- The tab's next day or report saves all that it has kept, beside all that other tabs have saved, if there's room by then. That takes the notice away.
+- If another tab has saved a different day or a report in the same town, its count stands, and both tabs show it. If it has only saved the very same days, this tab's later ones are kept.
+- A day or a report from a tab that had missed such a save is refused, with a notice.
+
 ## Limits
 
 - After a crash, the site's plain address may open on another town. The count that you were playing turns up in "Your counts" a moment later.
 - A tab that still has the page from before there were spotters drops them from every count when it next saves. The catches are kept, and so is the earlier text, under "pigeon-count.replaced", if there's room.
 - Reading a save replays the first day or so of each count that used a spotter, to see that a bird had a band. That takes about 0.15 s for 1,000 such towns.
 - All the towns are one saved value. So if two tabs save within a few milliseconds, one change is lost, and one damaged entry sets the whole career aside.
-- A reload drops traps and spotters that haven't gone out, and a range that hasn't been filed. Leaving a town drops that range too, and its traps and spotters stay only until you begin a morning in another.
+- A reload drops what couldn't be saved, traps and spotters that haven't gone out, and a range that hasn't been filed. Leaving a town drops that range too, and its traps and spotters stay only until you begin a morning in another.
 - A tab knows only of its own parade. Its list gives another tab's result as soon as that report is filed.
 
 ## The rules, and what's proved
@@ -71,6 +78,7 @@ Except where it says "only tested", the middle column is proved for every town, 
 | The textbook and the spotters are scored on their own ranges. | Each has points exactly when it has a figure. They're what its own range earns once it's cut to the form, or 0 if that range misses. The verdict's sentence about each ends with those points, or says that it gave no number. The guess and the range that the sentence quotes are only tested. | census.stet, verdict.stet |
 | A count ends. | A seventh day can't be played or added to a save. After the report, there's no more trapping, and the report can't be changed. | census.stet, archive.stet |
 | A save keeps the game. | A day is added to the save exactly when it's the next of the six, no report has been filed, and its spotters are allowed. The first report is always added. Adding either never loses or rewrites an earlier day, or touches another town's count. | archive.stet |
+| Recovering from a failed save loses nothing that's saved. | Joining a tab's own counts to the saved ones never loses or rewrites a saved day or report. A town gets the tab's count exactly when that goes on from the saved one, and otherwise keeps just the saved one. Reading the newest save, writing it back and telling the player are only tested. | archive.stet |
 | A saved game replays as it was played. | It has the saved report and the saved days, up to six, with the catches that those choices gave. Adding a day or a report changes no earlier day, and the birds still wear their earlier bands. | archive.stet, history.stet |
 | Every count is in the list, once. | The rows are just the towns that have a saved day or report, in the order given under "Your counts". Each has its own town's number of days, or its reported range. | archive.stet, listing.stet |
 | The list keeps the answer until the verdict. | A row gives the number of birds and the points exactly when its town has a report and its parade isn't being counted. They match the verdict, and the order of the rows gives nothing away. Which parade is being counted is only tested. | archive.stet, listing.stet |
@@ -82,8 +90,8 @@ Except where it says "only tested", the middle column is proved for every town, 
 ### Where the proofs stop
 
 - They say nothing of what the page draws, or of what it hands to the rules.
-- "The save" above is the tab's own copy of your counts. Only springing the traps and filing a report can write to storage, which the compiler checks. What they write, and that it's kept, is only tested, and a save can be lost: see "Limits", and the bug in REVIEWS.md.
-- Adding a day or a report, replaying a save, listing the counts, picking a new town and scoring the player's report are proved never to crash. Nothing else is, so the proofs about the textbook, the spotters' figure and the colors' totals suppose that their sums don't overflow.
+- "The save" above is the tab's own copy of your counts. Only springing the traps and filing a report can write to storage, which the compiler checks. What they write, and that it's kept, is only tested, and a save can be lost: see "Limits".
+- Adding a day or a report, joining a tab's counts to the saved ones, replaying a save, listing the counts, picking a new town and scoring the player's report are proved never to crash. Nothing else is, so the proofs about the textbook, the spotters' figure and the colors' totals suppose that their sums don't overflow.
 - A replay is proved to agree with today's simulation. That the simulation hasn't changed since a game was saved is only tested, in a town of each of the eight characters.
 - That a day has a trap, covers at most four squares and has nothing else in a spotter's square, and that a report is in order and within 1 to 500, is checked at run time when a save is read. A save that fails is set aside, and the player is told.
 
@@ -92,10 +100,11 @@ Except where it says "only tested", the middle column is proved for every town, 
 - How the birds behave: that they're caught at all, how flocks wander, and that greedy birds, wary birds and unmoved traps mislead the textbook in the way that the page says. The same goes for what misleads the spotters. That holds on average, and not in every town.
 - The ends of both 95% ranges, the notebook's regulars and its list of watches, the birds in the cages and those that are seen, the parade's order and its table, the ranks, the gossip, and writing a save as JSON and reading it back.
 - Everything on the page. Page tests compare the tables, the verdict and points on the canvas with figures that were worked out separately. They play town 7, and also greedy, wary and restless towns, towns of 120 and of 420 birds, and weeks whose textbook range passes 500. Others try posting and refusing spotters, mistakes in the form, two tabs, a tab that missed a report, a career of 1,000 towns, full or damaged storage, the keyboard and a phone.
+- All of "When a save fails", but for how counts are joined. Two tabs take drawn turns as storage fills and empties, and are compared with a plain model.
 - The words of "Your counts", its figure for unfinished counts, that it keeps up, and that a row opens its town and saves nothing. Drawn careers are compared with a plain model.
 - That everything fits its card, in each scene at twelve widths from 320 to 1,280 px, in the fonts that the tests' Chromium has.
 - That a double click doesn't file a report or skip an evening. Stet drops most such clicks by itself, which hides the page's own guards from a page test, so test/second_click.py tries those in the built site.
-- That a count outlasts a browser that's killed, that the plain address then leads back to it, and that the buttons' words can be read. The other three scripts in test/ try those.
+- That a count outlasts a browser that's killed, that the plain address then leads back to it, that a tab recovers after the browser's real storage has been full, and that the buttons' words can be read. The other scripts in test/ try those.
 
 ## Choices that the brief left open
 
@@ -111,6 +120,6 @@ Except where it says "only tested", the middle column is proved for every town, 
 
 ## The code
 
-site/src/rules has the game, with no vars or views. site/src/art lays out and paints the picture. The files beside them are the views, and session.stet holds the state that they share.
+site/src/rules has the game, with no vars or views. site/src/art lays out and paints the picture. The files beside them are the views, session.stet holds the state that they share, and saving.stet keeps the counts in the browser.
 
 The tables, including the list of counts, and the tabs, slider, dialogs and toasts are Stet's own parts. The card about a bird doesn't use widgets/tooltips, which needs an element to point at, because a bird is only paint on the canvas. Nor does it use widgets/floating, which would keep it in the window after a phone has scrolled away from the bird. Its keys come from widgets/list_keys.

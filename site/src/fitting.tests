@@ -193,6 +193,16 @@ test "a wild figure from the spotters fits the notebook and the verdict, at each
   expect_fit(tab)
 }
 
+test "the notice of a failed save fits, at each width" {
+  set_time_limit(120s)
+  tab = playing.open_town()
+  tab.set_storage_full(true)
+  playing.spring(tab, week[0])
+  wait(1s)
+  expect tab.count(css(".toast")) == 1
+  expect_fit(tab)
+}
+
 test "at 320 px, the handbook opens at its top, and the keyboard reaches its end" {
   tab = playing.open_town()
   tab.resize(320, 640)

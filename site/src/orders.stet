@@ -15,7 +15,7 @@ pub view Orders() {
   <div id="orders" tabindex="-1">
     match session.scene {
       :morning(day) => <section class="paper orders"><Morning day={day}/></section>
-      :evening(_) if @is_reporting => <ReportForm on.cancel={@is_reporting = false}/>
+      :evening(_) if @is_reporting => <ReportForm on.close={@is_reporting = false}/>
       :evening(day) => <section class="paper orders">
         <Evening day={day} on.report={@is_reporting = true}/>
       </section>

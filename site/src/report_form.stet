@@ -4,7 +4,7 @@ import ./rules/scoring { Answer, Report, largest_answer }
 import ./rules/textbook
 import ./session
 
-pub view ReportForm(on.cancel) {
+pub view ReportForm(on.close) {
   live banded = textbook.banded_count(session.game.days)
 
   // The fields may be blank or out of order while they're typed in, which the slider can't be.
@@ -22,7 +22,12 @@ pub view ReportForm(on.cancel) {
     @high = Answer.of(@slid.high)
   }
 
-  <form class="paper orders" on.submit={if @report is some(ready) { session.file_report(ready) }}>
+  fn submit() {
+    session.file_report(@report else return)
+    on.close()
+  }
+
+  <form class="paper orders" on.submit={submit()}>
     <h2>"Your report to the council"</h2>
     <p>"How many pigeons are there? A narrower range earns more, but a miss earns nothing."</p>
     <div class="ends" on.input={follow_fields()}>
@@ -65,7 +70,7 @@ pub view ReportForm(on.cancel) {
       >
         "File the report"
       </button>
-      <button type="button" class="ghost" on.click={on.cancel()}>"Not yet"</button>
+      <button type="button" class="ghost" on.click={on.close()}>"Not yet"</button>
     </footer>
   </form>
 }

@@ -1,8 +1,8 @@
 // What happens when a save fails, and afterward.
 import json
 import random
-import test_tabs { BrowserTab, css, open_blank_tab, open_tab, wait }
-import ./playing { file, open_town, spring, text_of }
+import test_tabs { BrowserTab, becomes_true, css, open_blank_tab, open_tab, wait }
+import ./playing { color_at, file, open_town, spring, text_of }
 import ./rules/archive { Archive }
 import ./rules/catches { Plan }
 import ./rules/squares { Square }
@@ -47,7 +47,7 @@ fn listed(tab: BrowserTab) -> List<Text> {
 
 // Monday is saved in town 7, and Tuesday isn't. Storage is left full.
 fn fail_on_tuesday() -> BrowserTab {
-  tab = open_town()
+  tab = open_still_town()
   trap(tab, :market)
   tab.set_storage_full(true)
   trap(tab, :hall)
@@ -66,7 +66,7 @@ test "after a failed save, the next keeps all that this tab has played and anoth
   expect listed(first) == ["7 2 of 6 days", "8 1 of 6 days"]
 
   trap(first, :station)
-  file(first, 300, 350)
+  file(first, 300, 350, skips_parade: false)
   first.click("Count another town")
   trap(first, :market)
   new_town = first.address().strip_prefix("/?town=") else ""
@@ -91,9 +91,7 @@ test "if two tabs went on in one town, both show the count that was saved" {
   second = open_town()
   expect text_of(second, "#orders h2") == "Monday evening"
   trap(second, :station)
-  file(second, 300, 350)
-  expect text_of(first, "#orders h2") == "Sunday parade"
-  first.click("Skip to the result")
+  file(second, 300, 350, skips_parade: false)
   expect text_of(first, ".desk") == text_of(second, ".desk")
     and text_of(first, "#points") == "814 points"
 
@@ -107,8 +105,73 @@ test "each day and report that can't be saved is told of, though the last notice
   trap(tab, :station)
   expect is_told(tab)
   tab.click("Dismiss")
-  file(tab, 300, 350)
+  file(tab, 300, 350, skips_parade: false)
   expect is_told(tab)
+}
+
+test "there's one notice however many saves fail, and none once they're saved" {
+  tab = open_still_town()
+  tab.set_storage_full(true)
+  for square in [Square.market, :hall] { trap(tab, square) }
+  expect tab.count(css(".toast")) == 1
+  tab.set_storage_full(false)
+  trap(tab, :station)
+  expect becomes_true(2s, () => tab.count(css(".toast")) == 0)
+  expect saved_traps(tab, 7) == [:market, :hall, :station]
+}
+
+// Saves a day as another tab would.
+fn trap_elsewhere(tab: BrowserTab, number: TownNumber, square: Square, is_heard: Bool = true) {
+  var saved = in_storage(tab)
+  saved.add_plan(number, saved.replay(number).days.size, Plan { squares: [square], band: :red })
+  tab.store(:unsent, "pigeon-count", json.encode(saved), is_heard: is_heard)
+}
+
+test "a count that gives way to the saved one leaves no traps, form or cages behind" {
+  tab = fail_on_tuesday()
+  match each("nothing", "a day", "a report") {
+    "a day" => trap(tab, :hall)
+    "a report" => file(tab, 300, 350, skips_parade: false)
+    else => {}
+  }
+
+  trap_elsewhere(tab, 7, :station)
+  wait(100ms)
+  expect text_of(tab, "#orders h2") == "Tuesday evening"
+
+  // The cage has gone from the Town Hall to the Station.
+  expect color_at(tab, 277, 366) != "#e23b32" and color_at(tab, 37, 586) == "#e23b32"
+}
+
+test "a day or a report is never added to days that another tab saved unheard" {
+  tab = fail_on_tuesday()
+  tab.set_storage_full(false)
+  trap_elsewhere(tab, 7, :mill, is_heard: false)
+  if each(true, false) { trap(tab, :station) } else { file(tab, 300, 350, skips_parade: false) }
+  expect saved_traps(tab, 7) == [:market, :mill] and in_storage(tab).replay(7).report is none
+  expect text_of(tab, "#orders h2") == "Tuesday evening"
+  expect tab.has_text(css(".toast"), "couldn't be saved, since another tab had already gone on")
+}
+
+test "after a failure, the page still opens where traps were last set, in whichever tab" {
+  (is_heard, plays_on) = (each(true, false), each(true, false))
+  tab = fail_on_tuesday()
+  tab.set_storage_full(false)
+  trap_elsewhere(tab, 8, :market, is_heard: is_heard)
+  if plays_on { trap(tab, :station) } else { file(tab, 300, 350, skips_parade: false) }
+  expect saved_traps(tab, 8) == [:market] and saved_traps(tab, 7)[..2] == [:market, :hall]
+  tab.visit("/")
+  expect tab.address() == if plays_on { "/?town=7" } else { "/?town=8" }
+}
+
+test "a save that's damaged after a failure is told of and set aside, and this tab's days are kept" {
+  tab = fail_on_tuesday()
+  tab.set_storage_full(false)
+  tab.store(:unsent, "pigeon-count", "pigeon")
+  expect tab.has_text(css(".toast"), "saved counts couldn't be read")
+  trap(tab, :station)
+  expect saved_traps(tab, 7) == [:market, :hall, :station]
+  expect tab.stored(:unsent, "pigeon-count.unread") == "pigeon"
 }
 
 // A count, as the ticket describes it. The model shares nothing with the code.

@@ -1,8 +1,6 @@
 // The game that's being played, and the choices that the player hasn't yet committed to.
 import router
-import storage
 import widgets/toasts
-import ./rules/archive { Archive }
 import ./rules/birds { Band }
 import ./rules/catches { Plan, trap_count }
 import ./rules/gossip
@@ -11,6 +9,7 @@ import ./rules/roll_call { Sorting }
 import ./rules/scoring { Report }
 import ./rules/squares { Square }
 import ./rules/town { TownNumber }
+import ./saving
 
 // Days count from 0, which is Monday.
 pub type Scene = morning(day: Int) | evening(day: Int) | parade
@@ -34,16 +33,13 @@ data Draft {
   tool: Tool = :trap,
 }
 
-// Earlier versions saved in the local area. What they left there is carried over by the next save.
-live older = storage.slot("pigeon-count", Archive())
-live saved = storage.slot("pigeon-count", @older.value, area: :unsent)
-var home_town: TownNumber = @saved.value.latest else random_town()
+var home_town: TownNumber = saving.career.latest else random_town()
 var last_draft: Draft? = none
 pub var sorting = Sorting.catches
 
 pub live number: TownNumber = requested_town() else @home_town
-pub live game = @saved.value.replay(@number)
-pub live scores = @saved.value.scores()
+pub live game = saving.career.replay(@number)
+pub live scores = saving.career.scores()
 pub live rumors = gossip.heard(@game.town.character, @game.days.size)
 
 live draft: Draft? = match @last_draft {
@@ -82,16 +78,6 @@ task put_town_in_address {
   router.replace("?town={@home_town}")
 }
 
-task warn_of_damage {
-  run while @saved.is_unreadable or (@saved.found is none and @older.is_unreadable)
-
-  toasts.show(
-    "Your saved counts couldn't be read, and have been set aside.",
-    kind: :error,
-    duration: 0s,
-  )
-}
-
 // A color that hasn't been used tells the player most, so that's the one that's offered.
 fn unused_band() -> Band {
   Band.all.first_where(color => @game.days.all(day => day.plan.band != color)) else :red
@@ -128,20 +114,34 @@ pub fn spring_traps() {
   ready = todays_draft()
   if ready.baited.is_empty() { return }
   plan = Plan { squares: ready.baited, band: @band, watched: ready.watched }
-  @saved.change(it => it.add_plan(ready.number, ready.day, plan))
+  saving.save(ready.number, it => it.add_plan(ready.number, ready.day, plan))
+
+  // If this day gives way to another tab's count, its morning mustn't come back.
+  @last_draft = none
+  if @game.days.get(ready.day)?.plan != plan { tell_of_other_tab("day") }
 }
 
 pub fn file_report(report: Report) {
   counted = @number
-  @saved.change(it => it.add_report(counted, report))
+  saving.save(counted, it => it.add_report(counted, report))
+  if @game.report != report { tell_of_other_tab("report") }
+}
+
+// This takes a tab that had missed the other's save, as a frozen one can.
+fn tell_of_other_tab(refused: Str) {
+  toasts.show(
+    "That {refused} couldn't be saved, since another tab had already gone on in this town.",
+    kind: :warning,
+    duration: 0s,
+  )
 }
 
 pub fn sort_parade(choice: Sorting) { @sorting = choice }
 
-pub fn counts(parading: TownNumber?) -> List<Count> { @saved.value.counts(parading) }
+pub fn counts(parading: TownNumber?) -> List<Count> { saving.career.counts(parading) }
 
 pub fn visit(chosen: TownNumber) {
   if chosen != @number { router.push("?town={chosen}") }
 }
 
-pub fn visit_new_town() { visit(@saved.value.new_town(@number, random_town())) }
+pub fn visit_new_town() { visit(saving.career.new_town(@number, random_town())) }

@@ -1,6 +1,7 @@
 import json
 import test_tabs { TabStorageArea, css, open_tab, role, wait }
 import ./playing { file, open_town, play, resume, spring, text_of, week }
+import ./rules/archive { Archive }
 
 with test_tabs
 

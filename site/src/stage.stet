@@ -77,7 +77,7 @@ pub view Stage() {
     restart on @shape,
       @pixel_width,
       timeline.seconds,
-      session.number,
+      session.game,
       session.scene,
       session.baited,
       session.watched,

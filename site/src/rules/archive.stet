@@ -173,6 +173,36 @@ pub fn Archive.add_report(edit self, number: TownNumber, report: Report) {
   if diary.report is none { diary.report = report }
 }
 
+// Takes in what a tab couldn't save. `own` has that, and whatever the tab had heard of.
+pub fn Archive.add_unsaved(edit self, own: Archive) {
+  claim never panics
+
+  // A town gets the tab's count if that goes on from the saved one, which otherwise stands.
+  claim every number: TownNumber {
+    @diary(number)
+      == if carries_on((old self).diary(number), own.diary(number)) {
+        own.diary(number)
+      } else {
+        (old self).diary(number)
+      }
+  }
+
+  // Days that the tab hadn't heard of were played after its own.
+  has_news = @latest is some(last)
+    and @diaries.get(last) is some(newest)
+    and not (own.diaries.get(last) else Diary {}).has_days_of(newest)
+  if not has_news { @latest = own.latest }
+
+  for number, diary in own.diaries {
+    edit saved = @diaries.get_or_insert(number, Diary {})
+    if saved.report is none and diary.has_days_of(saved) { saved = diary }
+  }
+}
+
+fn Diary.has_days_of(self, other: Diary) -> Bool {
+  other.plans.size <= @plans.size and @plans[..other.plans.size] == other.plans
+}
+
 // The points for each town that has been reported on.
 pub fn Archive.scores(self) -> List<Int> {
   claim never panics

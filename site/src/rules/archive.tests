@@ -49,6 +49,30 @@ test "an archive of several towns reads back as it was saved" (moves: List<(Bool
   expect json.decode<Archive>(json.encode(saved)) == saved
 }
 
+test "what a tab couldn't save is kept only where it goes on from the saved count" {
+  (hall, mill) = (Plan { ..market, squares: [:hall] }, Plan { ..market, squares: [:mill] })
+  report = Report { low: 300, high: 350 }
+  var own = saved_days(7, [market, hall, hall])
+  own.add_report(7, report)
+
+  cases: List<(List<Plan>, Bool, Bool)> = [
+    ([], false, true),
+    ([market, hall], false, true),
+    ([market, hall, hall], false, true),
+    ([market, mill], false, false),
+    ([market, hall, hall, mill], false, false),
+    ([market], true, false),
+  ]
+  (days, is_reported, is_kept) = each(cases)
+  var saved = saved_days(7, days)
+  if is_reported { saved.add_report(7, Report { low: 1, high: 2 }) }
+  saved.add_plan(8, 0, mill)
+  expected = if is_kept { own.replay(7) } else { saved.replay(7) }
+  saved.add_unsaved(own)
+  expect saved.replay(7).days == expected.days and saved.replay(7).report == expected.report
+  expect saved.replay(8).days.size == 1
+}
+
 const saved_week = """
   [\{"squares":["hall","statue","market","church"],"band":"red"},
   \{"squares":["hall","statue","bakery","park"],"band":"blue"},
