@@ -1,5 +1,5 @@
 // Town 7 has 330 pigeons.
-import test_tabs { css, role, wait }
+import test_tabs { BrowserTab, css, role, wait }
 import ./playing { file, play, resume, text_of }
 
 with test_tabs
@@ -27,6 +27,71 @@ test "a range that's blank, backward or off the form can't be filed" {
 
   tab.type("Maximum", "400")
   expect tab.value("At most") == "400" and tab.is_enabled("File the report")
+}
+
+table End | field: Str | thumb: Str {
+  lower   | "At least" | "Minimum"
+  upper   | "At most"  | "Maximum"
+}
+
+fn thumb_at(tab: BrowserTab, end: End) -> Int {
+  tab.value(end.thumb).to_int() else panic("a slider's value is a number")
+}
+
+fn nudge(tab: BrowserTab, end: End, to: Int) {
+  tab.focus(end.thumb)
+  distance = to - thumb_at(tab, end)
+  for _ in 0..distance.abs() {
+    tab.press(if distance > 0 { "right" } else { "left" })
+  }
+}
+
+// Each thumb is 16 px wide, and its inner edge points at its value.
+fn point_at_thumb(tab: BrowserTab, end: End, value: Int) {
+  slider = css("[aria-label='Your range']")
+  box = tab.bounding_box(slider)
+  middle = if end == :lower { 8.0 } else { 24.0 }
+  tab.point_at(slider, middle + (box.width - 32.0) * F64(value - 1) / 499.0, box.height / 2.0)
+}
+
+// A pixel is more than one bird, so the arrow keys finish what the drag can't.
+fn drag(tab: BrowserTab, end: End, to: Int) {
+  from = thumb_at(tab, end)
+  point_at_thumb(tab, end, from)
+  tab.pointer_down()
+  for tenth in 1..=10 { point_at_thumb(tab, end, from + (to - from) * tenth / 10) }
+  tab.pointer_up()
+  expect (thumb_at(tab, end) - to).abs() <= 2
+  nudge(tab, end, to)
+}
+
+fn open_form(low: Int, high: Int) -> BrowserTab {
+  tab = resume(7, 2)
+  tab.click("Report early")
+  tab.type("At least", "{low}")
+  tab.type("At most", "{high}")
+  tab
+}
+
+fn fields(tab: BrowserTab) -> Text { "{tab.value("At least")} to {tab.value("At most")}" }
+
+test "moving a thumb leaves what was typed in the other field" {
+  set_time_limit(120s)
+  (low, high, typed_in, text, moved, to, expected) = each(
+    (200, 250, End.lower, "300", End.upper, 350, "300 to 350"),
+    (300, 350, End.upper, "250", End.lower, 200, "200 to 250"),
+    (200, 250, End.lower, "", End.upper, 350, " to 350"),
+  )
+  tab = open_form(low, high)
+  tab.type(typed_in.field, text)
+  if each(true, false) { drag(tab, moved, to) } else { nudge(tab, moved, to) }
+  expect fields(tab) == expected and tab.is_disabled("File the report") == text.is_empty()
+  if text.is_empty() { return }
+
+  expect "{thumb_at(tab, :lower)} to {thumb_at(tab, :upper)}" == expected
+  tab.click("File the report")
+  tab.click("Skip to the result")
+  expect text_of(tab, "#points") == if to == 350 { "814 points" } else { "0 points" }
 }
 
 test "a range below the number banded gets a warning" {
