@@ -1,4 +1,5 @@
 // Town 7 has 330 pigeons.
+import random
 import test_tabs { BrowserTab, css, role, wait }
 import ./playing { file, play, resume, text_of }
 
@@ -92,6 +93,43 @@ test "moving a thumb leaves what was typed in the other field" {
   tab.click("File the report")
   tab.click("Skip to the result")
   expect text_of(tab, "#points") == if to == 350 { "814 points" } else { "0 points" }
+}
+
+const entries = ["", "lots", "0", "501", "300.5", "1", "45", "0120", "260", "333", "480", "500"]
+const thumb_keys = ["left", "right", "pageup", "pagedown", "home", "end"]
+
+test "each step changes just its own field, and only a proper range is shown and can be filed" {
+  set_time_limit(120s)
+  var rng = random.new(each(0..4))
+  tab = open_form(200, 250)
+  var texts: List<Text> = ["200", "250"]
+  for _ in 0..30 {
+    end = End.all[rng.below(2)]
+    before = thumb_at(tab, end)
+    if rng.chance(0.4) {
+      texts[Int(end)] = entries[rng.below(entries.size)]
+      tab.type(end.field, texts[Int(end)])
+    } else {
+      if rng.chance(0.5) {
+        tab.press_in(end.thumb, thumb_keys[rng.below(thumb_keys.size)])
+      } else {
+        point_at_thumb(tab, end, before)
+        tab.pointer_down()
+        point_at_thumb(tab, end, 1 + rng.below(500))
+        tab.pointer_up()
+      }
+
+      if thumb_at(tab, end) != before { texts[Int(end)] = "{thumb_at(tab, end)}" }
+    }
+
+    expect fields(tab) == texts.join(" to ")
+    (low, high) = (texts[0].to_int() else 0, texts[1].to_int() else 0)
+    is_proper = 1 <= low <= high <= 500
+    expect tab.is_enabled("File the report") == is_proper
+    if is_proper {
+      expect (thumb_at(tab, :lower), thumb_at(tab, :upper)) == (low, high)
+    }
+  }
 }
 
 test "a range below the number banded gets a warning" {
