@@ -99,7 +99,7 @@ Except where it says "only tested", the middle column is proved for every town, 
 
 - How the birds behave: that they're caught at all, how flocks wander, and that greedy birds, wary birds and unmoved traps mislead the textbook in the way that the page says. The same goes for what misleads the spotters. That holds on average, and not in every town.
 - The ends of both 95% ranges, the notebook's regulars and its list of watches, the birds in the cages and those that are seen, the parade's order and its table, the ranks, the gossip, and writing a save as JSON and reading it back.
-- Everything on the page. Page tests compare the tables, the verdict and points on the canvas with figures that were worked out separately. They play town 7, and also greedy, wary and restless towns, towns of 120 and of 420 birds, and weeks whose textbook range passes 500. Others try posting and refusing spotters, mistakes in the form, two tabs, a tab that missed a report, a career of 1,000 towns, full or damaged storage, the keyboard and a phone.
+- Everything on the page. Page tests compare the tables, the verdict and points on the canvas with figures that were worked out separately. They play town 7, and also greedy, wary and restless towns, towns of 120 and of 420 birds, and weeks whose textbook range passes 500. Others try posting and refusing spotters, mistakes in the form, drawn steps of typing and sliding, two tabs, a tab that missed a report, a career of 1,000 towns, full or damaged storage, the keyboard and a phone.
 - All of "When a save fails", but for how counts are joined. Two tabs take drawn turns as storage fills and empties, and are compared with a plain model.
 - The words of "Your counts", its figure for unfinished counts, that it keeps up, and that a row opens its town and saves nothing. Drawn careers are compared with a plain model.
 - That everything fits its card, in each scene at twelve widths from 320 to 1,280 px, in the fonts that the tests' Chromium has.
@@ -116,6 +116,7 @@ Except where it says "only tested", the middle column is proved for every town, 
 - The notebook counts a color's share from the last day that used it, so that the total it suggests is a fair estimate.
 - Only your choices are saved, and a game is replayed from them. So a change to the simulation would change the games that people have saved, and the figures in the page tests. Whether a save can be read depends on the simulation too, so after a change to that code or its claims, `stet check` may ask you to vouch for the saved types again.
 - Saves go in Stet's `:unsent` area, which brings them back a moment after the page opens if the browser has crashed. One that's in `:local` is read until there's one there, and is never changed.
+- Moving a thumb of the report's slider changes only its own field. While the fields don't hold a proper range, the other thumb stays where it was.
 - In the report's form, Enter files only from the "At most" field or the button.
 
 ## The code

@@ -11,15 +11,19 @@ pub view ReportForm(on.close) {
   var low: Answer? = @banded.clamp(1, largest_answer)
   var high: Answer? = largest_answer
   var slid = Range { low: @low else 1, high: largest_answer }
+  var before_slide = @slid
   live report = Report.between(@low, @high)
 
   fn follow_fields() {
     if @report is some(typed) { @slid = Range { low: typed.low, high: typed.high } }
+    @before_slide = @slid
   }
 
+  // The thumb that stayed put may not show what's been typed in its field.
   fn follow_slider() {
-    @low = Answer.of(@slid.low)
-    @high = Answer.of(@slid.high)
+    if @slid.low != @before_slide.low { @low = Answer.of(@slid.low) }
+    if @slid.high != @before_slide.high { @high = Answer.of(@slid.high) }
+    follow_fields()
   }
 
   fn submit() {
