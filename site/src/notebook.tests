@@ -26,7 +26,7 @@ test "the notebook adds up a whole week" {
   tab.click("Colors")
   expect text_of(tab, "tbody tr")
     == "Red 85 65 of 208 31% 272 | Blue 62 43 of 251 17% 362 | "
-      + "Green 41 34 of 167 20% 201 | Pink 94 20 of 73 27% 343 | Violet 73 – – –"
+      + "Green 41 34 of 167 20% 229* | Pink 94 20 of 73 27% 343 | Violet 73 – – –"
 
   tab.click("Regulars")
   expect text_of(tab, "#frequencies") == "Caught once: 134. Twice: 68. More often: 27."
@@ -84,6 +84,20 @@ test "a reload keeps the colors' totals" {
   expect color_rows(tab) == on_friday and text_of(tab, "#estimate").starts_with("319 or")
   tab.reload()
   expect color_rows(tab) == on_friday
+}
+
+test "a total below the number banded is raised and starred, and a line gives its own ratio" {
+  (number, days, banded, totals, ratios) = each(
+    (7, 5, 204, "302 | 356 | 227 | –", ""),
+    (7, 6, 229, "272 | 362 | 229* | 343 | –", "green 201"),
+    (12, 5, 133, "190 | 133 | 133* | –", "green 113"),
+    (1330, 6, 288, "332 | 288* | 288* | 355 | –", "blue 257, green 242"),
+  )
+  tab = resume(number, days)
+  tab.click("Colors")
+  expect text_of(tab, "#banded") == "{banded}" and text_of(tab, "td:last-child") == totals
+  line = "* Raised to the number banded. By the ratio alone: {ratios}."
+  expect text_of(tab, "#raised") == if ratios.is_empty() { "" } else { line }
 }
 
 test "a color's total isn't cut to 500" { expect color_rows(resume(4242, 2))[0].ends_with("% 778") }
