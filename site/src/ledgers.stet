@@ -48,14 +48,14 @@ pub view DayLedger(days: List<Day>) {
 data ColorRow { band: Band, wearers: Int, seen: Text, share: Text, suggests: Text }
 ColorRow is fields.Fields
 
-fn color_row(color: ColorShare) -> ColorRow {
+fn color_row(days: [Day], color: ColorShare) -> ColorRow {
   is_new = color.later_catches == 0
   ColorRow {
     band: color.band,
     wearers: color.wearers,
     seen: if is_new { "–" } else { "{color.seen} of {color.later_catches}" },
     share: if is_new { "–" } else { words.percent(color.seen, color.later_catches) },
-    suggests: color.suggests().map(total => "{total}") else "–",
+    suggests: color.suggests(days).map(total => "{total}") else "–",
   }
 }
 
@@ -67,7 +67,7 @@ pub view ColorLedger(days: List<Day>) {
     figures("share", "Share"),
     figures("suggests", "Suggests"),
   ]
-  live rows = clues.color_shares(days).map(color_row)
+  live rows = clues.color_shares(days).map(color => color_row(days, color))
   live table = data_table.table(@rows, row => row.band.name, @columns)
 
   <data_table.Table

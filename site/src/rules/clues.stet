@@ -1,12 +1,13 @@
 // Other ways to read the catches, which show where the textbook's assumptions are breaking down.
 import ./birds { Band, Plumage }
 import ./catches { Day }
+import ./textbook
 
 // How many birds wear a color, and how often it has turned up since it was last used.
 pub data ColorShare { band: Band, wearers: Size = 0, later_catches: Size = 0, seen: Size = 0 }
 
-// The number of pigeons in the town, by the textbook's method for this color alone.
-pub fn ColorShare.suggests(self) -> Int? {
+// The textbook's method, for this color alone.
+pub fn ColorShare.ratio(self) -> Int? {
   // Like the textbook, it gives no number without a recapture.
   claim (result is none) == (@seen == 0)
 
@@ -17,6 +18,16 @@ pub fn ColorShare.suggests(self) -> Int? {
 
   if @seen == 0 { return none }
   (2 * @wearers * @later_catches + @seen) / (2 * @seen)
+}
+
+// The number of pigeons in the town, by this color.
+pub fn ColorShare.suggests(self, days: [Day]) -> Int? {
+  claim (result is none) == (@seen == 0)
+
+  // The player is never told that there are fewer birds than they've banded, in all colors.
+  claim if result is some(total) { total >= textbook.first_catches(days) }
+
+  @ratio()
 }
 
 pub fn color_shares(days: [Day]) -> List<ColorShare> {

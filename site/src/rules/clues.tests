@@ -24,24 +24,24 @@ test "an empty catch gives no clues" {
   expect color_shares(days).is_empty() and regulars(days).is_empty()
 }
 
-test "a color's total is rounded to the nearest bird, with a half going up, and isn't cut" {
+test "a color's ratio is rounded to the nearest bird, with a half going up, and isn't cut" {
   (wearers, later_catches, seen, total) = each(
     (51, 62, 13, 243),   // 243.2
     (85, 135, 38, 302),  // 301.97
     (62, 43, 4, 667),    // 666.5
     (40, 10, 10, 40),
   )
-  expect ColorShare { band: :red, wearers, later_catches, seen }.suggests() == total
+  expect ColorShare { band: :red, wearers, later_catches, seen }.ratio() == total
 }
 
 test "a color suggests nothing until it's been caught since it was last used" {
   later: List<Size> = each([], [4, 5])
-  expect color_shares(days_of([(:red, [1, 2, 3]), (:blue, later)]))[0].suggests() is none
+  expect color_shares(days_of([(:red, [1, 2, 3]), (:blue, later)]))[0].ratio() is none
 }
 
-test "a color's total isn't raised by the birds that wear other colors" {
+test "a color's ratio isn't raised by the birds that wear other colors" {
   days = days_of([(:blue, ids(100, 199)), (:red, ids(1, 10)), (:green, ids(6, 15))])
-  expect color_shares(days).map(color => color.suggests()) == [20, none, none]
+  expect color_shares(days).map(color => color.ratio()) == [20, none, none]
 }
 
 // The ticket's words, worked out from the town's own birds and not from the days' records of bands.
@@ -64,6 +64,6 @@ test "the colors' totals agree with a plain model, with or without spotters" (
 
   unwatched = game_of(number, week.map(plan => Plan { ..plan, watched: [] }))
   for days in [game.days, unwatched.days] {
-    expect color_shares(days).map(color => (color.band, color.suggests())) == expected
+    expect color_shares(days).map(color => (color.band, color.ratio())) == expected
   }
 }
