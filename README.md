@@ -21,7 +21,8 @@ The notebook's "Colors" tab has a row for each color that a bird wears. Its last
 
 - It's worked out from the counts, and rounded to the nearest bird, with a half going up. It has no range, and goes by traps alone.
 - It's a dash while the color has no share, and also while its share is "0 of" some catches, since there's then nothing to divide by.
-- It isn't cut to 500. Nor is it raised to the number banded in all colors, as the textbook's figure is, so a color that keeps to one corner of the town can suggest fewer birds than you've banded.
+- It isn't cut to 500.
+- If it's below the number banded by now, in all colors, it's raised to that and given a star, as in "229*". One that's equal has no star. While any has a star, a line under the table says why, and gives each such color's own ratio.
 
 ## Spotters
 
@@ -84,7 +85,7 @@ Except where it says "only tested", the middle column is proved for every town, 
 | The list keeps the answer until the verdict. | A row gives the number of birds and the points exactly when its town has a report and its parade isn't being counted. They match the verdict, and the order of the rows gives nothing away. Which parade is being counted is only tested. | archive.stet, listing.stet |
 | A new town is one that you haven't played. | While any town is unplayed, an unplayed one is picked. It's the one on show only if no other is left. | archive.stet |
 | A color's share goes with its wearers. | "Caught since" counts just the catches after the color was last used, and those of them that wore it. No bird got the color in that time. The percentage is only tested. | clues.stet |
-| A color's total is the textbook's method for that color. | It's "Worn by" times the catches since, divided by those that wore the color, to the nearest bird, with a half going up. There's no total exactly when none of them wore it. "Worn by" counts the catches that were given the color and didn't have it yet. That this matches the town's own birds is only tested, and so is gathering each color's figures into the table's rows. | clues.stet |
+| A color's total is the textbook's method for that color, and is never below the number banded. | Its ratio is "Worn by" times the catches since, divided by those that wore the color, to the nearest bird, with a half going up. The total is that, or the number banded if that's more, and just then it's marked as raised, with its ratio. There's no total exactly when none of them wore it. "Worn by" counts the catches that were given the color and didn't have it yet. That this matches the town's own birds is only tested, and so are gathering each color's figures into the table's rows, and drawing the star and its line. | clues.stet |
 | Every bird is in the parade. | The figures to be painted are the town's birds, once each, in their own bands. The ruler reaches both the truth and the top of the player's range. | roll_call.stet, art/formation.stet, art/parade.stet |
 
 ### Where the proofs stop

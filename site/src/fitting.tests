@@ -49,6 +49,16 @@ test "at 320 px, all five of the colors' columns are in view, also beside the re
   expect not tab.overflows_horizontally(css("html, div:has(> table)"))
 }
 
+test "at 320 px, starred totals are in view, and each row is still one line" {
+  tab = resume(1330, 6)
+  tab.resize(320, 640)
+  tab.click("Colors")
+  expect tab.count(css("td", text: "288*")) == 2
+  expect_inside(tab, css("th, td, #raised"), css(".topic"))
+  expect not tab.overflows_horizontally(css("html, div:has(> table)"))
+  expect tab.bounding_boxes(css("tbody tr")).all(row => row.height < 35.0)
+}
+
 // The usual phones, and both sides of each width at which the layout changes.
 const widths = [320, 340, 360, 380, 381, 390, 430, 560, 561, 940, 941, 1280]
 

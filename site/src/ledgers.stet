@@ -3,7 +3,7 @@ import fields
 import extra/data_table
 import ./rules/birds { Band }
 import ./rules/catches { Day }
-import ./rules/clues { ColorShare }
+import ./rules/clues { ColorShare, Suggestion }
 import ./rules/spotters { Watch }
 import ./rules/textbook
 import ./swatch { Swatch }
@@ -55,8 +55,16 @@ fn color_row(days: [Day], color: ColorShare) -> ColorRow {
     wearers: color.wearers,
     seen: if is_new { "–" } else { "{color.seen} of {color.later_catches}" },
     share: if is_new { "–" } else { words.percent(color.seen, color.later_catches) },
-    suggests: color.suggests(days).map(total => "{total}") else "–",
+    suggests: color.suggests(days).map(starred) else "–",
   }
+}
+
+fn starred(found: Suggestion) -> Text {
+  if found.raised_from is none { "{found.total}" } else { "{found.total}*" }
+}
+
+fn ratio_if_raised(days: [Day], color: ColorShare) -> Text? {
+  "{color.band.name} {try color.suggests(days)?.raised_from}"
 }
 
 pub view ColorLedger(days: List<Day>) {
@@ -67,7 +75,9 @@ pub view ColorLedger(days: List<Day>) {
     figures("share", "Share"),
     figures("suggests", "Suggests"),
   ]
-  live rows = clues.color_shares(days).map(color => color_row(days, color))
+  live colors = clues.color_shares(days)
+  live rows = @colors.map(color => color_row(days, color))
+  live raised = @colors.filter_map(color => ratio_if_raised(days, color))
   live table = data_table.table(@rows, row => row.band.name, @columns)
 
   <data_table.Table
@@ -86,6 +96,11 @@ pub view ColorLedger(days: List<Day>) {
       }
     }
   </data_table.Table>
+  if not @raised.is_empty() {
+    <p class="hint" id="raised">
+      "* Raised to the number banded. By the ratio alone: {@raised.join(", ")}."
+    </p>
+  }
   <p class="hint">
     "“Suggests” is the town's total by that color alone. If 40 birds wear it and it's on 10 of the 50 caught since, that's 40 times 50, divided by 10, or 200 birds. There's no total until one that wears it is caught again. If the colors give different totals, the flocks may not be mixing. Using a color again restarts its share and its total."
   </p>

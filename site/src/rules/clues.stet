@@ -20,14 +20,29 @@ pub fn ColorShare.ratio(self) -> Int? {
   (2 * @wearers * @later_catches + @seen) / (2 * @seen)
 }
 
+// `raised_from` is the color's own ratio, if that was too low to be the total.
+pub data Suggestion { total: Int, raised_from: Int? = none }
+
 // The number of pigeons in the town, by this color.
-pub fn ColorShare.suggests(self, days: [Day]) -> Int? {
+pub fn ColorShare.suggests(self, days: [Day]) -> Suggestion? {
   claim (result is none) == (@seen == 0)
 
   // The player is never told that there are fewer birds than they've banded, in all colors.
-  claim if result is some(total) { total >= textbook.first_catches(days) }
+  claim if result is some(found) { found.total >= textbook.first_catches(days) }
 
-  @ratio()
+  // It's raised no further than that, and one that's equal hasn't been raised.
+  claim if result is some(found) and @ratio() is some(own) {
+    found.total == max(own, textbook.first_catches(days))
+      and found.raised_from == if own < found.total { some(own) } else { none }
+  }
+
+  own = try @ratio()
+  banded = textbook.banded_count(days)
+  if own < banded {
+    Suggestion { total: banded, raised_from: own }
+  } else {
+    Suggestion { total: own }
+  }
 }
 
 pub fn color_shares(days: [Day]) -> List<ColorShare> {
@@ -95,6 +110,13 @@ pub proof fn only_traps_count(days: [Day], others: [Day]) {
     rows == other_rows
   }
 
+  claim every color: ColorShare {
+    if color.suggests(days) returns found and color.suggests(others) returns other {
+      found == other
+    }
+  }
+
+  prove textbook.first_catches(days) == textbook.first_catches(others)
   prove every band: Band {
     if color_share(days, band) returns share and color_share(others, band) returns other {
       share == other

@@ -36,12 +36,14 @@ test "a color's ratio is rounded to the nearest bird, with a half going up, and 
 
 test "a color suggests nothing until it's been caught since it was last used" {
   later: List<Size> = each([], [4, 5])
-  expect color_shares(days_of([(:red, [1, 2, 3]), (:blue, later)]))[0].ratio() is none
+  days = days_of([(:red, [1, 2, 3]), (:blue, later)])
+  expect color_shares(days)[0].suggests(days) is none
 }
 
-test "a color's ratio isn't raised by the birds that wear other colors" {
+test "a color's total is raised by the birds that wear other colors, and its ratio isn't" {
   days = days_of([(:blue, ids(100, 199)), (:red, ids(1, 10)), (:green, ids(6, 15))])
   expect color_shares(days).map(color => color.ratio()) == [20, none, none]
+  expect color_shares(days)[0].suggests(days) == Suggestion { total: 115, raised_from: 20 }
 }
 
 // The ticket's words, worked out from the town's own birds and not from the days' records of bands.
@@ -51,7 +53,8 @@ test "the colors' totals agree with a plain model, with or without spotters" (
 ) {
   week = plans[..min(plans.size, 6)]
   game = game_of(number, week)
-  var expected = List<(Band, Int?)>()
+  banded = game.town.birds.count(bird => not bird.bands.is_empty())
+  var expected = List<(Band, Suggestion?)>()
   for band in Band.all {
     wears = game.town.birds.map(bird => bird.bands.has(band))
     last_used = week.find_last_where(plan => plan.band == band) else continue
@@ -59,11 +62,20 @@ test "the colors' totals agree with a plain model, with or without spotters" (
     caught = game.days[last_used + 1..].flat_map(day => day.captures)
     hits = caught.count(capture => wears[capture.bird])
     ratio = F64(wears.count(it => it) * caught.size) / F64(hits)
-    expected.push((band, if hits == 0 { none } else { (ratio + 0.5).floor().to_int() }))
+    rounded = if hits == 0 { none } else { (ratio + 0.5).floor().to_int() }
+    expected.push(
+      (
+        band,
+        rounded.map(own => Suggestion {
+          total: max(own, banded),
+          raised_from: if own < banded { own } else { none },
+        }),
+      )
+    )
   }
 
   unwatched = game_of(number, week.map(plan => Plan { ..plan, watched: [] }))
   for days in [game.days, unwatched.days] {
-    expect color_shares(days).map(color => (color.band, color.ratio())) == expected
+    expect color_shares(days).map(color => (color.band, color.suggests(days))) == expected
   }
 }

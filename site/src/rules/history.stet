@@ -83,7 +83,7 @@ pub proof fn spotters_leave_the_textbook_alone(days: [Day], others: [Day]) {
   textbook.only_tallies_count(days, others)
 }
 
-// And so are the colors' rows, from which their totals come.
+// And so are the colors' rows, and their totals.
 pub proof fn spotters_leave_the_colors_alone(number: TownNumber, plans: [Plan], others: [Plan]) {
   require plans.size == others.size
   require every i, plan in plans {
@@ -94,6 +94,14 @@ pub proof fn spotters_leave_the_colors_alone(number: TownNumber, plans: [Plan], 
     if clues.color_shares(game.days) returns rows
         and clues.color_shares(other.days) returns other_rows {
       rows == other_rows
+    }
+  }
+
+  claim if (played(number, plans), played(number, others)) is (some(game), some(other)) {
+    every color: clues.ColorShare {
+      if color.suggests(game.days) returns found and color.suggests(other.days) returns same {
+        found == same
+      }
     }
   }
 
