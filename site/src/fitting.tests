@@ -59,6 +59,20 @@ test "at 320 px, starred totals are in view, and each row is still one line" {
   expect tab.bounding_boxes(css("tbody tr")).all(row => row.height < 35.0)
 }
 
+fn expect_whole_tabs(tab: BrowserTab) {
+  expect tab.count(css("[role=tab]")) == 5
+  expect_inside(tab, css("[role=tab]"), css("[role=tablist]"))
+  expect not tab.overflows_horizontally(css("[role=tablist], [role=tab]"))
+}
+
+test "the notebook's five tabs are whole on common phones" {
+  tab = resume(7, 1, has_touch: true)
+  for width in [381, 384, 390, 393, 396] {
+    tab.resize(width, 800)
+    expect_whole_tabs(tab)
+  }
+}
+
 // The usual phones, and both sides of each width at which the layout changes.
 const widths = [320, 340, 360, 380, 381, 390, 430, 560, 561, 940, 941, 1280]
 

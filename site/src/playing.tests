@@ -1,6 +1,6 @@
 // Steps that the page tests share.
 import json
-import test_tabs { BrowserTab, TabStorageArea, css, open_blank_tab, open_tab }
+import test_tabs { BrowserTab, TabStorageArea, css, open_blank_tab }
 import ./art/geometry { Shape }
 import ./rules/archive { Archive }
 import ./rules/catches { Plan }
@@ -26,18 +26,26 @@ pub fn open_town() -> BrowserTab {
 }
 
 // Opens any town on the evening of a later day, from a save that has the week's first days.
-pub fn resume(number: TownNumber, days: Int, area: TabStorageArea = :unsent) -> BrowserTab {
-  resume_after(number, week[..days], area: area)
+pub fn resume(
+  number: TownNumber,
+  days: Int,
+  area: TabStorageArea = :unsent,
+  has_touch: Bool = false,
+) -> BrowserTab {
+  resume_after(number, week[..days], area: area, has_touch: has_touch)
 }
 
 pub fn resume_after(
   number: TownNumber,
   plans: [Plan],
   area: TabStorageArea = :unsent,
+  has_touch: Bool = false,
 ) -> BrowserTab {
   var saved = Archive()
   for day, plan in plans { saved.add_plan(number, day, plan) }
-  tab = open_tab("/?town={number}")
+  tab = open_blank_tab()
+  if has_touch { tab.add_touch_screen() }
+  tab.visit("/?town={number}")
   tab.store(area, "pigeon-count", json.encode(saved))
   tab.reload()
   tab.set_frame_rate(4)
