@@ -50,7 +50,7 @@ test "at 320 px, all five of the colors' columns are in view, also beside the re
 }
 
 test "at 320 px, starred totals are in view, and each row is still one line" {
-  tab = resume(1330, 6)
+  tab = resume(1330, 6, has_touch: each(false, true))
   tab.resize(320, 640)
   tab.click("Colors")
   expect tab.count(css("td", text: "288*")) == 2
@@ -73,8 +73,17 @@ test "the notebook's five tabs are whole on common phones" {
   }
 }
 
+test "the notebook's five tabs are whole at every phone's width, by touch and by mouse" {
+  set_time_limit(120s)
+  tab = resume(7, 1, has_touch: each(false, true))
+  for width in 320..=450 {
+    tab.resize(width, 800)
+    expect_whole_tabs(tab)
+  }
+}
+
 // The usual phones, and both sides of each width at which the layout changes.
-const widths = [320, 340, 360, 380, 381, 390, 430, 560, 561, 940, 941, 1280]
+const widths = [320, 340, 360, 380, 381, 390, 430, 431, 560, 561, 940, 941, 1280]
 
 // Each of these holds its contents, if it's on show.
 const cards = [".masthead", ".desk > ol", ".orders", ".desk > .paper", "dialog", ".toast"]
@@ -103,7 +112,7 @@ fn expect_fit(tab: BrowserTab) {
 }
 
 // Town 1330 has 420 birds, and so the longest figures, and town 96's range ends at 2511.
-test "every table, figure and control fits its card, in each scene and at each width" {
+test "every table, figure and control fits its card, in each scene, at each width and by touch too" {
   set_time_limit(120s)
   (number, days, steps) = each(
     (1330, 0, List<Text>()),
@@ -113,7 +122,7 @@ test "every table, figure and control fits its card, in each scene and at each w
     (1330, 6, ["Write the report", "Regulars"]),
     (96, 2, ["Days"]),
   )
-  tab = resume(number, days)
+  tab = resume(number, days, has_touch: each(false, true))
   for step in steps { tab.click(step) }
   expect_fit(tab)
 }
@@ -133,7 +142,7 @@ test "all six colors fit, with a line for each, at each width" {
 test "the verdict and both of the parade's tables fit their cards, at each width" {
   set_time_limit(120s)
   (low, high, sorting) = each((420, 420, "By catches"), (380, 420, "By temper"))
-  tab = resume(1330, 6)
+  tab = resume(1330, 6, has_touch: each(false, true))
   file(tab, low, high)
   tab.click(sorting)
   tab.click("Challenge a friend")
