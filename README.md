@@ -6,7 +6,7 @@ You have six days. Each morning, bait up to four of the town's twelve squares an
 
 The browser saves each town's count, and the page opens on the town where you last set traps. The town's number then goes in the address, which leads back to that count. An address such as `?town=7` always gives the same birds, so a friend can try to beat your score. Several towns share each name, so the top of the page gives the number too.
 
-In any window from 320 px wide, every table, figure and control fits its card, with no sideways scrolling.
+In any window from 320 px wide, by touch as by mouse, every table, figure and control fits its card, with no sideways scrolling.
 
     stet run --watch                  # serves it at http://127.0.0.1:8080
     stet prove --thorough
@@ -103,7 +103,7 @@ Except where it says "only tested", the middle column is proved for every town, 
 - Everything on the page. Page tests compare the tables, the verdict and points on the canvas with figures that were worked out separately. They play town 7, and also greedy, wary and restless towns, towns of 120 and of 420 birds, and weeks whose textbook range passes 500. Others try posting and refusing spotters, mistakes in the form, drawn steps of typing and sliding, two tabs, a tab that missed a report, a career of 1,000 towns, full or damaged storage, the keyboard and a phone.
 - All of "When a save fails", but for how counts are joined. Two tabs take drawn turns as storage fills and empties, and are compared with a plain model.
 - The words of "Your counts", its figure for unfinished counts, that it keeps up, and that a row opens its town and saves nothing. Drawn careers are compared with a plain model.
-- That everything fits its card, in each scene at twelve widths from 320 to 1,280 px, in the fonts that the tests' Chromium has.
+- That everything fits its card, in each scene at thirteen widths from 320 to 1,280 px, in the fonts that the tests' Chromium has. The main scenes are also tried with an emulated touch screen, and the notebook's tabs at every width up to 450 px.
 - That a double click doesn't file a report or skip an evening. Stet drops most such clicks by itself, which hides the page's own guards from a page test, so test/second_click.py tries those in the built site.
 - That a count outlasts a browser that's killed, that the plain address then leads back to it, that a tab recovers after the browser's real storage has been full, and that the buttons' words can be read. The other scripts in test/ try those.
 

@@ -10,5 +10,9 @@
 @media (max-width: 380px) {
   .paired dt { letter-spacing: 0.02em; white-space: normal }
   .paired small { display: block }
+}
+
+/* A touch screen's text is larger, and its five tabs need about 400 px to keep their usual gaps. */
+@media (max-width: 430px) {
   .topics { justify-content: space-between; gap: 0 }
 }
