@@ -84,11 +84,11 @@ def new_profile():
 
 
 @contextlib.contextmanager
-def open_tab(profile, address):
+def open_tab(profile, address, more_flags=()):
     """Starts a Chromium, and afterward kills it, with no chance to tidy up."""
     program = os.environ.get("CHROME_PATH") or shutil.which("chromium") or "google-chrome"
     flags = ["--headless", "--remote-debugging-pipe", "--window-size=1280,900"]
-    flags += ["--force-prefers-reduced-motion", f"--user-data-dir={profile}"]
+    flags += ["--force-prefers-reduced-motion", f"--user-data-dir={profile}", *more_flags]
     if os.geteuid() == 0:
         flags.append("--no-sandbox")  # Chromium won't start as root without this.
 
