@@ -68,10 +68,10 @@ def expect(tab, heading):
         sys.exit(f"expected {heading!r}, but the page says {tab.heading()!r}")
 
 
-def serve_site():
-    """Gives the site's address, and leaves the script two minutes in which to finish."""
+def serve_site(seconds=120):
+    """Gives the site's address, and leaves the script that long in which to finish."""
     signal.signal(signal.SIGALRM, lambda *_: sys.exit("the page never got that far"))
-    signal.alarm(120)
+    signal.alarm(seconds)
 
     files = functools.partial(http.server.SimpleHTTPRequestHandler, directory=os.environ["SITE"])
     server = http.server.ThreadingHTTPServer(("127.0.0.1", 0), files)

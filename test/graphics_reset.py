@@ -1,5 +1,9 @@
 #!/usr/bin/env python3
-"""What's painted comes back after the browser resets its graphics. A page test can't wipe a canvas."""
+"""Each scene looks as it did, after the browser resets its graphics. A page test can't wipe a canvas.
+
+The driver asks for less motion, so no animation paints anything again by luck. This compares pictures
+of the window, because reading a canvas can move it off the GPU, where a reset wouldn't reach it.
+"""
 import sys
 import time
 
@@ -10,15 +14,52 @@ GPU = [
     "--ignore-gpu-blocklist", "--enable-gpu-rasterization",
 ]
 
-# The test only listens, to learn that the browser has wiped a canvas and handed it back.
-LISTEN = "document.addEventListener('contextrestored', () => window.restored = true, true); true"
-SKY = "document.querySelector('#backdrop').getContext('2d').getImageData(9, 9, 1, 1).data[3] + ''"
+# This only listens, to be sure that the browser has wiped every canvas and handed it back.
+LISTEN = """window.restored = new Set();
+    document.addEventListener('contextrestored', event => restored.add(event.target), true); true"""
+ALL_RESTORED = "[...document.querySelectorAll('canvas')].every(canvas => restored.has(canvas))"
 
-with new_profile() as profile, open_tab(profile, serve_site() + "?town=7", GPU) as tab:
-    tab.click("Market")
+MONDAY = ["Market", "Spring the traps"]
+SCENES = {
+    "the first morning": ["Market"],
+    "an evening's regulars": [*MONDAY, "On to Tuesday", *MONDAY, "Regulars"],
+    "the verdict": [*MONDAY, "Report early", "File the report"],
+}
+
+
+def picture(tab):
+    return tab.call("Page.captureScreenshot")["data"]
+
+
+def settled_picture(tab):
+    last = None
+    while (latest := picture(tab)) != last:
+        last = latest
+        time.sleep(1)
+    return latest
+
+
+def comes_back(tab):
+    before = settled_picture(tab)
     tab.wait_for(LISTEN)
     tab.call("Browser.crashGpuProcess")
-    tab.wait_for("window.restored")
-    time.sleep(2)
-    if tab.wait_for(SKY) != "255":
-        sys.exit("the sky is blank")
+    tab.wait_for(ALL_RESTORED)
+    deadline = time.monotonic() + 10
+    while picture(tab) != before:
+        if time.monotonic() > deadline:
+            return False
+    return True
+
+
+# Chromium gives up on a GPU that keeps crashing, so each scene has its own.
+address = serve_site(seconds=240) + "?town=7"
+changed = []
+for scene, steps in SCENES.items():
+    with new_profile() as profile, open_tab(profile, address, GPU) as tab:
+        for step in steps:
+            tab.click(step)
+        if not comes_back(tab):
+            changed.append(scene)
+
+if changed:
+    sys.exit(f"these didn't come back: {', '.join(changed)}")
