@@ -105,7 +105,7 @@ Except where it says "only tested", the middle column is proved for every town, 
 - The words of "Your counts", its figure for unfinished counts, that it keeps up, and that a row opens its town and saves nothing. Drawn careers are compared with a plain model.
 - That everything fits its card, in each scene at thirteen widths from 320 to 1,280 px, in the fonts that the tests' Chromium has. The main scenes are also tried with an emulated touch screen, and the notebook's tabs at every width up to 450 px.
 - That a double click doesn't file a report or skip an evening. Stet drops most such clicks by itself, which hides the page's own guards from a page test, so test/second_click.py tries those in the built site.
-- That a count outlasts a browser that's killed, that the plain address then leads back to it, that a tab recovers after the browser's real storage has been full, and that the buttons' words can be read. The other scripts in test/ try those.
+- That a count outlasts a browser that's killed, that the plain address then leads back to it, that a tab recovers after the browser's real storage has been full, that every canvas is painted again after the browser resets its graphics, and that the buttons' words can be read. The other scripts in test/ try those.
 
 ## Choices that the brief left open
 

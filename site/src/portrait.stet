@@ -11,12 +11,18 @@ pub view Portrait(plumage: Plumage, bands: List<Band>) {
     pigeon.paint(pen, Figure { id: 0, place: Point { x: 115, y: 210 }, size: 5.2, plumage, bands })
   }
 
+  // A browser that resets its graphics wipes the canvas.
+  fn keep_painted(canvas: HTMLCanvasElement) {
+    paint(canvas)
+    canvas.on_contextrestored(_ => paint(canvas))
+  }
+
   <canvas
     class="portrait"
     width="220"
     height="220"
     aria-hidden="true"
     key={(plumage, copy bands)}
-    on.mount={paint(element)}
+    on.mount={keep_painted(element)}
   ></canvas>
 }

@@ -14,12 +14,17 @@ import ./timeline
 var shape = Shape.wide
 var pixel_width = 960
 
+// A browser that resets its graphics wipes each canvas, which then has to be painted again.
+var wipes = 0
+
 live pixel_height = (F64(@pixel_width) * @shape.height / @shape.width).round().to_int_clamped()
 
 fn measure(stage: HTMLElement) {
   @shape = if stage.client_height > stage.client_width { :tall } else { :wide }
   @pixel_width = (F64(stage.client_width) * window.device_pixel_ratio).to_int_clamped(low: 1)
 }
+
+fn count_wipes(canvas: HTMLCanvasElement) { canvas.on_contextrestored(_ => @wipes += 1) }
 
 // Wipes a canvas, and returns a pen that works in the picture's units.
 fn fresh_pen(canvas: HTMLCanvasElement) -> Pen? {
@@ -62,7 +67,7 @@ pub view Stage() {
   }
 
   task paint_backdrop {
-    restart on @shape, @pixel_width, @is_parade
+    restart on @shape, @pixel_width, @wipes, @is_parade
 
     await next_draw()
     pen = fresh_pen(document.element("canvas#backdrop")) else return
@@ -76,6 +81,7 @@ pub view Stage() {
   task paint_action {
     restart on @shape,
       @pixel_width,
+      @wipes,
       timeline.seconds,
       session.game,
       session.scene,
@@ -97,8 +103,20 @@ pub view Stage() {
     on.pointermove={follow(event)}
     on.pointerleave={if not event.touch { @pointer = none }}
   >
-    <canvas id="backdrop" width={@pixel_width} height={@pixel_height} aria-hidden="true"></canvas>
-    <canvas id="action" width={@pixel_width} height={@pixel_height} aria-hidden="true"></canvas>
+    <canvas
+      id="backdrop"
+      width={@pixel_width}
+      height={@pixel_height}
+      aria-hidden="true"
+      on.mount={count_wipes(element)}
+    ></canvas>
+    <canvas
+      id="action"
+      width={@pixel_width}
+      height={@pixel_height}
+      aria-hidden="true"
+      on.mount={count_wipes(element)}
+    ></canvas>
     if not @is_parade { <Signs/> }
     <CloseUp shape={@shape} pointer={edit @pointer}/>
   </div>
