@@ -6,7 +6,7 @@ You have six days. Each morning, bait up to four of the town's twelve squares an
 
 The browser saves each town's count, and the page opens on the town where you last set traps. The town's number then goes in the address, which leads back to that count. An address such as `?town=7` always gives the same birds, so a friend can try to beat your score. Several towns share each name, so the top of the page gives the number too.
 
-In any window from 320 px wide, by touch as by mouse, every table, figure and control fits its card, with no sideways scrolling.
+In any window from 320 px wide, by touch as by mouse, every table, figure and control fits its card, with no sideways scrolling. That's at the usual size of text.
 
     stet run --watch                  # serves it at http://127.0.0.1:8080
     stet prove --thorough
@@ -50,16 +50,23 @@ Once anything is saved, "Your counts" says how many are unfinished, and lists ea
 - Each day or report that can't be saved brings a notice, even if the last was dismissed. The tab keeps it, the game goes on, and "Your counts" still keeps up with other tabs.
 - The tab's next day or report saves all that it has kept, beside all that other tabs have saved, if there's room by then. That takes the notice away.
 - If another tab has saved a different day or a report in the same town, its count stands, and both tabs show it. If it has only saved the very same days, this tab's later ones are kept.
-- A day or a report from a tab that had missed such a save is refused, with a notice.
+- A tab can miss another's save, as when it's frozen. If what it then plays is refused in favor of the saved count, a notice says so.
 
 ## Limits
 
 - After a crash, the site's plain address may open on another town. The count that you were playing turns up in "Your counts" a moment later.
 - A tab that still has the page from before there were spotters drops them from every count when it next saves. The catches are kept, and so is the earlier text, under "pigeon-count.replaced", if there's room.
+- A tab with an older page still, from before saves moved to `:unsent`, loses what it plays once today's page has saved, with no notice.
 - Reading a save replays the first day or so of each count that used a spotter, to see that a bird had a band. That takes about 0.15 s for 1,000 such towns.
 - All the towns are one saved value. So if two tabs save within a few milliseconds, one change is lost, and one damaged entry sets the whole career aside.
 - A reload drops what couldn't be saved, traps and spotters that haven't gone out, and a range that hasn't been filed. Leaving a town drops that range too, and its traps and spotters stay only until you begin a morning in another.
 - A tab knows only of its own parade. Its list gives another tab's result as soon as that report is filed.
+- With larger text, the page may not fit a phone. At a font size of 20 px, the "Suggests" figures and the "Spotters" tab may have to be scrolled to.
+- With forced colors, as in Windows' high contrast, the six bands look the same, and only their names tell them apart.
+- The verdict is animated for as long as it's on show. With many birds and no GPU, that keeps a core of the processor busy.
+- The spotters' range is raised to the number banded by now, so once in a while it closes up to one number, which looks sure and may be wrong.
+- Circling birds go by where flocks roosted, so a spotter can see more birds in a square that isn't then circled.
+- The "Days" tab keeps each evening's textbook figure as it was, so an early one can be below the number banded since.
 
 ## The rules, and what's proved
 

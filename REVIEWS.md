@@ -1,5 +1,7 @@
 # Reviews
 
+The four bugs below have since been fixed, and a color's total is now raised to the number banded. The other gaps are among README.md's limits.
+
 ## 2027-01-09, of 8c245ca
 
 One bug was found, in saving. No figure or score was wrong.
