@@ -116,7 +116,6 @@ pub proof fn only_traps_count(days: [Day], others: [Day]) {
     }
   }
 
-  prove textbook.first_catches(days) == textbook.first_catches(others)
   prove every band: Band {
     if color_share(days, band) returns share and color_share(others, band) returns other {
       share == other
@@ -138,9 +137,6 @@ proof fn same_catches_give_same_share(days: [Day], others: [Day], band: Band) {
 
   first = since(days, band)
   prove first == since(others, band)
-  prove wearers_after(days, band) == wearers_after(others, band)
-  prove days[first..].sum(day => day.captures.count(capture => capture.worn.has(band)))
-    == others[first..].sum(day => day.captures.count(capture => capture.worn.has(band)))
 }
 
 // A bird as it was when the player last let it go.
