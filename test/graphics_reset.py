@@ -4,6 +4,7 @@
 The driver asks for less motion, so no animation paints anything again by luck. This compares pictures
 of the window, because reading a canvas can move it off the GPU, where a reset wouldn't reach it.
 """
+import json
 import sys
 import time
 
@@ -18,6 +19,23 @@ GPU = [
 LISTEN = """window.restored = new Set();
     document.addEventListener('contextrestored', event => restored.add(event.target), true); true"""
 ALL_RESTORED = "[...document.querySelectorAll('canvas')].every(canvas => restored.has(canvas))"
+
+# The GPU doesn't always smooth an edge in the same way, so this gives the largest difference, out of
+# 255, between two pictures' average colors over squares of 8 px.
+DIFFERENCE = """async pictures => {
+    const [first, second] = await Promise.all(pictures.map(async text => {
+        const image = await createImageBitmap(new Blob([Uint8Array.from(atob(text), it => it.charCodeAt())]));
+        const pen = new OffscreenCanvas(image.width, image.height).getContext('2d', { willReadFrequently: true });
+        pen.drawImage(image, 0, 0);
+        return pen.getImageData(0, 0, image.width, image.height);
+    }));
+    const across = Math.ceil(first.width / 8), sums = new Int32Array(4 * across * Math.ceil(first.height / 8));
+    first.data.forEach((value, at) => {
+        const x = (at >> 2) % first.width, y = (at >> 2) / first.width;
+        sums[4 * ((y >> 3) * across + (x >> 3)) + at % 4] += value - second.data[at];
+    });
+    return sums.reduce((most, sum) => Math.max(most, Math.abs(sum) / 64), 0);
+}"""
 
 MONDAY = ["Market", "Spring the traps"]
 SCENES = {
@@ -39,13 +57,18 @@ def settled_picture(tab):
     return latest
 
 
+def looks_like(tab, before):
+    script = f"({DIFFERENCE})({json.dumps([before, picture(tab)])})"
+    return tab.call("Runtime.evaluate", expression=script, awaitPromise=True)["result"]["value"] <= 8
+
+
 def comes_back(tab):
     before = settled_picture(tab)
     tab.wait_for(LISTEN)
     tab.call("Browser.crashGpuProcess")
     tab.wait_for(ALL_RESTORED)
-    deadline = time.monotonic() + 10
-    while picture(tab) != before:
+    deadline = time.monotonic() + 20
+    while not looks_like(tab, before):
         if time.monotonic() > deadline:
             return False
     return True
