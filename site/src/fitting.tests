@@ -76,6 +76,10 @@ test "the notebook's five tabs are whole on common phones" {
 test "the notebook's five tabs are whole at every phone's width, by touch and by mouse" {
   set_time_limit(120s)
   tab = resume(7, 1, has_touch: each(false, true))
+
+  // This is much quicker if the birds aren't painted between widths.
+  tab.set_reduced_motion(true)
+  tab.reload()
   for width in 320..=450 {
     tab.resize(width, 800)
     expect_whole_tabs(tab)
