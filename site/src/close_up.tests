@@ -4,7 +4,7 @@ import ./art/formation { Formation }
 import ./art/geometry { Shape }
 import ./playing { file, play, resume, resume_after, text_of }
 import ./rules/catches { Plan }
-import ./rules/samples { game_of, watched_week }
+import ./rules/samples { game_of, watched_week, week }
 import ./rules/squares { Square }
 
 with test_tabs
@@ -60,7 +60,7 @@ test "a card is whole all over the cages and the parade, at any width" {
   tab = resume(1330, 4)
   tab.resize(width, 800)
   wait(3s)
-  for i, bird in crowd.arriving(playing.played(4, number: 1330).days[3], picture, 3) {
+  for i, bird in crowd.arriving(game_of(1330, week[..4]).days[3], picture, 3) {
     if i % 3 > 0 { continue }
     expect card_at(tab, bird.place.x, bird.place.y - 10.0, shape: picture) != ""
     expect_whole_card(tab)
@@ -90,7 +90,7 @@ test "the arrow keys reach every bird on show, in the cages and in the parade" {
   set_time_limit(120s)
   (is_parade, width, key) =
     each((false, 1280, "right"), (false, 390, "up"), (true, 1280, "down"), (true, 390, "left"))
-  game = playing.played(6, number: 9)
+  game = game_of(9, week)
   tab = resume(9, 6)
   tab.resize(width, 800)
   if is_parade { file(tab, 1, 500) } else { wait(3s) }

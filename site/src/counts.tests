@@ -1,17 +1,15 @@
 import json
 import random
 import test_tabs { BrowserTab, becomes_true, css, open_tab, role, wait }
-import ./playing { file, open_town, play, resume, spring, text_of, week }
+import ./playing { file, listed, open_list, open_town, play, resume, spring, text_of }
 import ./rules/archive { Archive }
+import ./rules/samples { archive_of, week }
 import ./rules/scoring { Report }
 import ./rules/town { TownNumber }
+import ./stored
 import ./words { weekdays }
 
 with test_tabs
-
-fn open_list(tab: BrowserTab) { tab.click(css("#your-counts")) }
-
-fn rows(tab: BrowserTab) -> List<Text> { tab.texts(css("dialog tbody tr")) }
 
 fn choose(tab: BrowserTab, number: Int) { tab.click(css("#count-{number}")) }
 
@@ -24,7 +22,7 @@ test "a half-played count can be found again, and Back returns to the town that 
   expect text_of(tab, "#your-counts") == "Your counts (2 unfinished)"
 
   open_list(tab)
-  expect rows(tab).first() == "Great Roostford Town 7 3 of 6 days"
+  expect listed(tab).first() == "Great Roostford Town 7 3 of 6 days"
   choose(tab, 7)
   expect tab.address() == "/?town=7" and tab.count(role(:dialog)) == 0
   expect text_of(tab, "#orders h2, #banded, #estimate")
@@ -44,7 +42,7 @@ test "a town that has only been looked at has no row" {
   tab.visit("/?town=12")
   spring(tab, week[0])
   open_list(tab)
-  expect rows(tab) == ["Old Crumbford Town 12 1 of 6 days"]
+  expect listed(tab) == ["Old Crumbford Town 12 1 of 6 days"]
 }
 
 test "the rows are in order, and a parade's row keeps its secret until the verdict" {
@@ -62,7 +60,7 @@ test "the rows are in order, and a parade's row keeps its secret until the verdi
   miss = "Great Crustbury Town 1330 100 to 150 420 birds, 0 points"
   expect text_of(tab, "#your-counts") == "Your counts (2 unfinished)"
   open_list(tab)
-  expect rows(tab) == ["Great Roostford Town 7 1 of 6 days", open, hit, miss]
+  expect listed(tab) == ["Great Roostford Town 7 1 of 6 days", open, hit, miss]
   tab.click("Close")
 
   tab.click("On to Tuesday")
@@ -71,23 +69,25 @@ test "the rows are in order, and a parade's row keeps its secret until the verdi
   expect text_of(tab, "#your-counts") == "Your counts (1 unfinished)"
   open_list(tab)
   wait(5s)
-  expect rows(tab) == [open, "Great Roostford Town 7 300 to 350 Being counted", hit, miss]
+  expect listed(tab) == [open, "Great Roostford Town 7 300 to 350 Being counted", hit, miss]
   wait(2s)
-  expect rows(tab) == [open, hit, "Great Roostford Town 7 300 to 350 330 birds, 814 points", miss]
+  expect tab.count(role(:dialog)) == 1
+  expect listed(tab) == [open, hit, "Great Roostford Town 7 300 to 350 330 birds, 814 points", miss]
 }
 
 test "an open list keeps up with another tab, and the page stays in its town" {
   watcher = play(1)
   player = open_town()
   open_list(watcher)
-  expect rows(watcher) == ["Great Roostford Town 7 1 of 6 days"]
+  expect listed(watcher) == ["Great Roostford Town 7 1 of 6 days"]
 
   player.click("On to Tuesday")
   spring(player, week[1])
   player.visit("/?town=12")
   spring(player, week[0])
   wait(100ms)
-  expect rows(watcher)
+  expect watcher.count(role(:dialog)) == 1
+  expect listed(watcher)
     == ["Great Roostford Town 7 2 of 6 days", "Old Crumbford Town 12 1 of 6 days"]
   expect text_of(watcher, "#your-counts") == "Your counts (2 unfinished)"
   expect watcher.address() == "/?town=7"
@@ -149,14 +149,13 @@ test "the list can be opened, left and chosen from with the keyboard" {
 
 test "with 1,000 towns, a phone draws just a screenful, and the keys reach the rest" {
   set_time_limit(120s)
-  var saved = Archive()
-  for number in 1..=1000 { saved.add_plan(number, 0, week[0]) }
+  saved = archive_of(List.filled_by(1000, i => i + 1), week[..1])
   tab = open_town()
   tab.resize(320, 640)
-  tab.store(:unsent, "pigeon-count", json.encode(saved))
+  stored.put(tab, saved)
   expect text_of(tab, "#your-counts") == "Your counts (1,000 unfinished)"
   open_list(tab)
-  expect rows(tab).size < 50
+  expect listed(tab).size < 50
   tab.press("tab")
   for number in 1..=60 {
     tab.press("tab")
@@ -182,7 +181,7 @@ table Place | number: TownNumber | title: Str          | birds: Int {
 
 type Move = play_day | report_wide | report_high
 
-// A count, as the ticket describes it. This shares nothing with the code.
+// A count, as README.md describes it. This shares nothing with the code.
 data Model { place: Place, days: Int = 0, range: (Int, Int)? = none }
 
 fn Model.points(self) -> Int {
@@ -227,8 +226,8 @@ fn career(moves: [(Place, Move)]) -> (Archive, List<Model>) {
 
 test "the rows are the model's, in its order" (moves: List<(Place, Move)>) {
   (saved, counts) = career(moves)
-  listed = saved.counts(none).map(count_row)
-  expect listed.map(row => copy "{row.name} Town {row.number} {row.progress} {row.outcome}".trim())
+  rows = saved.counts(none).map(count_row)
+  expect rows.map(row => copy "{row.name} Town {row.number} {row.progress} {row.outcome}".trim())
     == counts.map(count => count.row())
 }
 
@@ -251,7 +250,7 @@ test "every saved count has one row, which leads back to it, whenever the save a
   tab = open_tab("/")
   tab.set_reduced_motion(true)
   opened_on = tab.address()
-  tab.store(:unsent, "pigeon-count", json.encode(saved))
+  stored.put(tab, saved)
   if not arrives_late { tab.reload() }
   expect tab.address() == opened_on
 
@@ -260,13 +259,13 @@ test "every saved count has one row, which leads back to it, whenever the save a
   expect text_of(tab, "#your-counts") == if counts.is_empty() { "" } else { "Your counts{note}" }
   for count in counts {
     open_list(tab)
-    expect rows(tab) == counts.map(listed => listed.row())
+    expect listed(tab) == counts.map(other => other.row())
     choose(tab, count.place.number)
     expect tab.address() == "/?town={count.place.number}"
     expect text_of(tab, "#orders h2") == count.card()
   }
 
-  expect tab.stored(:unsent, "pigeon-count") == json.encode(saved)
+  expect stored.text(tab) == json.encode(saved)
 }
 
 // The page's words, and whether the birds have settled enough to be looked at.
@@ -277,7 +276,7 @@ test "from any scene, a row opens its town just as the address does" {
   (left, chosen) = (each(Move.play_day, :report_wide), each(Move.play_day, :report_wide))
   (saved, _) = career([(:seventh, left), (:namesake, chosen)])
   tab = open_town()
-  tab.store(:unsent, "pigeon-count", json.encode(saved))
+  stored.put(tab, saved)
   wait(7s)
   open_list(tab)
   choose(tab, 4242)

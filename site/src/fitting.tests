@@ -1,13 +1,13 @@
 // Whether the page fits its window.
-import json
 import test_tabs { BrowserTab, css, wait }
-import ./playing { file, play, resume, resume_after, week }
+import ./playing { file, open_list, play, resume, resume_after }
 import ./rules/archive { Archive }
 import ./rules/birds { Band }
 import ./rules/catches { Plan }
-import ./rules/samples { watched_week }
+import ./rules/samples { watched_week, week }
 import ./rules/scoring { Report }
 import ./rules/town
+import ./stored
 
 with test_tabs
 
@@ -165,28 +165,22 @@ test "the list of counts fits, and so does the top of the page, at each width" {
   }
 
   tab = resume(99_973, 0)
-  tab.store(:unsent, "pigeon-count", json.encode(saved))
-  tab.click(css("#your-counts"))
+  stored.put(tab, saved)
+  open_list(tab)
   expect tab.count(css("#count-99973")) == 1
   expect_fit(tab)
 }
 
 test "no sign covers a square's earlier catches, however many there are" {
   set_time_limit(120s)
-  var saved = Archive()
-  has_watches = each(false, true)
-  for day in 0..each(3, 4, 5) {
-    plan = if has_watches and day > 0 {
-      Plan { squares: [:hall, :market, :church], band: :red, watched: [:statue] }
-    } else {
-      week[0]
-    }
+  watching = Plan { squares: [:hall, :market, :church], band: :red, watched: [:statue] }
+  later = each(week[0], watching)
+  tab = resume_after(1330, List.filled_by(each(3, 4, 5), day => if day == 0 {
+    week[0]
+  } else {
+    later
+  }))
 
-    saved.add_plan(1330, day, plan)
-  }
-
-  tab = resume(1330, 0)
-  tab.store(:unsent, "pigeon-count", json.encode(saved))
   tab.click(css("#orders .primary"))
   for width in widths {
     tab.resize(width, 800)

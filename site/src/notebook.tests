@@ -1,8 +1,8 @@
 // The figures here were worked out separately, from the ids of the birds in each of town 7's traps.
 import test_tabs { BrowserTab, css }
-import ./playing { play, resume, resume_after, spring, text_of, week }
+import ./playing { play, resume, resume_after, spring, text_of }
 import ./rules/catches { Plan }
-import ./rules/samples { wary_week, watched_week }
+import ./rules/samples { wary_week, watched_week, week }
 
 with test_tabs
 
@@ -45,7 +45,7 @@ test "a color's share is never set beside birds that got it afterward" {
   // 13 of Tuesday's 62 were in red, but that was while 51 birds wore it.
   tab = play(1)
   tab.click("On to Tuesday")
-  spring(tab, Plan { ..playing.week[1], band: :red })
+  spring(tab, Plan { ..week[1], band: :red })
   tab.click("Colors")
   expect text_of(tab, "tbody tr") == "Red 100 – – –"
 }

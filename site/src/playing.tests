@@ -1,21 +1,11 @@
 // Steps that the page tests share.
-import json
 import test_tabs { BrowserTab, TabStorageArea, css, open_blank_tab }
 import ./art/geometry { Shape }
-import ./rules/archive { Archive }
 import ./rules/catches { Plan }
-import ./rules/census { Census }
+import ./rules/samples { archive_of, week }
 import ./rules/town { TownNumber }
+import ./stored
 import ./words { weekdays }
-
-pub const week: List<Plan> = [
-  Plan { squares: [:hall, :statue, :market, :church], band: :red },
-  Plan { squares: [:hall, :statue, :bakery, :park], band: :blue },
-  Plan { squares: [:mill, :school, :market, :cinema], band: :red },
-  Plan { squares: [:hall, :observatory, :station, :lighthouse], band: :green },
-  Plan { squares: [:church, :statue, :park, :bakery], band: :pink },
-  Plan { squares: [:hall, :school, :market, :cinema], band: :violet },
-]
 
 // Opens town 7, with few enough frames that waiting is quick.
 pub fn open_town() -> BrowserTab {
@@ -41,12 +31,10 @@ pub fn resume_after(
   area: TabStorageArea = :unsent,
   has_touch: Bool = false,
 ) -> BrowserTab {
-  var saved = Archive()
-  for day, plan in plans { saved.add_plan(number, day, plan) }
   tab = open_blank_tab()
   if has_touch { tab.add_touch_screen() }
   tab.visit("/?town={number}")
-  tab.store(area, "pigeon-count", json.encode(saved))
+  stored.put(tab, archive_of([number], plans), area: area)
   tab.reload()
   tab.set_frame_rate(4)
   tab
@@ -83,14 +71,18 @@ pub fn file(tab: BrowserTab, low: Int, high: Int, skips_parade: Bool = true) {
   if skips_parade { tab.click("Skip to the result") }
 }
 
-// The same days, played by the rules with no page.
-pub fn played(days: Int, number: TownNumber = 7) -> Census {
-  var game = Census(number)
-  for plan in week[..days] { game.run_day(plan) }
-  game
-}
-
 pub fn text_of(tab: BrowserTab, selector: Str) -> Text { tab.texts(css(selector)).join(" | ") }
+
+pub fn open_list(tab: BrowserTab) { tab.click(css("#your-counts")) }
+
+// The rows of "Your counts". If the list is closed, this opens it for a moment.
+pub fn listed(tab: BrowserTab) -> List<Text> {
+  was_closed = tab.count(css("dialog")) == 0
+  if was_closed { open_list(tab) }
+  rows = tab.texts(css("dialog tbody tr"))
+  if was_closed { tab.click("Close") }
+  rows
+}
 
 // The color that the front canvas has at a point, which is in the picture's units.
 pub fn color_at(tab: BrowserTab, x: F64, y: F64, shape: Shape = :wide) -> Text {

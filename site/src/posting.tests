@@ -1,10 +1,9 @@
 // Posting spotters in the morning.
-import json
 import test_tabs { BrowserTab, css, role, wait }
 import ./playing { color_at, lay_out, open_town, resume_after, spring, text_of }
-import ./rules/archive { Archive }
 import ./rules/catches { Plan }
-import ./rules/samples { watched_week }
+import ./rules/samples { archive_of, watched_week, week }
+import ./stored
 import ./words { weekdays }
 
 with test_tabs
@@ -14,11 +13,6 @@ fn morning_after(days: Int) -> BrowserTab {
   tab = resume_after(7, watched_week[..days])
   tab.click("On to {weekdays[days]}")
   tab
-}
-
-fn saved_plans(tab: BrowserTab) -> List<Plan> {
-  saved = json.decode<Archive>(tab.stored(:unsent, "pigeon-count") else panic("nothing was saved"))
-  saved.replay(7).days.map(day => day.plan)
 }
 
 // The squares that have traps, and then those that have spotters.
@@ -44,7 +38,7 @@ test "Monday offers no spotter, and on Tuesday two take the place of traps" {
   tab.click("Spring the traps")
   tab.click("On to Wednesday")
   expect text_of(tab, "#spotters-left") == "4 spotters left"
-  expect saved_plans(tab) == watched_week[..2]
+  expect stored.plans(tab, 7) == watched_week[..2]
 }
 
 test "spotters wait for the first bird that's caught" {
@@ -106,8 +100,8 @@ test "a seventh spotter is refused, and the day still takes four traps" {
   tab.click("Market")
   expect tab.has_text(css(".toast"), "only 6 spotters a week") and layout(tab) == ("", "")
   tab.click("Trap")
-  spring(tab, playing.week[4])
-  expect saved_plans(tab) == watched_week + [playing.week[4]]
+  spring(tab, week[4])
+  expect stored.plans(tab, 7) == watched_week + [week[4]]
 }
 
 test "spotters can be posted with the keyboard, and the next morning begins on traps" {
@@ -119,7 +113,7 @@ test "spotters can be posted with the keyboard, and the next morning begins on t
   tab.press("space")
   tab.press_in("Market", "enter")
   tab.press_in("Spring the traps", "enter")
-  expect saved_plans(tab)[1] == Plan { squares: [:hall], band: :yellow, watched: [:market] }
+  expect stored.plans(tab, 7)[1] == Plan { squares: [:hall], band: :yellow, watched: [:market] }
   tab.press("enter")
   tab.press_in("Market", "space")
   expect layout(tab) == ("Market", "")
@@ -132,7 +126,7 @@ test "two tabs that both post the last two spotters spend them once" {
   first.click("Spring the traps")
   wait(100ms)
   expect second.is_visible(role(:heading, "Thursday evening"))
-  expect not second.is_visible("Spring the traps") and saved_plans(second) == watched_week
+  expect not second.is_visible("Spring the traps") and stored.plans(second, 7) == watched_week
 }
 
 test "a tab that hasn't heard that the spotters were spent can't send any more" {
@@ -142,11 +136,9 @@ test "a tab that hasn't heard that the spotters were spent can't send any more" 
   // The other tab has played Thursday too, or else spent all six by Wednesday.
   three = Plan { squares: [:hall], band: :blue, watched: [:mill, :park, :market] }
   plans = each(watched_week, [watched_week[0], three, three])
-  var saved = Archive()
-  for day, plan in plans { saved.add_plan(7, day, plan) }
-  tab.store(:unsent, "pigeon-count", json.encode(saved), is_heard: false)
+  stored.put(tab, archive_of([7], plans), is_heard: false)
   tab.click("Spring the traps")
-  expect saved_plans(tab) == plans
+  expect stored.plans(tab, 7) == plans
   tab.click("On to {weekdays[plans.size]}")
   expect text_of(tab, "#spotters-left") == "No spotters left" and layout(tab) == ("", "")
 }
@@ -155,7 +147,7 @@ const old_monday = `{"squares":["hall","statue","market","church"],"band":"red"}
 
 fn open_save(plans: Str) -> BrowserTab {
   tab = open_town()
-  tab.store(:unsent, "pigeon-count", `{"latest":7,"diaries":[[7,{"plans":[` + plans + "]}]]}")
+  stored.put_text(tab, `{"latest":7,"diaries":[[7,{"plans":[` + plans + "]}]]}")
   tab.reload()
   tab
 }

@@ -1,12 +1,13 @@
 // What happens when a save fails, and afterward.
-import json
 import random
 import test_tabs { BrowserTab, becomes_true, css, open_blank_tab, open_tab, wait }
-import ./playing { color_at, file, open_town, spring, text_of }
-import ./rules/archive { Archive }
+import ./playing { color_at, file, listed, open_list, open_town, spring, text_of }
 import ./rules/catches { Plan }
+import ./rules/samples { archive_of }
 import ./rules/squares { Square }
 import ./rules/town { TownNumber }
+import ./stored
+import ./words
 
 with test_tabs
 
@@ -22,27 +23,14 @@ const notice = "Your changes couldn't be saved on this device."
 
 fn is_told(tab: BrowserTab) -> Bool { tab.screen().contains(notice) }
 
+fn one_trap(square: Square) -> Plan { Plan { squares: [square], band: :red } }
+
+fn one_trap_days(squares: [Square]) -> List<Plan> { squares.map(one_trap) }
+
 // Plays the next day with one trap.
 fn trap(tab: BrowserTab, square: Square) {
   if text_of(tab, "#orders h2").ends_with("evening") { tab.click(css("#orders .primary")) }
-  spring(tab, Plan { squares: [square], band: :red })
-}
-
-fn in_storage(tab: BrowserTab) -> Archive {
-  json.decode<Archive>(tab.stored(:unsent, "pigeon-count") else "\{}")
-}
-
-fn saved_traps(tab: BrowserTab, number: TownNumber) -> List<Square> {
-  in_storage(tab).replay(number).days.flat_map(day => day.plan.squares)
-}
-
-// The rows of "Your counts", from the town's number on.
-fn listed(tab: BrowserTab) -> List<Text> {
-  wait(100ms)
-  tab.click(css("#your-counts"))
-  rows = tab.texts(css("dialog tbody tr")).map(row => copy (row.cut_text("Town ").1 else ""))
-  tab.click("Close")
-  rows
+  spring(tab, one_trap(square))
 }
 
 // Monday is saved in town 7, and Tuesday isn't. Storage is left full.
@@ -63,17 +51,21 @@ test "after a failed save, the next keeps all that this tab has played and anoth
   first.set_storage_full(false)
   second = open_tab("/?town=8")
   trap(second, :market)
-  expect listed(first) == ["7 2 of 6 days", "8 1 of 6 days"]
+  wait(100ms)
+  in_town_8 = "Little Ledgeminster Town 8 1 of 6 days"
+  expect listed(first) == ["Great Roostford Town 7 2 of 6 days", in_town_8]
 
   trap(first, :station)
   file(first, 300, 350, skips_parade: false)
   first.click("Count another town")
   trap(first, :market)
-  new_town = first.address().strip_prefix("/?town=") else ""
+  wait(100ms)
+  new_town = stored.counts(first).latest else panic("no town was played")
+  expect first.address() == "/?town={new_town}"
   rows: List<Text> = [
-    "8 1 of 6 days",
-    "{new_town} 1 of 6 days",
-    "7 300 to 350 330 birds, 814 points",
+    in_town_8,
+    "{words.town_name(new_town)} Town {new_town} 1 of 6 days",
+    "Great Roostford Town 7 300 to 350 330 birds, 814 points",
   ]
   for tab in [first, second] {
     expect listed(tab) == rows and not is_told(tab)
@@ -81,7 +73,7 @@ test "after a failed save, the next keeps all that this tab has played and anoth
     expect listed(tab) == rows
   }
 
-  expect saved_traps(first, 7) == [:market, :hall, :station]
+  expect stored.plans(first, 7) == one_trap_days([:market, :hall, :station])
 }
 
 test "if two tabs went on in one town, both show the count that was saved" {
@@ -97,7 +89,8 @@ test "if two tabs went on in one town, both show the count that was saved" {
 
   first.click("Count another town")
   trap(first, :market)
-  expect in_storage(first).counts(none).size == 2 and saved_traps(first, 7) == [:market, :station]
+  expect stored.counts(first).counts(none).size == 2
+    and stored.plans(first, 7) == one_trap_days([:market, :station])
 }
 
 test "each day and report that can't be saved is told of, though the last notice was dismissed" {
@@ -117,14 +110,14 @@ test "there's one notice however many saves fail, and none once they're saved" {
   tab.set_storage_full(false)
   trap(tab, :station)
   expect becomes_true(2s, () => tab.count(css(".toast")) == 0)
-  expect saved_traps(tab, 7) == [:market, :hall, :station]
+  expect stored.plans(tab, 7) == one_trap_days([:market, :hall, :station])
 }
 
 // Saves a day as another tab would.
 fn trap_elsewhere(tab: BrowserTab, number: TownNumber, square: Square, is_heard: Bool = true) {
-  var saved = in_storage(tab)
-  saved.add_plan(number, saved.replay(number).days.size, Plan { squares: [square], band: :red })
-  tab.store(:unsent, "pigeon-count", json.encode(saved), is_heard: is_heard)
+  var saved = stored.counts(tab)
+  saved.add_plan(number, saved.replay(number).days.size, one_trap(square))
+  stored.put(tab, saved, is_heard: is_heard)
 }
 
 test "a count that gives way to the saved one leaves no traps, form or cages behind" {
@@ -148,7 +141,8 @@ test "a day or a report is never added to days that another tab saved unheard" {
   tab.set_storage_full(false)
   trap_elsewhere(tab, 7, :mill, is_heard: false)
   if each(true, false) { trap(tab, :station) } else { file(tab, 300, 350, skips_parade: false) }
-  expect saved_traps(tab, 7) == [:market, :mill] and in_storage(tab).replay(7).report is none
+  expect stored.plans(tab, 7) == one_trap_days([:market, :mill])
+    and stored.counts(tab).replay(7).report is none
   expect text_of(tab, "#orders h2") == "Tuesday evening"
   expect tab.has_text(css(".toast"), "couldn't be saved, since another tab had already gone on")
 }
@@ -159,7 +153,8 @@ test "after a failure, the page still opens where traps were last set, in whiche
   tab.set_storage_full(false)
   trap_elsewhere(tab, 8, :market, is_heard: is_heard)
   if plays_on { trap(tab, :station) } else { file(tab, 300, 350, skips_parade: false) }
-  expect saved_traps(tab, 8) == [:market] and saved_traps(tab, 7)[..2] == [:market, :hall]
+  expect stored.plans(tab, 8) == one_trap_days([:market])
+    and stored.plans(tab, 7)[..2] == one_trap_days([:market, :hall])
   tab.visit("/")
   expect tab.address() == if plays_on { "/?town=7" } else { "/?town=8" }
 }
@@ -167,19 +162,19 @@ test "after a failure, the page still opens where traps were last set, in whiche
 test "a save that's damaged after a failure is told of and set aside, and this tab's days are kept" {
   tab = fail_on_tuesday()
   tab.set_storage_full(false)
-  tab.store(:unsent, "pigeon-count", "pigeon")
+  stored.put_text(tab, "pigeon")
   expect tab.has_text(css(".toast"), "saved counts couldn't be read")
   trap(tab, :station)
-  expect saved_traps(tab, 7) == [:market, :hall, :station]
-  expect tab.stored(:unsent, "pigeon-count.unread") == "pigeon"
+  expect stored.plans(tab, 7) == one_trap_days([:market, :hall, :station])
+  expect tab.stored(:unsent, "{stored.key}.unread") == "pigeon"
 }
 
-// A count, as the ticket describes it. The model shares nothing with the code.
+// A count, as README.md describes it. The model shares nothing with the code.
 data Played { traps: List<Square> = [:market], top: Int? = none }
 
 fn Played.row(self, number: Int) -> Text {
-  top = @top else return "{number} {@traps.size} of 6 days"
-  "{number} 1 to {top}"
+  top = @top else return "Town {number} {@traps.size} of 6 days"
+  "Town {number} 1 to {top}"
 }
 
 // A tab's own counts are those that it has gone on with, and hasn't yet saved.
@@ -199,7 +194,7 @@ fn World.play(edit self, who: Int, number: TownNumber, is_report: Bool) {
   if count.top is not none { return }
 
   tab = copy @players[who].tab
-  tab.click(css("#your-counts"))
+  open_list(tab)
   tab.click(css("#count-{number}"))
   if is_report or count.traps.size == 6 {
     count.top = 400 + who
@@ -221,15 +216,18 @@ fn World.play(edit self, who: Int, number: TownNumber, is_report: Bool) {
 
 fn World.check(self) {
   for number, count in @saved {
-    expect saved_traps(@players[0].tab, number) == count.traps
-    expect in_storage(@players[0].tab).replay(number).report?.high == count.top
+    expect stored.plans(@players[0].tab, number) == one_trap_days(count.traps)
+    expect stored.counts(@players[0].tab).replay(number).report?.high == count.top
   }
 
   for who, player in @players {
     expect is_told(player.tab) == player.is_told
-    rows = listed(player.tab).sorted()
+    wait(100ms)
+    rows = listed(player.tab)
     expect rows.size == towns.size
-    for i, number in towns { expect rows[i].starts_with(@shown(who, number).row(number)) }
+    for number in towns {
+      expect rows.any(row => row.contains(@shown(who, number).row(number)))
+    }
   }
 }
 
@@ -237,13 +235,8 @@ test "whatever two tabs play as storage fills and empties, it's saved or they're
   set_time_limit(120s)
   var rng = random.new(each(0..6))
   var world = World { players: [], saved: Map.of(towns, number => (number, Played {})) }
-  var start = Archive()
-  for number in towns {
-    start.add_plan(number, 0, Plan { squares: [:market], band: :red })
-  }
-
   for _ in 0..2 { world.players.push(Player { tab: open_still_town() }) }
-  world.players[0].tab.store(:unsent, "pigeon-count", json.encode(start))
+  stored.put(world.players[0].tab, archive_of(towns, [one_trap(:market)]))
 
   for _ in 0..10 {
     who = rng.below(2)

@@ -1,7 +1,9 @@
 import json
 import test_tabs { TabStorageArea, css, open_tab, role, wait }
-import ./playing { file, open_town, play, resume, spring, text_of, week }
+import ./playing { file, open_town, play, resume, spring, text_of }
 import ./rules/archive { Archive }
+import ./rules/samples { week }
+import ./stored
 
 with test_tabs
 
@@ -105,14 +107,14 @@ test "a second tab follows the first, and drops its own plan for that day" {
 
 test "a tab that hasn't heard of a report can neither trap on nor file another" {
   tab = play(1)
-  monday = tab.stored(:unsent, "pigeon-count") else panic("Monday wasn't saved")
+  monday = stored.text(tab)
   file(tab, 230, 330)
-  reported = tab.stored(:unsent, "pigeon-count")
+  reported = stored.text(tab)
 
   // This puts the tab back on Monday evening, and then files the report behind its back.
-  tab.store(:unsent, "pigeon-count", monday)
+  stored.put_text(tab, monday)
   tab.reload()
-  tab.store(:unsent, "pigeon-count", reported, is_heard: false)
+  stored.put_text(tab, reported, is_heard: false)
   if each(true, false) {
     tab.click("On to Tuesday")
     spring(tab, week[1])
@@ -122,7 +124,7 @@ test "a tab that hasn't heard of a report can neither trap on nor file another" 
 
   tab.click("Skip to the result")
   expect text_of(tab, "#yours") == "You said 230 to 330, and you were right."
-  expect tab.stored(:unsent, "pigeon-count") == reported
+  expect stored.text(tab) == reported
 }
 
 test "the career counts each town that has a report, and gives the best score" {
@@ -147,14 +149,14 @@ test "after a long career, a day and a report add just themselves to the save" {
   }
 
   tab = open_town()
-  tab.store(:unsent, "pigeon-count", json.encode(career))
+  stored.put(tab, career)
   spring(tab, week[0])
   career.add_plan(7, 0, week[0])
-  expect tab.stored(:unsent, "pigeon-count") == json.encode(career)
+  expect stored.text(tab) == json.encode(career)
 
   file(tab, 230, 330)
   career.add_report(7, Report { low: 230, high: 330 })
-  expect tab.stored(:unsent, "pigeon-count") == json.encode(career)
+  expect stored.text(tab) == json.encode(career)
   expect text_of(tab, "#career") == "901 towns counted, best 656"
 }
 
@@ -169,7 +171,7 @@ test "a challenge links to the town, and keeps the answer secret" {
 
 test "a bad address or a damaged save still gives a town to count" {
   tab = open_tab(each("/?town=0", "/?town=pigeon"))
-  tab.store(:unsent, "pigeon-count", `{"latest":-4}`)
+  stored.put_text(tab, `{"latest":-4}`)
   tab.reload()
   spring(tab, week[0])
   expect tab.is_visible(role(:heading, "Monday evening"))
@@ -179,17 +181,16 @@ test "the player is told of a save that can't be read, and its text is kept" {
   // Town 7's count is sound, and town 8's report is backward.
   damaged = `{"diaries":[[7,{"plans":[{"squares":["hall"],"band":"red"}]}],`
     + `[8,{"report":{"low":9,"high":1}}]]}`
-  (area, kept_as) =
-    each((TabStorageArea.unsent, "pigeon-count.unread"), (TabStorageArea.local, "pigeon-count"))
+  (area, suffix) = each((TabStorageArea.unsent, ".unread"), (TabStorageArea.local, ""))
   tab = open_town()
   expect tab.count(css(".toast")) == 0
-  tab.store(area, "pigeon-count", damaged)
+  stored.put_text(tab, damaged, area: area)
   tab.reload()
   expect text_of(tab, ".toast").contains("saved counts couldn't be read")
 
   spring(tab, week[0])
   tab.reload()
-  expect tab.count(css(".toast")) == 0 and tab.stored(area, kept_as) == damaged
+  expect tab.count(css(".toast")) == 0 and tab.stored(area, "{stored.key}{suffix}") == damaged
 }
 
 test "the game can be finished when nothing can be saved" {
@@ -214,7 +215,7 @@ test "both buttons find the one town that hasn't been played" {
   }
 
   tab = open_town()
-  tab.store(:unsent, "pigeon-count", `{"diaries":[` + diaries.join(",") + "]}")
+  stored.put_text(tab, `{"diaries":[` + diaries.join(",") + "]}")
   tab.click("Skip to the result")
   for button in ["Count another town", "New town"] {
     tab.click(button)

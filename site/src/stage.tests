@@ -3,7 +3,7 @@ import ./art/crowd
 import ./art/geometry { Shape }
 import ./playing { color_at, file, open_town, play, resume, resume_after, text_of }
 import ./rules/catches { Plan }
-import ./rules/samples { watched_week }
+import ./rules/samples { watched_week, week }
 import ./rules/squares { Square }
 
 with test_tabs
@@ -133,7 +133,7 @@ test "a spotters' range that's all beyond the ruler has a stub at the picture's 
 test "with reduced motion, the cages and the verdict are there at once" {
   tab = open_town()
   tab.set_reduced_motion(true)
-  playing.spring(tab, playing.week[0])
+  playing.spring(tab, week[0])
   expect color_at(tab, 277, 366) == "#e23b32"
   file(tab, 280, 380, skips_parade: false)
   expect tab.is_visible("There are 330 pigeons.") and color_at(tab, along(330), 215) == "#252c42"
@@ -152,7 +152,7 @@ test "birds circle yesterday's busiest squares, and no others" {
   tab.set_reduced_motion(true)
   tab.reload()
   expect circled(tab) == [:mill, :church, :park]
-  playing.spring(tab, playing.week[0])
+  playing.spring(tab, week[0])
   tab.click("On to Tuesday")
   expect circled(tab) == [:church, :bakery, :park]
 }

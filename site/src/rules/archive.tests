@@ -1,4 +1,4 @@
-import ./samples { watched_week }
+import ./samples { archive_of, watched_week }
 
 const market = Plan { squares: [:market], band: :red }
 
@@ -52,7 +52,7 @@ test "an archive of several towns reads back as it was saved" (moves: List<(Bool
 test "what a tab couldn't save is kept only where it goes on from the saved count" {
   (hall, mill) = (Plan { ..market, squares: [:hall] }, Plan { ..market, squares: [:mill] })
   report = Report { low: 300, high: 350 }
-  var own = saved_days(7, [market, hall, hall])
+  var own = archive_of([7], [market, hall, hall])
   own.add_report(7, report)
 
   cases: List<(List<Plan>, Bool, Bool)> = [
@@ -64,7 +64,7 @@ test "what a tab couldn't save is kept only where it goes on from the saved coun
     ([market], true, false),
   ]
   (days, is_reported, is_kept) = each(cases)
-  var saved = saved_days(7, days)
+  var saved = archive_of([7], days)
   if is_reported { saved.add_report(7, Report { low: 1, high: 2 }) }
   saved.add_plan(8, 0, mill)
   expected = if is_kept { own.replay(7) } else { saved.replay(7) }
@@ -104,8 +104,7 @@ test "a week that was saved long ago still catches the same birds" {
 
 test "counts are listed by days, then the one in its parade, then by points" {
   (hit, miss) = (Report { low: 300, high: 350 }, Report { low: 1, high: 2 })
-  var saved = Archive()
-  for number in [1330, 12, 9, 7, 5, 1] { saved.add_plan(number, 0, market) }
+  var saved = archive_of([1330, 12, 9, 7, 5, 1], [market])
   saved.add_plan(12, 1, market)
   saved.add_report(1330, miss)
   saved.add_report(7, hit)
@@ -150,16 +149,10 @@ test "the last town without a count is always picked, and after that any is" {
   expect saved.new_town(on_show: 7, start: 500) == 500
 }
 
-fn saved_days(number: TownNumber, plans: [Plan]) -> Archive {
-  var saved = Archive()
-  for day, plan in plans { saved.add_plan(number, day, plan) }
-  saved
-}
-
 const market_and_mill = Plan { ..market, watched: [:mill] }
 
 test "a day with a seventh spotter isn't saved, but its traps alone are" {
-  var saved = saved_days(7, watched_week)
+  var saved = archive_of([7], watched_week)
   saved.add_plan(7, 4, market_and_mill)
   expect saved.replay(7).days.size == 4 and saved.replay(7).spotters_left() == 0
   saved.add_plan(7, 4, market)
@@ -170,14 +163,14 @@ test "a day with a seventh spotter isn't saved, but its traps alone are" {
 const roxy = Plan { squares: [:cinema], band: :red }
 
 test "a day with a spotter isn't saved until some bird has a band" {
-  expect saved_days(7, [market_and_mill]).replay(7).days.is_empty()
-  expect saved_days(9, [roxy, market_and_mill]).replay(9).days.size == 1
-  late = saved_days(9, [roxy, Plan { squares: [:hall], band: :red }, market_and_mill])
+  expect archive_of([7], [market_and_mill]).replay(7).days.is_empty()
+  expect archive_of([9], [roxy, market_and_mill]).replay(9).days.size == 1
+  late = archive_of([9], [roxy, Plan { squares: [:hall], band: :red }, market_and_mill])
   expect json.decode<Archive>(json.encode(late)).replay(9).days.size == 3
 }
 
 test "a day without spotters is saved as it always was" {
-  expect json.encode(saved_days(7, [market, market_and_mill]))
+  expect json.encode(archive_of([7], [market, market_and_mill]))
     == `{"latest":7,"diaries":[[7,{"plans":[{"squares":["market"],"band":"red"},`
       + `{"squares":["market"],"band":"red","watched":["mill"]}]}]]}`
 }

@@ -1,4 +1,5 @@
 import ./character { Character }
+import ./samples { game_of }
 
 const center = Plan { squares: [:hall, :statue, :church, :market], band: :red }
 
@@ -69,12 +70,8 @@ test "a spotter counts the birds in its square, and their bands" {
 }
 
 test "a week goes the same way with spotters as without" (number: TownNumber, plans: List<Plan>) {
-  var watched = Census(number), unwatched = Census(number)
-  for plan in plans {
-    watched.run_day(plan)
-    unwatched.run_day(Plan { ..plan, watched: [] })
-  }
-
+  watched = game_of(number, plans)
+  unwatched = game_of(number, plans.map(plan => Plan { ..plan, watched: [] }))
   expect watched.town.birds == unwatched.town.birds
     and watched.busy_squares == unwatched.busy_squares
   expect watched.days.map(day => day.captures) == unwatched.days.map(day => day.captures)

@@ -46,7 +46,7 @@ test "a color's total is raised by the birds that wear other colors, and its rat
   expect color_shares(days)[0].suggests(days) == Suggestion { total: 115, raised_from: 20 }
 }
 
-// The ticket's words, worked out from the town's own birds and not from the days' records of bands.
+// README.md's rule, worked out from the town's own birds and not from the days' records of bands.
 test "the colors' totals agree with a plain model, with or without spotters" (
   number: TownNumber,
   plans: List<Plan>,

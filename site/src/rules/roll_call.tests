@@ -1,5 +1,5 @@
 import ./catches { Plan }
-import ./census { Census }
+import ./samples { game_of }
 import ./textbook
 import ./town { TownNumber }
 
@@ -8,8 +8,7 @@ test "the parade agrees with the notebook, whatever the player did" (
   plans: List<Plan>,
   sorting: Sorting,
 ) {
-  var game = Census(number)
-  for plan in plans { game.run_day(plan) }
+  game = game_of(number, plans)
   counts = headcounts(game.town.birds, sorting)
   expect counts.sum(count => count.birds) == town.population(number)
   expect counts.sum(count => count.banded) == textbook.banded_count(game.days)

@@ -1,4 +1,5 @@
-// Days that are written by hand, for other tests.
+// Days, games and saves for other tests.
+import ./archive { Archive }
 import ./birds { Band }
 import ./catches { Capture, Day, Plan }
 import ./census { Census }
@@ -27,6 +28,16 @@ pub fn ids(first: Size, last: Size) -> List<Size> {
   found
 }
 
+// The usual week, which has no spotters.
+pub const week: List<Plan> = [
+  Plan { squares: [:hall, :statue, :market, :church], band: :red },
+  Plan { squares: [:hall, :statue, :bakery, :park], band: :blue },
+  Plan { squares: [:mill, :school, :market, :cinema], band: :red },
+  Plan { squares: [:hall, :observatory, :station, :lighthouse], band: :green },
+  Plan { squares: [:church, :statue, :park, :bakery], band: :pink },
+  Plan { squares: [:hall, :school, :market, :cinema], band: :violet },
+]
+
 // Town 7 from Monday to Thursday, with all six spotters.
 pub const watched_week: List<Plan> = [
   Plan { squares: [:hall, :statue, :market, :church], band: :red },
@@ -49,4 +60,14 @@ pub fn game_of(number: TownNumber, plans: [Plan]) -> Census {
   var game = Census(number)
   for plan in plans { game.run_day(plan) }
   game
+}
+
+// A save in which each of these towns has been played with these plans.
+pub fn archive_of(numbers: [TownNumber], plans: [Plan]) -> Archive {
+  var saved = Archive()
+  for number in numbers {
+    for day, plan in plans { saved.add_plan(number, day, plan) }
+  }
+
+  saved
 }

@@ -29,7 +29,7 @@ test "birds that are banded after the last watch raise the range, but not the ra
   expect estimate(days) == Estimate { low: 116, best: 176, high: 334 }
 }
 
-// The ticket's words, worked out from the town's own birds and not from the days' records of bands.
+// README.md's rule, worked out from the town's own birds and not from the days' records of bands.
 test "the figure and the watches agree with a plain model" (number: TownNumber, plans: List<Plan>) {
   var game = game_of(number, []), pairs = 0.0, hits = 0.0, rows = List<Watch>()
   for day, plan in plans[..min(plans.size, 6)] {
