@@ -2,7 +2,7 @@
 import test_tabs { BrowserTab, TabStorageArea, css, open_blank_tab }
 import ./art/geometry { Shape }
 import ./rules/catches { Plan }
-import ./rules/samples { archive_of, week }
+import ./rules/samples { archive_of, watched_week, week }
 import ./rules/town { TownNumber }
 import ./stored
 import ./words { weekdays }
@@ -40,6 +40,13 @@ pub fn resume_after(
   tab
 }
 
+// Opens town 7 on the morning after these many days of the watched week.
+pub fn watched_morning(days: Int) -> BrowserTab {
+  tab = resume_after(7, watched_week[..days])
+  tab.click("On to {weekdays[days]}")
+  tab
+}
+
 pub fn lay_out(tab: BrowserTab, plan: Plan) {
   for square in plan.squares { tab.click(square.title) }
   if not plan.watched.is_empty() { tab.click("Spotter") }
@@ -72,6 +79,11 @@ pub fn file(tab: BrowserTab, low: Int, high: Int, skips_parade: Bool = true) {
 }
 
 pub fn text_of(tab: BrowserTab, selector: Str) -> Text { tab.texts(css(selector)).join(" | ") }
+
+// The squares that have traps, and then those that have spotters.
+pub fn laid_out(tab: BrowserTab) -> (Text, Text) {
+  (text_of(tab, "[aria-pressed=true] .sign:not(.watched)"), text_of(tab, ".sign.watched"))
+}
 
 pub fn open_list(tab: BrowserTab) { tab.click(css("#your-counts")) }
 

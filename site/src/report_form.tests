@@ -148,26 +148,6 @@ test "an early report can be put away, and the week goes on" {
   expect tab.is_visible(role(:heading, "Tuesday morning"))
 }
 
-test "a right report earns its stake, and is compared with the textbook's" {
-  tab = play(2)
-  file(tab, 230, 330)
-  expect text_of(tab, "#verdict h2") == "There are 330 pigeons."
-  expect text_of(tab, "#points, #rank") == "656 points | Inspector of Pigeons"
-  expect text_of(tab, "#yours") == "You said 230 to 330, and you were right."
-  expect text_of(tab, "#textbooks")
-    == "The textbook said 243. Its range of 142 to 416 would have scored 272."
-}
-
-test "a narrow miss earns nothing, and the textbook still declines" {
-  (low, high, miss) = each((328, 329, "1 too low"), (332, 335, "2 too high"))
-  tab = play(1)
-  file(tab, low, high)
-  expect text_of(tab, "#points") == "0 points"
-  expect text_of(tab, "#yours") == "You said {low} to {high}, which is {miss}."
-  expect text_of(tab, "#textbooks")
-    == "The textbook gave no number, since no bird was caught again."
-}
-
 test "Enter moves on from a half-filled form, and files a full one" {
   tab = play(1)
   tab.click("Report early")

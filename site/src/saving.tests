@@ -1,15 +1,86 @@
-// What happens when a save fails, and afterward.
+// Whose count stands when two tabs play, and what happens when a save fails.
 import random
-import test_tabs { BrowserTab, becomes_true, css, open_blank_tab, open_tab, wait }
-import ./playing { color_at, file, listed, open_list, open_town, spring, text_of }
+import test_tabs { BrowserTab, becomes_true, css, open_blank_tab, open_tab, role, wait }
+import ./playing {
+  color_at, file, laid_out, lay_out, listed, open_list, open_town, play, spring, text_of,
+  watched_morning,
+}
 import ./rules/catches { Plan }
-import ./rules/samples { archive_of }
+import ./rules/samples { archive_of, watched_week, week }
 import ./rules/squares { Square }
 import ./rules/town { TownNumber }
 import ./stored
-import ./words
+import ./words { weekdays }
 
 with test_tabs
+
+test "a second tab follows the first, and drops its own plan for that day" {
+  first = open_town()
+  second = open_town()
+  second.click("Quayside")
+  spring(first, week[0])
+  wait(100ms)
+  expect text_of(second, "#banded") == "51"
+  second.click("On to Tuesday")
+  expect text_of(second, "#traps-set") == "0 of 4 set"
+}
+
+test "a tab that hasn't heard of a report can neither trap on nor file another" {
+  tab = play(1)
+  monday = stored.text(tab)
+  file(tab, 230, 330)
+  reported = stored.text(tab)
+
+  // This puts the tab back on Monday evening, and then files the report behind its back.
+  stored.put_text(tab, monday)
+  tab.reload()
+  stored.put_text(tab, reported, is_heard: false)
+  if each(true, false) {
+    tab.click("On to Tuesday")
+    spring(tab, week[1])
+  } else {
+    file(tab, 330, 330, skips_parade: false)
+  }
+
+  tab.click("Skip to the result")
+  expect text_of(tab, "#yours") == "You said 230 to 330, and you were right."
+  expect stored.text(tab) == reported
+}
+
+test "two tabs that both post the last two spotters spend them once" {
+  (first, second) = (watched_morning(3), open_town())
+  second.click("On to Thursday")
+  for tab in [first, second] { lay_out(tab, watched_week[3]) }
+  first.click("Spring the traps")
+  wait(100ms)
+  expect second.is_visible(role(:heading, "Thursday evening"))
+  expect not second.is_visible("Spring the traps") and stored.plans(second, 7) == watched_week
+}
+
+test "a tab that hasn't heard that the spotters were spent can't send any more" {
+  tab = watched_morning(3)
+  lay_out(tab, watched_week[3])
+
+  // The other tab has played Thursday too, or else spent all six by Wednesday.
+  three = Plan { squares: [:hall], band: :blue, watched: [:mill, :park, :market] }
+  plans = each(watched_week, [watched_week[0], three, three])
+  stored.put(tab, archive_of([7], plans), is_heard: false)
+  tab.click("Spring the traps")
+  expect stored.plans(tab, 7) == plans
+  tab.click("On to {weekdays[plans.size]}")
+  expect text_of(tab, "#spotters-left") == "No spotters left" and laid_out(tab) == ("", "")
+}
+
+test "the game can be finished when nothing can be saved" {
+  tab = open_town()
+  tab.set_storage_full(true)
+  spring(tab, week[0])
+  tab.click("On to Tuesday")
+  spring(tab, week[1])
+  expect text_of(tab, "#banded") == "100"
+  file(tab, 230, 330)
+  expect text_of(tab, "#points") == "656 points"
+}
 
 // With less motion, nothing is painted between steps.
 fn open_still_town() -> BrowserTab {

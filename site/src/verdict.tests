@@ -1,11 +1,39 @@
-// Towns unlike town 7. The figures here were worked out separately, from the ids of the birds in
-// each day's traps.
+// The figures here were worked out separately, from the ids of the birds in each day's traps.
 import test_tabs { BrowserTab, css }
-import ./playing { file, resume, resume_after, text_of }
+import ./playing { file, play, resume, resume_after, text_of }
 import ./rules/catches { Plan }
 import ./rules/samples { wary_week, watched_week }
 
 with test_tabs
+
+test "a right report earns its stake, and is compared with the textbook's" {
+  tab = play(2)
+  file(tab, 230, 330)
+  expect text_of(tab, "#verdict h2") == "There are 330 pigeons."
+  expect text_of(tab, "#points, #rank") == "656 points | Inspector of Pigeons"
+  expect text_of(tab, "#yours") == "You said 230 to 330, and you were right."
+  expect text_of(tab, "#textbooks")
+    == "The textbook said 243. Its range of 142 to 416 would have scored 272."
+}
+
+test "a narrow miss earns nothing, and the textbook still declines" {
+  (low, high, miss) = each((328, 329, "1 too low"), (332, 335, "2 too high"))
+  tab = play(1)
+  file(tab, low, high)
+  expect text_of(tab, "#points") == "0 points"
+  expect text_of(tab, "#yours") == "You said {low} to {high}, which is {miss}."
+  expect text_of(tab, "#textbooks")
+    == "The textbook gave no number, since no bird was caught again."
+}
+
+test "a challenge links to the town, and keeps the answer secret" {
+  tab = play(1)
+  file(tab, 230, 330)
+  tab.click("Challenge a friend")
+  copied = tab.copied() else ""
+  expect copied.starts_with("I scored 656 counting the pigeons of Great Roostford. Your turn: http")
+  expect copied.ends_with("/?town=7")
+}
 
 // Expects the notebook to have one rumor for each of `parts`, whose moral contains it.
 fn expect_gossip(tab: BrowserTab, parts: [Str]) {
