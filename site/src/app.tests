@@ -1,10 +1,45 @@
 import test_tabs { BrowserTab, TestColor, css, wait }
 import ./art/geometry { Shape }
 import ./playing
-import ./rules/samples { watched_week }
+import ./rules/catches { Plan }
+import ./rules/samples { watched_week, week }
 import ./rules/squares { Square }
 
 with test_tabs
+
+test "the game in README.md goes as it's shown there" {
+  tab = playing.play(1)
+  expect playing.text_of(tab, "#summary").starts_with("You caught 51 pigeons,")
+  tab.click("On to Tuesday")
+  playing.spring(tab, week[1])
+  expect playing.text_of(tab, "#summary").starts_with("You caught 62 pigeons, and 13 (21%) had")
+  expect playing.text_of(tab, "#estimate") == "243 or 142 to 416"
+
+  playing.file(tab, 300, 350)
+  expect playing.text_of(tab, "#verdict h2, #points") == "There are 330 pigeons. | 814 points"
+  tab.click("Challenge a friend")
+  expect tab.has_text(css(".toast"), "Copied a link to this town.")
+}
+
+test "a count that catches nothing still has a notebook, a report and a parade" {
+  tab = playing.resume(9, 0)
+  playing.spring(tab, Plan { squares: [:cinema], band: :red })
+  expect playing.text_of(tab, "#summary") == "The traps are empty. Not one pigeon came."
+  tab.click("Colors")
+  expect tab.is_visible("No bird has a band yet.")
+  tab.click("Regulars")
+  expect playing.text_of(tab, "#frequencies") == "Caught once: 0. Twice: 0. More often: 0."
+
+  tab.click("Report early")
+  expect tab.value("At least") == "1" and tab.value("At most") == "500"
+  tab.click("File the report")
+  tab.click("Skip to the result")
+  expect playing.text_of(tab, "#verdict h2, #points, #rank")
+    == "There are 120 pigeons. | 1 point | Junior Seed Clerk"
+  expect playing.text_of(tab, "tbody tr")
+    == "Three or more 0 0 0 | Caught twice 0 0 0 | Caught once 0 0 0 | Never caught 120 0 0"
+  expect playing.text_of(tab, "#findings li") == "You tried 1 of the 12 squares."
+}
 
 test "the harbor is painted in the last square, on a desk and on a phone" {
   water = TestColor { r: 0x79, g: 0xb4, b: 0xcf, a: 255 }

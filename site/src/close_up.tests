@@ -86,6 +86,20 @@ test "a bird's card can be opened and closed with the keyboard" {
   expect text_of(tab, ".close-up") == ""
 }
 
+test "an arrow with Ctrl, Alt or Meta is left to the browser" {
+  tab = resume(7, 2)
+  file(tab, 300, 350)
+  tab.press_in("New town", "tab")
+  tab.press("right")
+  for modifier in ["ctrl", "alt", "meta"] {
+    tab.press("{modifier}+right")
+    expect text_of(tab, ".close-up b") == "Big Gravy"
+  }
+
+  tab.press("right")
+  expect text_of(tab, ".close-up b") == "Captain Crumb"
+}
+
 test "the arrow keys reach every bird on show, in the cages and in the parade" {
   set_time_limit(120s)
   (is_parade, width, key) =

@@ -33,6 +33,16 @@ test "the notebook adds up a whole week" {
   expect text_of(tab, ".regulars li:first-child") == "Big Gravy 5 times"
 }
 
+test "an earlier day's figure isn't raised to the number banded since" {
+  tab = resume_after(7, [
+    Plan { squares: [:market], band: :red },
+    Plan { squares: [:hall], band: :yellow },
+    Plan { squares: [:mill, :school, :cinema, :park], band: :blue },
+  ])
+  expect text_of(tab, "#banded, #estimate") == "85 | 326 or 149 to 711"
+  expect text_of(tab, "tbody tr") == "Monday 16 0 – | Tuesday 17 4 68 | Wednesday 58 2 326"
+}
+
 test "the evening brings a rumor, and the notebook keeps those that have been heard" {
   tab = play(3)
   vicar = "They are very forgiving creatures. Or dim."

@@ -98,11 +98,12 @@ fn one_trap(square: Square) -> Plan { Plan { squares: [square], band: :red } }
 
 fn one_trap_days(squares: [Square]) -> List<Plan> { squares.map(one_trap) }
 
-// Plays the next day with one trap.
-fn trap(tab: BrowserTab, square: Square) {
+fn play_next(tab: BrowserTab, plan: Plan) {
   if text_of(tab, "#orders h2").ends_with("evening") { tab.click(css("#orders .primary")) }
-  spring(tab, one_trap(square))
+  spring(tab, plan)
 }
+
+fn trap(tab: BrowserTab, square: Square) { play_next(tab, one_trap(square)) }
 
 // Monday is saved in town 7, and Tuesday isn't. Storage is left full.
 fn fail_on_tuesday() -> BrowserTab {
@@ -162,6 +163,30 @@ test "if two tabs went on in one town, both show the count that was saved" {
   trap(first, :market)
   expect stored.counts(first).counts(none).size == 2
     and stored.plans(first, 7) == one_trap_days([:market, :station])
+}
+
+test "if another tab saves the very same day, this tab's later days are kept" {
+  set_time_limit(120s)
+  tuesday = Plan { squares: [:hall], band: :yellow }
+  first = open_still_town()
+  trap(first, :market)
+  first.set_storage_full(true)
+  play_next(first, tuesday)
+  play_next(first, Plan { squares: [:station], band: :blue })
+  first.set_storage_full(false)
+
+  second = open_still_town()
+  play_next(second, tuesday)
+  wait(100ms)
+  expect text_of(first, "#orders h2") == "Wednesday evening" and is_told(first)
+
+  play_next(first, Plan { squares: [:lighthouse], band: :green })
+  expect becomes_true(2s, () => not is_told(first))
+  for tab in [first, second] {
+    expect text_of(tab, "#orders h2, #banded") == "Thursday evening | 50"
+    tab.reload()
+    expect text_of(tab, "#orders h2, #banded") == "Thursday evening | 50"
+  }
 }
 
 test "each day and report that can't be saved is told of, though the last notice was dismissed" {

@@ -127,3 +127,23 @@ test "spotters who saw no band are said to have given no number" {
   file(tab, 300, 350)
   expect text_of(tab, "#spotters") == "The spotters gave no number, since they saw no banded bird."
 }
+
+test "a spotters' range that has closed up to one wrong number scores nothing" {
+  tab = resume_after(86_291, [
+    Plan { squares: [:mill, :market, :hall], band: :red },
+    Plan { squares: [:statue, :station], band: :yellow, watched: [:market] },
+    Plan { squares: [:mill, :school], band: :blue, watched: [:market] },
+    Plan { squares: [:lighthouse, :observatory, :statue], band: :green },
+    Plan { squares: [:cinema, :hall, :market, :bakery], band: :pink },
+    Plan { squares: [:lighthouse, :hall, :statue, :mill], band: :violet },
+  ])
+  expect text_of(tab, "#banded, #estimate, #spotters-estimate")
+    == "122 | 328 or 220 to 488 | 122 or 122 to 122"
+  file(tab, 200, 250)
+  expect tab.texts(css("#verdict h2, #points, #textbooks, #spotters")) == [
+    "There are 219 pigeons.",
+    "814 points",
+    "The textbook said 328. Its range of 220 to 488 would have scored 0.",
+    "The spotters said 122. Their range of 122 to 122 would have scored 0.",
+  ]
+}
