@@ -1,9 +1,10 @@
 import test_tabs { BrowserTab, css, wait }
+import ./art/brush
 import ./art/crowd
 import ./art/geometry { Shape }
 import ./playing { color_at, file, open_town, play, resume, resume_after, text_of }
 import ./rules/catches { Plan }
-import ./rules/samples { watched_week, week }
+import ./rules/samples { game_of, watched_week, week }
 import ./rules/squares { Square }
 
 with test_tabs
@@ -33,6 +34,22 @@ test "a watched square is lit, and has a spotter and no cage" {
   // The Town Hall is baited, and the Market, which is 220 below it, is watched.
   expect color_at(tab, 277, 366) == "#1f74e8" and color_at(tab, 267, 584) == "#a5e6cf"
   expect color_at(tab, 360, 383) != "clear" and color_at(tab, 360, 603) == "clear"
+}
+
+test "a bird that came in a band stands on gold, whether it was caught or seen" {
+  tab = resume_after(7, watched_week[..2])
+  tab.set_reduced_motion(true)
+  tab.reload()
+  days = game_of(7, watched_week[..2]).days
+  on_gold = crowd.arriving(days[1], :wide, timeline.settled_time).filter(
+    bird => [-9.0, 0.0, 9.0].any(
+      off => color_at(tab, bird.place.x + off * bird.size, bird.place.y + 2.5 * bird.size)
+        == brush.gold
+    )
+  )
+
+  // The traps caught 13 of Monday's birds, and the spotters saw 7.
+  expect on_gold.size == 13 + 7 and on_gold.all(bird => days[0].has_caught(bird.id))
 }
 
 // Where a number is, on a ruler that ends at 400.
