@@ -145,7 +145,7 @@ test "a bird that's seen shows the bands that it had, and has a name only if it 
     cards.push(text_of(tab, ".close-up"))
   }
 
-  known = game_of(7, plans).days[1].sightings.filter(sighting => sighting.is_banded())
+  known = game_of(7, plans).days[1].sightings.filter(sighting => sighting.had_band())
   expect cards.filter(card => not card.ends_with("blue"))
     == List<Text>.filled(seen - banded, "No name Never caught")
       + known.map(sighting => "{words.bird_name(sighting.bird)} red")

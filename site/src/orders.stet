@@ -2,8 +2,7 @@
 import ./hearsay { Hearsay }
 import ./report_form { ReportForm }
 import ./rules/birds { Band }
-import ./rules/catches { Day, trap_count }
-import ./rules/spotters
+import ./rules/catches { Day, Encounter, banded_among, trap_count }
 import ./session { Tool }
 import ./timeline
 import ./verdict { Verdict }
@@ -88,7 +87,7 @@ view Evening(day: Int, on.report) {
   today = session.game.days.get(day) else return
 
   <h2>"{weekdays[day]} evening"</h2>
-  <p id="summary" role="status">{summary(today)}</p>
+  <p id="summary" role="status">{catch_summary(today)}</p>
   if not today.captures.is_empty() { <Beads day={today}/> }
   if not today.plan.watched.is_empty() {
     <p id="watch-summary" role="status">{watch_summary(today)}</p>
@@ -124,23 +123,24 @@ view Beads(day: Day) {
   </div>
 }
 
-fn summary(day: Day) -> Text {
-  caught = day.captures.size
-  if caught == 0 { return "The traps are empty. Not one pigeon came." }
-
-  again = day.captures.count(capture => capture.is_recapture())
-  known = if again == 0 { "none" } else { "{again} ({words.percent(again, caught)})" }
-  "You caught {caught.with_noun("pigeon", "pigeons")}, and {known} had been caught before. Each leaves with a new {day.plan.band.name} band."
+fn catch_summary(day: Day) -> Text {
+  found = pigeons_and_banded(day.captures) else return "The traps are empty. Not one pigeon came."
+  "You caught {found} had been caught before. Each leaves with a new {day.plan.band.name} band."
 }
 
 fn watch_summary(day: Day) -> Text {
   who = if day.plan.watched.size == 1 { "Your spotter" } else { "Your spotters" }
-  seen = day.sightings.size
-  if seen == 0 { return "{who} saw no pigeons." }
+  found = pigeons_and_banded(day.sightings) else return "{who} saw no pigeons."
+  "{who} saw {found} had a band."
+}
 
-  banded = spotters.banded_among(day.sightings)
-  known = if banded == 0 { "none" } else { "{banded} ({words.percent(banded, seen)})" }
-  "{who} saw {seen.with_noun("pigeon", "pigeons")}, and {known} had a band."
+// Gives words such as "62 pigeons, and 13 (21%)", or none if no bird was met.
+fn pigeons_and_banded(met: [Encounter]) -> Text? {
+  if met.is_empty() { return none }
+
+  banded = banded_among(met)
+  known = if banded == 0 { "none" } else { "{banded} ({words.percent(banded, met.size)})" }
+  "{met.size.with_noun("pigeon", "pigeons")}, and {known}"
 }
 
 view RollCall() {

@@ -1,7 +1,7 @@
 // The buttons and street signs that lie over the picture of the town.
 import icons { Icon }
 import widgets/toasts
-import ./rules/catches { Day, spotter_count, trap_count }
+import ./rules/catches { Day, banded_among, spotter_count, trap_count }
 import ./rules/squares { Square }
 import ./session { Refusal }
 import ./swatch { Swatch }
@@ -57,8 +57,12 @@ fn reason(refusal: Refusal) -> Text {
 
 // What a day found in a square, if it had a trap or a spotter there.
 fn tally(day: Day, square: Square) -> Text? {
-  if day.plan.squares.has(square) { return words.short_tally(day.captures_in(square)) }
-  if day.plan.watched.has(square) { words.watch_tally(day.sightings_in(square)) } else { none }
+  is_watched = day.plan.watched.has(square)
+  if not is_watched and not day.plan.squares.has(square) { return none }
+
+  met = day.met_in(square)
+  (all, known) = if is_watched { ("seen", "banded") } else { ("caught", "again") }
+  "{met.size} {all}, {banded_among(met)} {known}"
 }
 
 view SquareButton(square: Square) {

@@ -1,6 +1,4 @@
 // Names and phrases that several parts of the page share.
-import ./rules/catches { Capture, Sighting }
-import ./rules/spotters
 import ./rules/town { TownNumber }
 
 pub const weekdays: List<Text> = [
@@ -18,14 +16,6 @@ const town_endings = ["bury", "wick", "ford", "minster", "field"]
 pub fn town_name(number: TownNumber) -> Text {
   prefix = town_prefixes[number % town_prefixes.size]
   "{prefix} {town_stems[number % town_stems.size]}{town_endings[number % town_endings.size]}"
-}
-
-pub fn short_tally(captures: [Capture]) -> Text {
-  "{captures.size} caught, {captures.count(capture => capture.is_recapture())} again"
-}
-
-pub fn watch_tally(sightings: [Sighting]) -> Text {
-  "{sightings.size} seen, {spotters.banded_among(sightings)} banded"
 }
 
 pub fn percent(part: Int, whole: Int) -> Text {

@@ -1,6 +1,5 @@
 // Where the birds in the town are, at each moment of a morning or an evening.
-import ../rules/birds { Band, Plumage }
-import ../rules/catches { Day }
+import ../rules/catches { Day, Encounter }
 import ../rules/squares { Square }
 import ./figure { Figure, flapping, idling, progress }
 import ./geometry { Point, Shape, jitter }
@@ -9,22 +8,15 @@ import ./geometry { Point, Shape, jitter }
 pub const drop_time = 1.7
 const banding_time = 2.3
 
-// A bird as it came to a square.
-data Visitor { id: Int, plumage: Plumage, worn: List<Band> }
-
 // The birds that were caught or seen, square by square, with the banded ones at the front.
 fn gathered(day: Day, shape: Shape) -> List<Figure> {
   Square.all.flat_map(square => {
-    caught =
-      day.captures_in(square).map(it => Visitor { id: it.bird, plumage: it.plumage, worn: it.worn })
-    seen = day.sightings_in(square)
-      .map(it => Visitor { id: it.bird, plumage: it.plumage, worn: it.worn })
-    arrange((caught + seen).sorted_by(visitor => visitor.worn.size), shape.doorstep(square))
+    arrange(day.met_in(square).sorted_by(visitor => visitor.worn.size), shape.doorstep(square))
   })
 }
 
 // Stands the birds in rows, and shrinks them if that's what it takes to fit one cage.
-fn arrange(visitors: [Visitor], doorstep: Point) -> List<Figure> {
+fn arrange(visitors: [Encounter], doorstep: Point) -> List<Figure> {
   if visitors.is_empty() { return [] }
 
   rows = (F64(visitors.size) / 3.2).sqrt().round().to_int_clamped(low: 1)
@@ -36,13 +28,14 @@ fn arrange(visitors: [Visitor], doorstep: Point) -> List<Figure> {
     row = i / columns
     in_row = min(columns, visitors.size - row * columns)
     x = (F64(i % columns) - F64(in_row - 1) / 2.0) * gap
-    y = 83.0 - F64(rows - 1 - row) * row_gap - 3.0 * jitter(visitor.id, 7)
+    y = 83.0 - F64(rows - 1 - row) * row_gap - 3.0 * jitter(visitor.bird, 7)
     Figure {
-      id: visitor.id,
+      id: visitor.bird,
       place: doorstep.moved(x, y),
       size: min(1.2, gap / 31.0),
       plumage: visitor.plumage,
       bands: visitor.worn,
+      came_banded: visitor.had_band(),
       faces_left: row % 2 == 1,
     }
   })

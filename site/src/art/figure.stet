@@ -12,6 +12,8 @@ pub data Figure {
   size: F64,
   plumage: Plumage,
   bands: List<Band> = [],
+  // Whether it had a band when it came to today's trap or spotter.
+  came_banded: Bool = false,
   faces_left: Bool = false,
   pose: Pose = :standing(0.0),
 }

@@ -61,9 +61,7 @@ pub fn paint_evening(pen: Pen, shape: Shape, day: Day, seconds: F64) {
   for square in day.plan.watched { spotter.paint(pen, shape.doorstep(square).moved(-88, 12)) }
 
   for bird in crowd.arriving(day, shape, seconds) {
-    is_known = day.captures.any(capture => capture.bird == bird.id and capture.is_recapture())
-      or day.sightings.any(sighting => sighting.bird == bird.id and sighting.is_banded())
-    if is_known and bird.pose is :standing(_) { pigeon.paint_spot(pen, bird, brush.gold) }
+    if bird.came_banded and bird.pose is :standing(_) { pigeon.paint_spot(pen, bird, brush.gold) }
     pigeon.paint(pen, bird)
   }
 }

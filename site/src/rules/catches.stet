@@ -21,20 +21,18 @@ pub Plan is Json { omits_defaults = true }
 // Each square once, in reading order. A save that was edited by hand may list one twice.
 pub fn Plan.baited(self) -> List<Square> { Square.all.filter(square => @squares.has(square)) }
 
-// `worn` has the bands that the bird arrived with, and so leaves out the day's own.
-pub data Capture { bird: Size, square: Square, plumage: Plumage, worn: List<Band> }
+// A bird that was caught or seen. `worn` has the bands that it arrived with, and so leaves out the
+// day's own.
+pub data Encounter { bird: Size, square: Square, plumage: Plumage, worn: List<Band> }
 
-pub fn Capture.is_recapture(self) -> Bool { not @worn.is_empty() }
+pub fn Encounter.had_band(self) -> Bool { not @worn.is_empty() }
 
-// A bird that a spotter saw.
-pub data Sighting { bird: Size, square: Square, plumage: Plumage, worn: List<Band> }
-
-pub fn Sighting.is_banded(self) -> Bool { not @worn.is_empty() }
+pub fn banded_among(met: [Encounter]) -> Int { met.count(encounter => encounter.had_band()) }
 
 pub type Day {
   pub readonly plan: Plan,
-  pub readonly captures: List<Capture>,
-  pub readonly sightings: List<Sighting> = [],
+  pub readonly captures: List<Encounter>,
+  pub readonly sightings: List<Encounter> = [],
 }
   // No bird is caught twice in one day.
   claim every later in 0..@captures.size {
@@ -52,13 +50,13 @@ pub type Day {
 
 pub fn Day.new(plan: Plan) -> Day { Day { plan, captures: [] } }
 
-pub fn Day.record(edit self, take capture: Capture) {
+pub fn Day.record(edit self, take capture: Encounter) {
   proved require not @has_caught(capture.bird) and not @has_seen(capture.bird)
 
   @captures.push(capture)
 }
 
-pub fn Day.note(edit self, take sighting: Sighting) {
+pub fn Day.note(edit self, take sighting: Encounter) {
   proved require not @has_caught(sighting.bird) and not @has_seen(sighting.bird)
 
   @sightings.push(sighting)
@@ -75,10 +73,8 @@ pub fn Day.has_caught(self, bird: Int) -> Bool {
   @captures.any(capture => capture.bird == bird)
 }
 
-pub fn Day.captures_in(self, square: Square) -> List<Capture> {
+// The birds that were caught in a baited square, or seen in a watched one.
+pub fn Day.met_in(self, square: Square) -> List<Encounter> {
   @captures.filter(capture => capture.square == square)
-}
-
-pub fn Day.sightings_in(self, square: Square) -> List<Sighting> {
-  @sightings.filter(sighting => sighting.square == square)
+    + @sightings.filter(sighting => sighting.square == square)
 }

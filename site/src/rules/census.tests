@@ -63,9 +63,8 @@ test "a spotter counts the birds in its square, and their bands" {
   var count = Census(7)
   count.run_day(center)
   count.run_day(Plan { squares: [:hall, :statue], band: :blue, watched: [:market, :park] })
-  seen = [Square.market, :park].map(square => count.days[1].sightings_in(square))
-  expect seen.map(birds => (birds.size, birds.count(bird => bird.is_banded())))
-    == [(18, 6), (41, 1)]
+  seen = [Square.market, :park].map(square => count.days[1].met_in(square))
+  expect seen.map(birds => (birds.size, birds.count(bird => bird.had_band()))) == [(18, 6), (41, 1)]
   expect count.days[1].captures.size == 36 and textbook.banded_count(count.days) == 74
 }
 

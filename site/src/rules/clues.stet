@@ -147,7 +147,7 @@ pub fn regulars(days: [Day]) -> List<Regular> {
   var latest = Map<Int, Regular>()
   for day in days {
     for capture in day.captures {
-      if not capture.is_recapture() { continue }
+      if not capture.had_band() { continue }
       bands = capture.worn + [day.plan.band]
       latest[capture.bird] = Regular { id: capture.bird, plumage: capture.plumage, bands }
     }

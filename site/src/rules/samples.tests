@@ -1,7 +1,7 @@
 // Days, games and saves for other tests.
 import ./archive { Archive }
 import ./birds { Band }
-import ./catches { Capture, Day, Plan }
+import ./catches { Day, Encounter, Plan }
 import ./census { Census }
 import ./town { TownNumber }
 
@@ -13,7 +13,7 @@ pub fn days_of(catches: List<(Band, List<Size>)>) -> List<Day> {
     for bird in birds {
       if day.has_caught(bird) { continue }
       worn = days.filter(earlier => earlier.has_caught(bird)).map(earlier => earlier.plan.band)
-      day.record(Capture { bird, square: :hall, plumage: :slate, worn })
+      day.record(Encounter { bird, square: :hall, plumage: :slate, worn })
     }
 
     days.push(day)

@@ -1,6 +1,6 @@
 // What the spotters make of the birds that they've seen. Like the textbook, this file is given the
 // player's days and doesn't import the town.
-import ./catches { Day, Sighting }
+import ./catches { Day, banded_among }
 import ./squares { Square }
 import ./textbook { Estimate }
 
@@ -13,7 +13,7 @@ pub fn watches(days: [Day]) -> List<Watch> {
   for i, day in days {
     for square in Square.all {
       if not day.plan.watched.has(square) { continue }
-      seen = day.sightings_in(square)
+      seen = day.met_in(square)
       found.push(Watch { day: i, square, seen: seen.size, banded: banded_among(seen) })
     }
   }
@@ -22,10 +22,6 @@ pub fn watches(days: [Day]) -> List<Watch> {
 }
 
 pub fn went_out(days: [Day]) -> Bool { days.any(day => not day.plan.watched.is_empty()) }
-
-pub fn banded_among(sightings: [Sighting]) -> Int {
-  sightings.count(sighting => sighting.is_banded())
-}
 
 // A bird that's seen on two days counts twice.
 fn banded_sightings(days: [Day]) -> Int {

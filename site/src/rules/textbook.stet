@@ -1,6 +1,6 @@
 // The textbook's estimate of the population, by Schnabel's method. This file is given the player's
 // catches and doesn't import the town, so it has no way to peek.
-import ./catches { Day }
+import ./catches { Day, banded_among }
 
 pub spec fn first_catches(days: [Day]) -> Int {
   days.sum(day => day.captures.count(capture => capture.worn.size == 0))
@@ -10,14 +10,14 @@ pub spec fn first_catches(days: [Day]) -> Int {
 pub fn banded_count(days: [Day]) -> Int {
   claim result == first_catches(days)
 
-  days.sum(day => day.captures.count(capture => not capture.is_recapture()))
+  days.sum(day => day.captures.count(capture => not capture.had_band()))
 }
 
 pub fn recapture_count(days: [Day]) -> Int {
   // Every other catch is a recapture.
   claim result == days.sum(day => day.captures.size) - first_catches(days)
 
-  days.sum(day => day.captures.count(capture => capture.is_recapture()))
+  days.sum(day => banded_among(day.captures))
 }
 
 // Each day's catch, times the number of birds that had bands that morning, added up.

@@ -1,7 +1,7 @@
 // The truth that the player can't see: every bird in a town, and where its flock is.
 import random { Rng }
 import ./birds { Bird, Plumage, entry_percent }
-import ./catches { Capture, Day, Plan, Sighting }
+import ./catches { Day, Encounter, Plan }
 import ./character { Character }
 import ./squares { Square }
 
@@ -133,10 +133,10 @@ pub fn Town.trap(edit self, plan: Plan) -> Day {
     bird = @birds[id]
     square = outing.square
     if outing.is_caught {
-      day.record(Capture { bird: id, square, plumage: bird.plumage, worn: bird.bands })
+      day.record(Encounter { bird: id, square, plumage: bird.plumage, worn: bird.bands })
       @birds[id].bands.push(plan.band)
     } else if plan.watched.has(square) {
-      day.note(Sighting { bird: id, square, plumage: bird.plumage, worn: bird.bands })
+      day.note(Encounter { bird: id, square, plumage: bird.plumage, worn: bird.bands })
     }
   }
 
@@ -169,8 +169,8 @@ fn foraged(town: Town, baited: [Square]) -> (List<Outing>, Rng)? {
   (outings, rng)
 }
 
-spec fn captures_of(birds: [Bird], outings: [Outing], done: Int) -> [Capture] {
-  range_list(0, done).filter(id => outings[id].is_caught).map(id => Capture {
+spec fn captures_of(birds: [Bird], outings: [Outing], done: Int) -> [Encounter] {
+  range_list(0, done).filter(id => outings[id].is_caught).map(id => Encounter {
     bird: id,
     square: outings[id].square,
     plumage: birds[id].plumage,

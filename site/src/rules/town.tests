@@ -66,7 +66,7 @@ test "a bird that's caught again arrives in yesterday's band and leaves in two" 
   var town = Town(7)
   first = town.trap(Plan { squares: [:hall, :market], band: :red })
   second = town.trap(Plan { squares: [:hall, :market], band: :blue })
-  expect not first.captures.any(capture => capture.is_recapture())
+  expect not first.captures.any(capture => capture.had_band())
 
   again = second.captures.filter(capture => first.has_caught(capture.bird))
   expect 0 < again.size < second.captures.size
