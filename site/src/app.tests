@@ -23,7 +23,7 @@ test "the game in README.md goes as it's shown there" {
 
 test "a count that catches nothing still has a notebook, a report and a parade" {
   tab = playing.resume(9, 0)
-  playing.spring(tab, Plan { squares: [:cinema], band: :red })
+  playing.spring(tab, Plan { baited: [:cinema], band: :red })
   expect playing.text_of(tab, "#summary") == "The traps are empty. Not one pigeon came."
   tab.click("Colors")
   expect tab.is_visible("No bird has a band yet.")

@@ -132,7 +132,7 @@ test "the arrow keys reach every bird on show, in the cages and in the parade" {
 test "a bird that's seen shows the bands that it had, and has a name only if it has one" {
   set_time_limit(120s)
   (square, seen, banded) = each((Square.observatory, 20, 0), (Square.market, 18, 6))
-  plans = [watched_week[0], Plan { squares: [:hall, :statue], band: :blue, watched: [square] }]
+  plans = [watched_week[0], Plan { baited: [:hall, :statue], band: :blue, watched: [square] }]
   tab = resume_after(7, plans)
   wait(3s)
   expect text_of(tab, "#catch-{square.name}") == "{square.title}: {seen} seen, {banded} banded"

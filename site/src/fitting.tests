@@ -173,7 +173,7 @@ test "the list of counts fits, and so does the top of the page, at each width" {
 
 test "no sign covers a square's earlier catches, however many there are" {
   set_time_limit(120s)
-  watching = Plan { squares: [:hall, :market, :church], band: :red, watched: [:statue] }
+  watching = Plan { baited: [:hall, :market, :church], band: :red, watched: [:statue] }
   later = each(week[0], watching)
   tab = resume_after(1330, List.filled_by(each(3, 4, 5), day => if day == 0 {
     week[0]
@@ -192,7 +192,7 @@ test "no sign covers a square's earlier catches, however many there are" {
 }
 
 // On Thursday in town 3076, the Old General's sign is the longest that a search of towns found.
-const crowded = Plan { squares: [:mill], band: :red, watched: [:statue, :school, :cinema] }
+const crowded = Plan { baited: [:mill], band: :red, watched: [:statue, :school, :cinema] }
 
 test "the spotters' signs, notes, controls and figures fit, at each width" {
   set_time_limit(120s)
@@ -217,7 +217,7 @@ test "the spotters' signs, notes, controls and figures fit, at each width" {
 
 test "a wild figure from the spotters fits the notebook and the verdict, at each width" {
   set_time_limit(120s)
-  tuesday = Plan { squares: [:hall], band: :blue, watched: [:park, :observatory, :lighthouse] }
+  tuesday = Plan { baited: [:hall], band: :blue, watched: [:park, :observatory, :lighthouse] }
   tab = resume_after(7, [watched_week[0], tuesday])
   if each(false, true) { file(tab, 300, 350) }
   wait(1s)

@@ -54,7 +54,7 @@ fn findings(game: Census) -> List<Text> {
     }
   }
 
-  tried = Set.of(game.days.flat_map(day => day.plan.squares)).size
+  tried = Set.of(game.days.flat_map(day => day.plan.baited)).size
   found.push("You tried {tried} of the {Square.all.size} squares.")
   found
 }

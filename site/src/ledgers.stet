@@ -45,7 +45,7 @@ pub view DayLedger(days: List<Day>) {
   </data_table.Table>
 }
 
-data ColorRow { band: Band, wearers: Int, seen: Text, share: Text, suggests: Text }
+data ColorRow { band: Band, wearers: Int, caught_since: Text, share: Text, suggests: Text }
 ColorRow is fields.Fields
 
 fn color_row(days: [Day], color: ColorShare) -> ColorRow {
@@ -53,8 +53,8 @@ fn color_row(days: [Day], color: ColorShare) -> ColorRow {
   ColorRow {
     band: color.band,
     wearers: color.wearers,
-    seen: if is_new { "–" } else { "{color.seen} of {color.later_catches}" },
-    share: if is_new { "–" } else { words.percent(color.seen, color.later_catches) },
+    caught_since: if is_new { "–" } else { "{color.recaptures} of {color.later_catches}" },
+    share: if is_new { "–" } else { words.percent(color.recaptures, color.later_catches) },
     suggests: color.suggests(days).map(starred) else "–",
   }
 }
@@ -71,7 +71,7 @@ pub view ColorLedger(days: List<Day>) {
   live columns = [
     data_table.column("band", "Color", sortable: false),
     figures("wearers", "Worn by"),
-    figures("seen", "Caught since"),
+    figures("caught_since", "Caught since"),
     figures("share", "Share"),
     figures("suggests", "Suggests"),
   ]

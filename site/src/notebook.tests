@@ -10,7 +10,7 @@ test "the textbook gives no number until a bird is caught again" {
   tab = play(1)
   expect text_of(tab, "#estimate") == "No number until a bird is caught again."
   tab.click("On to Tuesday")
-  spring(tab, Plan { squares: [:lighthouse], band: :blue })
+  spring(tab, Plan { baited: [:lighthouse], band: :blue })
   expect text_of(tab, "#summary").contains("none had been caught before")
   expect text_of(tab, "#estimate") == "No number until a bird is caught again."
 }
@@ -35,9 +35,9 @@ test "the notebook adds up a whole week" {
 
 test "an earlier day's figure isn't raised to the number banded since" {
   tab = resume_after(7, [
-    Plan { squares: [:market], band: :red },
-    Plan { squares: [:hall], band: :yellow },
-    Plan { squares: [:mill, :school, :cinema, :park], band: :blue },
+    Plan { baited: [:market], band: :red },
+    Plan { baited: [:hall], band: :yellow },
+    Plan { baited: [:mill, :school, :cinema, :park], band: :blue },
   ])
   expect text_of(tab, "#banded, #estimate") == "85 | 326 or 149 to 711"
   expect text_of(tab, "tbody tr") == "Monday 16 0 – | Tuesday 17 4 68 | Wednesday 58 2 326"
@@ -113,7 +113,7 @@ test "a total below the number banded is raised and starred, and a line gives it
 test "a color's total isn't cut to 500" { expect color_rows(resume(4242, 2))[0].ends_with("% 778") }
 
 test "a color that's on none of the later catches has a share, but no total" {
-  tab = resume_after(7, [week[0], Plan { squares: [:lighthouse], band: :blue }])
+  tab = resume_after(7, [week[0], Plan { baited: [:lighthouse], band: :blue }])
   expect color_rows(tab) == ["Red 51 0 of 12 0% –", "Blue 12 – – –"]
 }
 
@@ -156,7 +156,7 @@ test "the spotters' figure follows the week, and their tab lists each watch in r
 }
 
 test "the spotters give no number until they've seen a band, but their watch has a row" {
-  hall = Plan { squares: [:hall], band: :red }
+  hall = Plan { baited: [:hall], band: :red }
   (number, plans, row) = each(
     (
       7,
@@ -172,12 +172,12 @@ test "the spotters give no number until they've seen a band, but their watch has
 }
 
 test "the spotters' range keeps up with the number banded, on a day without them" {
-  tuesday = Plan { squares: [:bakery, :park, :school], band: :blue, watched: [:hall] }
+  tuesday = Plan { baited: [:bakery, :park, :school], band: :blue, watched: [:hall] }
   tab = resume_after(7, [watched_week[0], tuesday])
   expect text_of(tab, "#catch-hall, #spotters-estimate")
     == "Town Hall: 31 seen, 9 banded | 176 or 92 to 334"
   tab.click("On to Wednesday")
-  spring(tab, Plan { squares: [:mill, :station, :cinema, :lighthouse], band: :red })
+  spring(tab, Plan { baited: [:mill, :station, :cinema, :lighthouse], band: :red })
   expect text_of(tab, "#banded, #spotters-estimate") == "116 | 176 or 116 to 334"
 }
 

@@ -66,7 +66,7 @@ test "the evening gives what the spotters saw, and later mornings recall it amon
   expect tab.count(css(".tally")) == 4 and tab.count(css(".bead")) == 36
 
   tab.click("On to Wednesday")
-  playing.spring(tab, Plan { squares: [:market], band: :pink })
+  playing.spring(tab, Plan { baited: [:market], band: :pink })
   expect tab.count(css("#watch-summary")) == 0
   tab.click("On to Thursday")
   notes = tab.texts(css("#notes-market .visit"))
@@ -75,7 +75,7 @@ test "the evening gives what the spotters saw, and later mornings recall it amon
 }
 
 test "a spotter who sees no bird says so, and is spent" {
-  hall = Plan { squares: [:hall], band: :red }
+  hall = Plan { baited: [:hall], band: :red }
   tab = resume_after(96, [hall, Plan { ..hall, watched: [:mill] }])
   expect text_of(tab, "#watch-summary") == "Your spotter saw no pigeons."
   expect text_of(tab, "#catch-mill") == "Mill Lane: 0 seen, 0 banded"

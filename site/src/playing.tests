@@ -48,7 +48,7 @@ pub fn watched_morning(days: Int) -> BrowserTab {
 }
 
 pub fn lay_out(tab: BrowserTab, plan: Plan) {
-  for square in plan.squares { tab.click(square.title) }
+  for square in plan.baited { tab.click(square.title) }
   if not plan.watched.is_empty() { tab.click("Spotter") }
   for square in plan.watched { tab.click(square.title) }
   tab.click("{plan.band.title} band")

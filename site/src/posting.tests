@@ -32,11 +32,11 @@ test "Monday offers no spotter, and on Tuesday two take the place of traps" {
 }
 
 test "spotters wait for the first bird that's caught" {
-  tab = resume_after(9, [Plan { squares: [:cinema], band: :red }])
+  tab = resume_after(9, [Plan { baited: [:cinema], band: :red }])
   expect text_of(tab, "#summary") == "The traps are empty. Not one pigeon came."
   tab.click("On to Tuesday")
   expect not tab.is_visible("Spotter")
-  spring(tab, Plan { squares: [:hall], band: :red })
+  spring(tab, Plan { baited: [:hall], band: :red })
   expect text_of(tab, "#banded") == "5"
   tab.click("On to Wednesday")
   expect tab.is_visible("Spotter") and text_of(tab, "#spotters-left") == "6 spotters left"
@@ -49,7 +49,7 @@ test "a spotter can't go out without a trap" {
   expect tab.is_disabled("Spring the traps")
   expect text_of(tab, "#traps-set") == "1 of 4 set, but a day needs at least one trap"
   tab.click("Trap")
-  spring(tab, Plan { squares: [:hall, :statue], band: :blue })
+  spring(tab, Plan { baited: [:hall, :statue], band: :blue })
   tab.click("On to Wednesday")
   expect text_of(tab, "#spotters-left") == "5 spotters left"
 }
@@ -103,7 +103,7 @@ test "spotters can be posted with the keyboard, and the next morning begins on t
   tab.press("space")
   tab.press_in("Market", "enter")
   tab.press_in("Spring the traps", "enter")
-  expect stored.plans(tab, 7)[1] == Plan { squares: [:hall], band: :yellow, watched: [:market] }
+  expect stored.plans(tab, 7)[1] == Plan { baited: [:hall], band: :yellow, watched: [:market] }
   tab.press("enter")
   tab.press_in("Market", "space")
   expect laid_out(tab) == ("Market", "")

@@ -62,7 +62,7 @@ test "a tab that hasn't heard that the spotters were spent can't send any more" 
   lay_out(tab, watched_week[3])
 
   // The other tab has played Thursday too, or else spent all six by Wednesday.
-  three = Plan { squares: [:hall], band: :blue, watched: [:mill, :park, :market] }
+  three = Plan { baited: [:hall], band: :blue, watched: [:mill, :park, :market] }
   plans = each(watched_week, [watched_week[0], three, three])
   stored.put(tab, archive_of([7], plans), is_heard: false)
   tab.click("Spring the traps")
@@ -94,7 +94,7 @@ const notice = "Your changes couldn't be saved on this device."
 
 fn is_told(tab: BrowserTab) -> Bool { tab.screen().contains(notice) }
 
-fn one_trap(square: Square) -> Plan { Plan { squares: [square], band: :red } }
+fn one_trap(square: Square) -> Plan { Plan { baited: [square], band: :red } }
 
 fn one_trap_days(squares: [Square]) -> List<Plan> { squares.map(one_trap) }
 
@@ -167,12 +167,12 @@ test "if two tabs went on in one town, both show the count that was saved" {
 
 test "if another tab saves the very same day, this tab's later days are kept" {
   set_time_limit(120s)
-  tuesday = Plan { squares: [:hall], band: :yellow }
+  tuesday = Plan { baited: [:hall], band: :yellow }
   first = open_still_town()
   trap(first, :market)
   first.set_storage_full(true)
   play_next(first, tuesday)
-  play_next(first, Plan { squares: [:station], band: :blue })
+  play_next(first, Plan { baited: [:station], band: :blue })
   first.set_storage_full(false)
 
   second = open_still_town()
@@ -180,7 +180,7 @@ test "if another tab saves the very same day, this tab's later days are kept" {
   wait(100ms)
   expect text_of(first, "#orders h2") == "Wednesday evening" and is_told(first)
 
-  play_next(first, Plan { squares: [:lighthouse], band: :green })
+  play_next(first, Plan { baited: [:lighthouse], band: :green })
   expect becomes_true(2s, () => not is_told(first))
   for tab in [first, second] {
     expect text_of(tab, "#orders h2, #banded") == "Thursday evening | 50"

@@ -113,7 +113,7 @@ pub fn choose_band(choice: Band) { @last_draft = Draft { ..todays_draft(), band:
 pub fn spring_traps() {
   ready = todays_draft()
   if ready.baited.is_empty() { return }
-  plan = Plan { squares: ready.baited, band: @band, watched: ready.watched }
+  plan = Plan { baited: ready.baited, band: @band, watched: ready.watched }
   saving.save(ready.number, it => it.add_plan(ready.number, ready.day, plan))
 
   // If this day gives way to another tab's count, its morning mustn't come back.

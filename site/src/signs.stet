@@ -58,7 +58,7 @@ fn reason(refusal: Refusal) -> Text {
 // What a day found in a square, if it had a trap or a spotter there.
 fn tally(day: Day, square: Square) -> Text? {
   is_watched = day.plan.watched.has(square)
-  if not is_watched and not day.plan.squares.has(square) { return none }
+  if not is_watched and not day.plan.baited.has(square) { return none }
 
   met = day.met_in(square)
   (all, known) = if is_watched { ("seen", "banded") } else { ("caught", "again") }

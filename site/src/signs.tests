@@ -10,28 +10,28 @@ fn prompt_in(tab: BrowserTab) -> Text { text_of(tab, ".stage > .prompt") }
 test "the prompt counts down the traps, and asks for one among four spotters" {
   tab = open_town()
   expect prompt_in(tab) == "Pick a square to bait: 4 traps left"
-  for square in week[0].squares[..3] { tab.click(square.title) }
+  for square in week[0].baited[..3] { tab.click(square.title) }
   expect prompt_in(tab) == "Pick a square to bait: 1 trap left"
-  tab.click(week[0].squares[3].title)
+  tab.click(week[0].baited[3].title)
   expect prompt_in(tab) == "All set. Now spring the traps."
 
   tab.click("Spring the traps")
   tab.click("On to Tuesday")
   tab.click("Spotter")
   expect prompt_in(tab) == "Pick a square to watch"
-  for square in week[0].squares { tab.click(square.title) }
+  for square in week[0].baited { tab.click(square.title) }
   expect prompt_in(tab) == "Swap a spotter for a trap." and tab.is_disabled("Spring the traps")
 }
 
 test "the prompt says when the week's last spotter has been posted" {
   tab = play(1)
   tab.click("On to Tuesday")
-  spring(tab, Plan { squares: [:hall, :statue], band: :blue, watched: [:observatory] })
+  spring(tab, Plan { baited: [:hall, :statue], band: :blue, watched: [:observatory] })
   expect text_of(tab, "#watch-summary") == "Your spotter saw 20 pigeons, and none had a band."
   tab.click("On to Wednesday")
-  spring(tab, Plan { squares: [:hall], band: :green, watched: [:mill, :park, :market] })
+  spring(tab, Plan { baited: [:hall], band: :green, watched: [:mill, :park, :market] })
   tab.click("On to Thursday")
-  spring(tab, Plan { squares: [:hall], band: :pink, watched: [:station] })
+  spring(tab, Plan { baited: [:hall], band: :pink, watched: [:station] })
 
   tab.click("On to Friday")
   expect text_of(tab, "#spotters-left") == "1 spotter left"

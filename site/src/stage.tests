@@ -140,7 +140,7 @@ test "spotters with no number have no bar, and the others stay where they were" 
 }
 
 test "a spotters' range that's all beyond the ruler has a stub at the picture's edge" {
-  tuesday = Plan { squares: [:hall], band: :blue, watched: [:park, :observatory, :lighthouse] }
+  tuesday = Plan { baited: [:hall], band: :blue, watched: [:park, :observatory, :lighthouse] }
   tab = resume_after(7, [watched_week[0], tuesday])
   expect text_of(tab, "#spotters-estimate") == "4029 or 711 to 22892"
   file(tab, 300, 350)

@@ -130,12 +130,12 @@ test "spotters who saw no band are said to have given no number" {
 
 test "a spotters' range that has closed up to one wrong number scores nothing" {
   tab = resume_after(86_291, [
-    Plan { squares: [:mill, :market, :hall], band: :red },
-    Plan { squares: [:statue, :station], band: :yellow, watched: [:market] },
-    Plan { squares: [:mill, :school], band: :blue, watched: [:market] },
-    Plan { squares: [:lighthouse, :observatory, :statue], band: :green },
-    Plan { squares: [:cinema, :hall, :market, :bakery], band: :pink },
-    Plan { squares: [:lighthouse, :hall, :statue, :mill], band: :violet },
+    Plan { baited: [:mill, :market, :hall], band: :red },
+    Plan { baited: [:statue, :station], band: :yellow, watched: [:market] },
+    Plan { baited: [:mill, :school], band: :blue, watched: [:market] },
+    Plan { baited: [:lighthouse, :observatory, :statue], band: :green },
+    Plan { baited: [:cinema, :hall, :market, :bakery], band: :pink },
+    Plan { baited: [:lighthouse, :hall, :statue, :mill], band: :violet },
   ])
   expect text_of(tab, "#banded, #estimate, #spotters-estimate")
     == "122 | 328 or 220 to 488 | 122 or 122 to 122"

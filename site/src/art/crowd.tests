@@ -28,7 +28,7 @@ test "they have all flown two seconds into the morning" {
 
 test "a square that a saved plan lists twice has its birds once" {
   var town = Town(7)
-  day = town.trap(Plan { squares: [:hall, :hall], band: :red })
+  day = town.trap(Plan { baited: [:hall, :hall], band: :red })
   expect arriving(day, :wide, drop_time).size == day.captures.size
 }
 

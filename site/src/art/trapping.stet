@@ -43,11 +43,13 @@ pub fn paint_morning_birds(
 }
 
 pub fn paint_evening(pen: Pen, shape: Shape, day: Day, seconds: F64) {
-  paint_dusk(pen, shape, day.plan.baited() + day.plan.watched, progress(seconds, 0, 1.5))
+  // Each square once, in reading order. A save that was edited by hand may list one twice.
+  caged = Square.all.filter(square => day.plan.baited.has(square))
+  paint_dusk(pen, shape, caged + day.plan.watched, progress(seconds, 0, 1.5))
 
   // The cages go behind the birds, where their bars can't hide a band.
   fallen = progress(seconds, crowd.drop_time, 0.25)
-  for square in day.plan.baited() {
+  for square in caged {
     at(pen, shape.doorstep(square), 1, () => {
       pen.global_alpha = 1.0 - fallen
       paint_seed(pen)

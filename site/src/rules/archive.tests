@@ -1,11 +1,11 @@
 import ./samples { archive_of, watched_week }
 
-const market = Plan { squares: [:market], band: :red }
+const market = Plan { baited: [:market], band: :red }
 
 test "a day that two tabs both play is only played once" {
   var saved = Archive()
   saved.add_plan(7, 0, market)
-  saved.add_plan(7, 0, Plan { squares: [:mill], band: :blue })
+  saved.add_plan(7, 0, Plan { baited: [:mill], band: :blue })
   expect saved.replay(7).days.map(day => day.plan) == [market]
   expect saved.replay(8).days.is_empty()
 }
@@ -50,7 +50,7 @@ test "an archive of several towns reads back as it was saved" (moves: List<(Bool
 }
 
 test "what a tab couldn't save is kept only where it goes on from the saved count" {
-  (hall, mill) = (Plan { ..market, squares: [:hall] }, Plan { ..market, squares: [:mill] })
+  (hall, mill) = (Plan { ..market, baited: [:hall] }, Plan { ..market, baited: [:mill] })
   report = Report { low: 300, high: 350 }
   var own = archive_of([7], [market, hall, hall])
   own.add_report(7, report)
@@ -160,12 +160,12 @@ test "a day with a seventh spotter isn't saved, but its traps alone are" {
 }
 
 // In town 9, this catches nothing on Monday.
-const roxy = Plan { squares: [:cinema], band: :red }
+const roxy = Plan { baited: [:cinema], band: :red }
 
 test "a day with a spotter isn't saved until some bird has a band" {
   expect archive_of([7], [market_and_mill]).replay(7).days.is_empty()
   expect archive_of([9], [roxy, market_and_mill]).replay(9).days.size == 1
-  late = archive_of([9], [roxy, Plan { squares: [:hall], band: :red }, market_and_mill])
+  late = archive_of([9], [roxy, Plan { baited: [:hall], band: :red }, market_and_mill])
   expect json.decode<Archive>(json.encode(late)).replay(9).days.size == 3
 }
 

@@ -8,18 +8,19 @@ pub const trap_count = 4
 // This is for a whole week.
 pub const spotter_count = 6
 
-// `squares` have traps, and `watched` have spotters, each of which takes a trap's place.
-pub data Plan { squares: List<Square>, band: Band, watched: List<Square> = [] }
-  where 1 <= squares.size <= trap_count - watched.size
+// `baited` squares have traps, and `watched` ones have spotters, each of which takes a trap's
+// place.
+pub data Plan { baited: List<Square>, band: Band, watched: List<Square> = [] }
+  where 1 <= baited.size <= trap_count - watched.size
     and watched.all(
-      square => not squares.has(square) and watched.count(other => other == square) == 1
+      square => not baited.has(square) and watched.count(other => other == square) == 1
     )
 
-// A day without spotters takes no more room in a save than it used to.
-pub Plan is Json { omits_defaults = true }
-
-// Each square once, in reading order. A save that was edited by hand may list one twice.
-pub fn Plan.baited(self) -> List<Square> { Square.all.filter(square => @squares.has(square)) }
+// A save keeps the first version's name for the baited squares, and leaves out an empty `watched`.
+pub Plan is Json {
+  baited as "squares"
+  omits_defaults = true
+}
 
 // A bird that was caught or seen. `worn` has the bands that it arrived with, and so leaves out the
 // day's own.

@@ -28,7 +28,7 @@ pub type Census {
   claim every i, day in @days {
     every capture in day.captures {
       capture.bird < @town.birds.size
-        and day.plan.squares.has(capture.square)
+        and day.plan.baited.has(capture.square)
         and capture.worn == bands_given(@days[..i], capture.bird)
     }
   }

@@ -1,7 +1,7 @@
 import ./character { Character }
 import ./samples { game_of }
 
-const center = Plan { squares: [:hall, :statue, :church, :market], band: :red }
+const center = Plan { baited: [:hall, :statue, :church, :market], band: :red }
 
 test "there's no seventh day" {
   var count = Census(3)
@@ -21,7 +21,7 @@ test "a report ends the count, and can't be changed" {
 
 // This visits every square twice in a week.
 fn sweep(day: Int) -> Plan {
-  Plan { squares: Square.all.filter(square => Int(square) % 3 == day % 3), band: Band.all[day] }
+  Plan { baited: Square.all.filter(square => Int(square) % 3 == day % 3), band: Band.all[day] }
 }
 
 // The textbook's answer as a percentage of the truth, averaged over twelve towns of one kind.
@@ -62,7 +62,7 @@ test "never moving the traps makes the textbook guess low" {
 test "a spotter counts the birds in its square, and their bands" {
   var count = Census(7)
   count.run_day(center)
-  count.run_day(Plan { squares: [:hall, :statue], band: :blue, watched: [:market, :park] })
+  count.run_day(Plan { baited: [:hall, :statue], band: :blue, watched: [:market, :park] })
   seen = [Square.market, :park].map(square => count.days[1].met_in(square))
   expect seen.map(birds => (birds.size, birds.count(bird => bird.had_band()))) == [(18, 6), (41, 1)]
   expect count.days[1].captures.size == 36 and textbook.banded_count(count.days) == 74

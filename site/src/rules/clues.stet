@@ -3,21 +3,22 @@ import ./birds { Band, Plumage }
 import ./catches { Day }
 import ./textbook
 
-// How many birds wear a color, and how often it has turned up since it was last used.
-pub data ColorShare { band: Band, wearers: Size = 0, later_catches: Size = 0, seen: Size = 0 }
+// How many birds wear a color, how many catches there have been since it was last used, and how
+// many of those wore it.
+pub data ColorShare { band: Band, wearers: Size = 0, later_catches: Size = 0, recaptures: Size = 0 }
 
 // The textbook's method, for this color alone.
 pub fn ColorShare.ratio(self) -> Int? {
   // Like the textbook, it gives no number without a recapture.
-  claim (result is none) == (@seen == 0)
+  claim (result is none) == (@recaptures == 0)
 
   // It's the ratio to the nearest bird, with a half going up.
   claim if result is some(total) {
-    (2 * total - 1) * @seen <= 2 * @wearers * @later_catches < (2 * total + 1) * @seen
+    (2 * total - 1) * @recaptures <= 2 * @wearers * @later_catches < (2 * total + 1) * @recaptures
   }
 
-  if @seen == 0 { return none }
-  (2 * @wearers * @later_catches + @seen) / (2 * @seen)
+  if @recaptures == 0 { return none }
+  (2 * @wearers * @later_catches + @recaptures) / (2 * @recaptures)
 }
 
 // `raised_from` is the color's own ratio, if that was too low to be the total.
@@ -25,7 +26,7 @@ pub data Suggestion { total: Int, raised_from: Int? = none }
 
 // The number of pigeons in the town, by this color.
 pub fn ColorShare.suggests(self, days: [Day]) -> Suggestion? {
-  claim (result is none) == (@seen == 0)
+  claim (result is none) == (@recaptures == 0)
 
   // The player is never told that there are fewer birds than they've banded, in all colors.
   claim if result is some(found) { found.total >= textbook.first_catches(days) }
@@ -57,14 +58,14 @@ fn color_share(days: [Day], band: Band) -> ColorShare {
   claim any first in 0..=days.size {
     wearers_after(days[..first], band) == result.wearers
       and result.later_catches == days[first..].sum(day => day.captures.size)
-      and result.seen
+      and result.recaptures
         == days[first..].sum(day => day.captures.count(capture => capture.worn.has(band)))
   }
 
   // It has every catch since the color was last used.
   claim result.band == band
   claim result.later_catches == days[since(days, band)..].sum(day => day.captures.size)
-  claim result.seen
+  claim result.recaptures
     == days[since(days, band)..].sum(day => day.captures.count(capture => capture.worn.has(band)))
 
   var share = ColorShare { band }
@@ -74,7 +75,7 @@ fn color_share(days: [Day], band: Band) -> ColorShare {
       share = ColorShare { band, wearers: share.wearers + day.captures.size - wearing }
     } else {
       share.later_catches += day.captures.size
-      share.seen += wearing
+      share.recaptures += wearing
     }
   }
 

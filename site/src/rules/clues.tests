@@ -8,8 +8,8 @@ fn three_days() -> List<Day> {
 
 test "a color that's used twice counts each wearer once, and begins its share again" {
   expect color_shares(three_days()) == [
-    ColorShare { band: :red, wearers: 5, later_catches: 0, seen: 0 },
-    ColorShare { band: :blue, wearers: 4, later_catches: 3, seen: 2 },
+    ColorShare { band: :red, wearers: 5, later_catches: 0, recaptures: 0 },
+    ColorShare { band: :blue, wearers: 4, later_catches: 3, recaptures: 2 },
   ]
 }
 
@@ -25,13 +25,13 @@ test "an empty catch gives no clues" {
 }
 
 test "a color's ratio is rounded to the nearest bird, with a half going up, and isn't cut" {
-  (wearers, later_catches, seen, total) = each(
+  (wearers, later_catches, recaptures, total) = each(
     (51, 62, 13, 243),   // 243.2
     (85, 135, 38, 302),  // 301.97
     (62, 43, 4, 667),    // 666.5
     (40, 10, 10, 40),
   )
-  expect ColorShare { band: :red, wearers, later_catches, seen }.ratio() == total
+  expect ColorShare { band: :red, wearers, later_catches, recaptures }.ratio() == total
 }
 
 test "a color suggests nothing until it's been caught since it was last used" {

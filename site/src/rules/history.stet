@@ -52,7 +52,7 @@ pub proof fn later_plans_keep_the_past(number: TownNumber, plans: [Plan], done: 
 pub proof fn spotters_change_nothing(number: TownNumber, plans: [Plan], others: [Plan]) {
   require plans.size == others.size
   require every i, plan in plans {
-    plan.squares == others[i].squares and plan.band == others[i].band
+    plan.baited == others[i].baited and plan.band == others[i].band
   }
 
   claim if (played(number, plans), played(number, others)) is (some(game), some(other)) {
@@ -87,7 +87,7 @@ pub proof fn spotters_leave_the_textbook_alone(days: [Day], others: [Day]) {
 pub proof fn spotters_leave_the_colors_alone(number: TownNumber, plans: [Plan], others: [Plan]) {
   require plans.size == others.size
   require every i, plan in plans {
-    plan.squares == others[i].squares and plan.band == others[i].band
+    plan.baited == others[i].baited and plan.band == others[i].band
   }
 
   claim if (played(number, plans), played(number, others)) is (some(game), some(other)) {

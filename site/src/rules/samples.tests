@@ -9,7 +9,7 @@ import ./town { TownNumber }
 pub fn days_of(catches: List<(Band, List<Size>)>) -> List<Day> {
   var days = List<Day>()
   for (band, birds) in catches {
-    var day = Day(Plan { squares: [:hall], band })
+    var day = Day(Plan { baited: [:hall], band })
     for bird in birds {
       if day.has_caught(bird) { continue }
       worn = days.filter(earlier => earlier.has_caught(bird)).map(earlier => earlier.plan.band)
@@ -30,30 +30,30 @@ pub fn ids(first: Size, last: Size) -> List<Size> {
 
 // The usual week, which has no spotters.
 pub const week: List<Plan> = [
-  Plan { squares: [:hall, :statue, :market, :church], band: :red },
-  Plan { squares: [:hall, :statue, :bakery, :park], band: :blue },
-  Plan { squares: [:mill, :school, :market, :cinema], band: :red },
-  Plan { squares: [:hall, :observatory, :station, :lighthouse], band: :green },
-  Plan { squares: [:church, :statue, :park, :bakery], band: :pink },
-  Plan { squares: [:hall, :school, :market, :cinema], band: :violet },
+  Plan { baited: [:hall, :statue, :market, :church], band: :red },
+  Plan { baited: [:hall, :statue, :bakery, :park], band: :blue },
+  Plan { baited: [:mill, :school, :market, :cinema], band: :red },
+  Plan { baited: [:hall, :observatory, :station, :lighthouse], band: :green },
+  Plan { baited: [:church, :statue, :park, :bakery], band: :pink },
+  Plan { baited: [:hall, :school, :market, :cinema], band: :violet },
 ]
 
 // Town 7 from Monday to Thursday, with all six spotters.
 pub const watched_week: List<Plan> = [
-  Plan { squares: [:hall, :statue, :market, :church], band: :red },
-  Plan { squares: [:hall, :statue], band: :blue, watched: [:market, :park] },
-  Plan { squares: [:mill, :school], band: :red, watched: [:cinema, :church] },
-  Plan { squares: [:hall, :observatory], band: :green, watched: [:station, :statue] },
+  Plan { baited: [:hall, :statue, :market, :church], band: :red },
+  Plan { baited: [:hall, :statue], band: :blue, watched: [:market, :park] },
+  Plan { baited: [:mill, :school], band: :red, watched: [:cinema, :church] },
+  Plan { baited: [:hall, :observatory], band: :green, watched: [:station, :statue] },
 ]
 
 // Town 100, which is wary: a row of traps on each of three days, and then two spotters a day.
 pub const wary_week: List<Plan> = [
-  Plan { squares: [:mill, :church, :school, :observatory], band: :red },
-  Plan { squares: [:bakery, :hall, :statue, :park], band: :yellow },
-  Plan { squares: [:station, :market, :cinema, :lighthouse], band: :blue },
-  Plan { squares: [:mill, :school], band: :green, watched: [:church, :observatory] },
-  Plan { squares: [:hall, :park], band: :pink, watched: [:bakery, :statue] },
-  Plan { squares: [:station, :cinema], band: :violet, watched: [:market, :lighthouse] },
+  Plan { baited: [:mill, :church, :school, :observatory], band: :red },
+  Plan { baited: [:bakery, :hall, :statue, :park], band: :yellow },
+  Plan { baited: [:station, :market, :cinema, :lighthouse], band: :blue },
+  Plan { baited: [:mill, :school], band: :green, watched: [:church, :observatory] },
+  Plan { baited: [:hall, :park], band: :pink, watched: [:bakery, :statue] },
+  Plan { baited: [:station, :cinema], band: :violet, watched: [:market, :lighthouse] },
 ]
 
 pub fn game_of(number: TownNumber, plans: [Plan]) -> Census {

@@ -13,7 +13,7 @@ test "each day's sightings are set against the bands of that morning" {
 }
 
 test "there's no number until a banded bird has been seen" {
-  tuesday = Plan { squares: [:hall, :statue], band: :blue, watched: [:observatory] }
+  tuesday = Plan { baited: [:hall, :statue], band: :blue, watched: [:observatory] }
   days = game_of(7, [watched_week[0], tuesday]).days
   expect watches(days) == [Watch { day: 1, square: :observatory, seen: 20, banded: 0 }]
   expect went_out(days) and estimate(days) is none
@@ -22,8 +22,8 @@ test "there's no number until a banded bird has been seen" {
 test "birds that are banded after the last watch raise the range, but not the ratio" {
   days = game_of(7, [
     watched_week[0],
-    Plan { squares: [:bakery, :park, :school], band: :blue, watched: [:hall] },
-    Plan { squares: [:mill, :station, :cinema, :lighthouse], band: :red },
+    Plan { baited: [:bakery, :park, :school], band: :blue, watched: [:hall] },
+    Plan { baited: [:mill, :station, :cinema, :lighthouse], band: :red },
   ]).days
   expect estimate(days[..2]) == Estimate { low: 92, best: 176, high: 334 }
   expect estimate(days) == Estimate { low: 116, best: 176, high: 334 }
@@ -83,8 +83,8 @@ test "bait lures banded greedy birds away from the spotters, who then read a lit
 }
 
 test "watching only where birds were banded reads low, and only elsewhere reads high" {
-  west = Plan { squares: [:mill, :church, :bakery, :hall], band: :red }
-  near = Plan { squares: [:station], band: :blue, watched: [:mill, :church, :hall] }
+  west = Plan { baited: [:mill, :church, :bakery, :hall], band: :red }
+  near = Plan { baited: [:station], band: :blue, watched: [:mill, :church, :hall] }
   far = Plan { ..near, watched: [:school, :statue, :park] }
   expect usual_percent([west, west, near, near], _ => true) <= 75
   expect usual_percent([west, west, far, far], _ => true) >= 125

@@ -68,9 +68,9 @@ pub fn schnabel(pairs: Int, recaptures: Int, banded: Int) -> Estimate? {
 
 // The recaptures that luck might as easily have brought. These are Ricker's 95% limits for a
 // Poisson count.
-fn likely_recaptures(seen: Int) -> (F64, F64) {
-  middle = F64(seen) + 1.92
-  spread = 1.96 * (F64(seen) + 0.96).sqrt()
+fn likely_recaptures(recaptures: Int) -> (F64, F64) {
+  middle = F64(recaptures) + 1.92
+  spread = 1.96 * (F64(recaptures) + 0.96).sqrt()
   (middle - spread, middle + spread)
 }
 

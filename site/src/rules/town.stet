@@ -89,7 +89,7 @@ pub fn Town.trap(edit self, plan: Plan) -> Day {
   // had.
   claim every capture in result.captures {
     capture.bird < @birds.size
-      and plan.squares.has(capture.square)
+      and plan.baited.has(capture.square)
       and capture.plumage == @birds[capture.bird].plumage
       and capture.worn == (old @birds)[capture.bird].bands
   }
@@ -108,7 +108,7 @@ pub fn Town.trap(edit self, plan: Plan) -> Day {
 
   // What's caught, and the luck that's left for later days, go by the traps alone. The spotters see
   // just the birds that spend the day in their squares.
-  claim foraged(old self, plan.squares) is some((spent, rng))
+  claim foraged(old self, plan.baited) is some((spent, rng))
     and identical(@rng, rng)
     and @roosts == old @roosts
     and @character == old @character
@@ -116,7 +116,7 @@ pub fn Town.trap(edit self, plan: Plan) -> Day {
     and every id, outing in spent { result.has_seen(id) == plan.watched.has(outing.square) }
     and every sighting in result.sightings { sighting.square == spent[sighting.bird].square }
 
-  outings = forage_all(@birds, @roosts, plan.squares, edit @rng)
+  outings = forage_all(@birds, @roosts, plan.baited, edit @rng)
   var day = Day(plan)
   for id, outing in outings {
     invariant day.captures == captures_of(old @birds, outings, id)
@@ -152,7 +152,7 @@ pub fn trapped(town: Town, plan: Plan) -> (Town, Day)? {
 
 // A day with the same traps and color leaves the town the same, wherever the spotters stood.
 pub proof fn spotters_change_no_day(town: Town, plan: Plan, other: Plan) {
-  require plan.squares == other.squares and plan.band == other.band
+  require plan.baited == other.baited and plan.band == other.band
   claim if (trapped(town, plan), trapped(town, other))
       is (some((first, day)), some((second, other_day))) {
     identical(first, second) and day.captures == other_day.captures

@@ -64,8 +64,8 @@ test "only a greedy bird that knows the traps crosses the street for bait" {
 
 test "a bird that's caught again arrives in yesterday's band and leaves in two" {
   var town = Town(7)
-  first = town.trap(Plan { squares: [:hall, :market], band: :red })
-  second = town.trap(Plan { squares: [:hall, :market], band: :blue })
+  first = town.trap(Plan { baited: [:hall, :market], band: :red })
+  second = town.trap(Plan { baited: [:hall, :market], band: :blue })
   expect not first.captures.any(capture => capture.had_band())
 
   again = second.captures.filter(capture => first.has_caught(capture.bird))
@@ -84,13 +84,13 @@ test "no square has more birds than one of the three busiest" (number: TownNumbe
 
 test "a spotter sees every bird that isn't at a trap, whatever its temper" (number: TownNumber) {
   var town = Town(number)
-  _ = town.trap(Plan { squares: [:hall, :statue, :market, :church], band: :red })
+  _ = town.trap(Plan { baited: [:hall, :statue, :market, :church], band: :red })
 
   // The same day is played once for each square, since a day has room for only three spotters.
   var seen = List<Size>()
   for square in Square.all.filter(other => other != :hall) {
     var again = copy town
-    day = again.trap(Plan { squares: [:hall], band: :blue, watched: [square] })
+    day = again.trap(Plan { baited: [:hall], band: :blue, watched: [square] })
     seen.extend(day.sightings.map(sighting => sighting.bird))
   }
 
