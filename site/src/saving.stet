@@ -1,60 +1,58 @@
-// Keeps the player's counts in the browser, and holds on to what can't be saved until there's room.
-import json
+// Saves each day and report, and holds on to what can't be saved until there's room.
 import storage
 import widgets/toasts
-import ./rules/archive { Archive }
+import ./rules/archive { Archive, Move }
 import ./rules/town { TownNumber }
+import ./save_slot
 
-const storage_key = "pigeon-count"
+// While saving is failing, the tab keeps its own counts: all that it has played or heard of.
+type Status = working | failing(own: Archive)
 
-// Earlier versions saved in the local area. What they left there is carried over by the next save.
-live older = storage.slot(storage_key, Archive())
-live slot = storage.slot(storage_key, @older.value, area: :unsent, shows_notice: false)
-
-// Once a save has failed, the slot stops following other tabs, and `change` fails for good if one
-// of them saves. So until a save succeeds, this has the counts, and is kept up to date here.
-var held: Archive? = none
-live other_tabs = storage.watch(storage_key, on.outside_change: catch_up())
-
-var failures = 0
-var found_damage = false
+var status = Status.working
 
 // All that's saved, and all that this tab has yet to save.
-pub live career: Archive = @held else @slot.value
-
-fn catch_up() {
-  if @held is some(own) { @held = joined_to_storage(own) }
+pub live career: Archive = match @status {
+  :working => save_slot.counts
+  :failing(own) => own
 }
 
-fn joined_to_storage(own: Archive) -> Archive {
-  text = Storage.get(:unsent, storage_key)
-  found = if text is some(saved) { json.try_decode<Archive>(saved) } else { none }
-  @found_damage = text is not none and found is none
-  var newest = found else @older.value
-  newest.add_unsaved(own)
-  newest
-}
-
-// Saves a day or a report in one town, along with anything that couldn't be saved before.
-pub fn save(number: TownNumber, add: pure fn(edit Archive)) {
-  if @held is some(own) {
-    var newest = joined_to_storage(own)
-
-    // What follows from this tab's days mustn't be added to another's.
-    if newest.replay(number).days == own.replay(number).days { add(edit newest) }
-    @slot.set(newest)
+// Saves a move in one town, along with anything that couldn't be saved before.
+pub fn save(number: TownNumber, move: Move) {
+  if not write(number, move) { warn_of_refusal(move) }
+  if save_slot.has_failed {
+    @status = :failing(save_slot.counts)
+    warn_of_failure()
   } else {
-    @slot.change(add)
+    @status = :working
+    warn_of_failure.stop()
   }
-
-  @held = if @slot.has_failed { @slot.value } else { none }
-  if @slot.has_failed { @failures += 1 }
 }
 
-// A toast with a button goes when its task does, so there's one at most, and none after a save.
-task warn_of_failure {
-  run while @held is not none
-  restart on @failures
+// Returns whether the move stands, which it can even if the write fails.
+fn write(number: TownNumber, move: Move) -> Bool {
+  :failing(own) = @status else return save_slot.change(it => it.settle(number, move, unsaved: none))
+
+  var newest = save_slot.read_afresh()
+  stands = newest.settle(number, move, unsaved: own)
+  save_slot.overwrite(newest)
+  stands
+}
+
+// This listens for as long as it's declared, so it's needed although nothing reads it.
+live _listener = storage.watch(save_slot.key, on.outside_change: catch_up())
+
+// While saving is working, the slot follows other tabs by itself.
+fn catch_up() {
+  :failing(own) = @status else return
+
+  var newest = save_slot.read_afresh()
+  newest.add_unsaved(own)
+  @status = :failing(newest)
+}
+
+// A toast with a button goes when its action is stopped, so there's one at most.
+action warn_of_failure() {
+  restart if running
 
   _ = await toasts.show_with_button(
     "Your changes couldn't be saved on this device.",
@@ -64,12 +62,12 @@ task warn_of_failure {
   )
 }
 
-task warn_of_damage {
-  run while @slot.is_unreadable or @found_damage or (@slot.found is none and @older.is_unreadable)
-
+// This takes a tab that had missed the other's save, as a frozen one can.
+fn warn_of_refusal(move: Move) {
+  refused = if move is :report(_) { "report" } else { "day" }
   toasts.show(
-    "Your saved counts couldn't be read, and have been set aside.",
-    kind: :error,
+    "That {refused} couldn't be saved, since another tab had already gone on in this town.",
+    kind: :warning,
     duration: 0s,
   )
 }

@@ -1,6 +1,5 @@
 // The game that's being played, and the choices that the player hasn't yet committed to.
 import router
-import widgets/toasts
 import ./rules/birds { Band }
 import ./rules/catches { Plan, trap_count }
 import ./rules/gossip
@@ -114,27 +113,13 @@ pub fn spring_traps() {
   ready = todays_draft()
   if ready.baited.is_empty() { return }
   plan = Plan { baited: ready.baited, band: @band, watched: ready.watched }
-  saving.save(ready.number, it => it.add_plan(ready.number, ready.day, plan))
+  saving.save(ready.number, :day(ready.day, plan))
 
   // If this day gives way to another tab's count, its morning mustn't come back.
   @last_draft = none
-  if @game.days.get(ready.day)?.plan != plan { tell_of_other_tab("day") }
 }
 
-pub fn file_report(report: Report) {
-  counted = @number
-  saving.save(counted, it => it.add_report(counted, report))
-  if @game.report != report { tell_of_other_tab("report") }
-}
-
-// This takes a tab that had missed the other's save, as a frozen one can.
-fn tell_of_other_tab(refused: Str) {
-  toasts.show(
-    "That {refused} couldn't be saved, since another tab had already gone on in this town.",
-    kind: :warning,
-    duration: 0s,
-  )
-}
+pub fn file_report(report: Report) { saving.save(@number, :report(report)) }
 
 pub fn sort_parade(choice: Sorting) { @sorting = choice }
 

@@ -8,7 +8,12 @@ import ./listing { Count, Standing }
 import ./scoring { Report }
 import ./town { TownNumber }
 
+part settling
+
 data Diary { plans: List<Plan> = [], report: Report? = none }
+
+// The plans that are played. A save that was edited by hand may have more.
+fn Diary.week(self) -> [Plan] { @plans[..min(@plans.size, week_length)] }
 
 pub type Archive {
   pub readonly latest: TownNumber? = none,
@@ -71,6 +76,9 @@ spec fn carries_on(earlier: Diary, later: Diary) -> Bool {
 
 // What's saved about a town, which is a blank diary if it has never been played.
 spec fn Archive.diary(self, number: TownNumber) -> Diary { @diaries.get(number) else Diary {} }
+
+// The same, for code, which shares nothing with the claims' `diary`.
+fn Archive.diary_of(self, number: TownNumber) -> Diary { @diaries.get(number) else Diary {} }
 
 pub Archive is Json
 
@@ -173,36 +181,6 @@ pub fn Archive.add_report(edit self, number: TownNumber, report: Report) {
   if diary.report is none { diary.report = report }
 }
 
-// Takes in what a tab couldn't save. `own` has that, and whatever the tab had heard of.
-pub fn Archive.add_unsaved(edit self, own: Archive) {
-  claim never panics
-
-  // A town gets the tab's count if that goes on from the saved one, which otherwise stands.
-  claim every number: TownNumber {
-    @diary(number)
-      == if carries_on((old self).diary(number), own.diary(number)) {
-        own.diary(number)
-      } else {
-        (old self).diary(number)
-      }
-  }
-
-  // Days that the tab hadn't heard of were played after its own.
-  has_news = @latest is some(last)
-    and @diaries.get(last) is some(newest)
-    and not (own.diaries.get(last) else Diary {}).has_days_of(newest)
-  if not has_news { @latest = own.latest }
-
-  for number, diary in own.diaries {
-    edit saved = @diaries.get_or_insert(number, Diary {})
-    if saved.report is none and diary.has_days_of(saved) { saved = diary }
-  }
-}
-
-fn Diary.has_days_of(self, other: Diary) -> Bool {
-  other.plans.size <= @plans.size and @plans[..other.plans.size] == other.plans
-}
-
 // The points for each town that has been reported on.
 pub fn Archive.scores(self) -> List<Int> {
   claim never panics
@@ -290,7 +268,7 @@ pub fn Archive.counts(self, parading: TownNumber?) -> List<Count> {
 }
 
 fn standing(number: TownNumber, diary: Diary, is_parading: Bool) -> Standing {
-  report = diary.report else return :unfinished(min(diary.plans.size, week_length))
+  report = diary.report else return :unfinished(diary.week().size)
   if is_parading { return :in_parade(report) }
   birds = town.population(number)
   :judged(report, birds, scoring.score(report, birds))

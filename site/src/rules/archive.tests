@@ -34,13 +34,13 @@ test "a game that's saved and read back has the same catches" (plans: List<Plan>
   expect restored.scores().first() == game.points()
 }
 
-type Move = plan(day: u8, plan: Plan) | report(Report)
+type Step = plan(day: u8, plan: Plan) | report(Report)
 
-test "an archive of several towns reads back as it was saved" (moves: List<(Bool, Move)>) {
+test "an archive of several towns reads back as it was saved" (steps: List<(Bool, Step)>) {
   var saved = Archive()
-  for (is_first_town, move) in moves {
+  for (is_first_town, step) in steps {
     number: TownNumber = if is_first_town { 1 } else { town.last_number }
-    match move {
+    match step {
       :plan(day, plan) => saved.add_plan(number, day % 3, plan)
       :report(report) => saved.add_report(number, report)
     }
@@ -71,6 +71,26 @@ test "what a tab couldn't save is kept only where it goes on from the saved coun
   saved.add_unsaved(own)
   expect saved.replay(7).days == expected.days and saved.replay(7).report == expected.report
   expect saved.replay(8).days.size == 1
+}
+
+test "a move stands if it follows the saved days, or if another tab has made the same one" {
+  (hall, mill) = (Plan { ..market, baited: [:hall] }, Plan { ..market, baited: [:mill] })
+  (wednesday, report) = (Move.day(2, hall), Move.report(Report { low: 300, high: 350 }))
+
+  // This tab couldn't save its Tuesday, at the Town Hall.
+  own = archive_of([7], [market, hall])
+  cases: List<(List<Plan>, Move, Bool, List<Plan>)> = [
+    ([market], wednesday, true, [market, hall, hall]),
+    ([market, hall, hall], wednesday, true, [market, hall, hall]),
+    ([market, hall, mill], wednesday, false, [market, hall, mill]),
+    ([market, mill], wednesday, false, [market, mill]),
+    ([market], report, true, [market, hall]),
+    ([market, hall, mill], report, false, [market, hall, mill]),
+  ]
+  (before, move, stands, after) = each(cases)
+  var saved = archive_of([7], before)
+  expect saved.settle(7, move, own) == stands and saved.diary_of(7).plans == after
+  expect (saved.diary_of(7).report is not none) == (stands and move == report)
 }
 
 const saved_week = """
