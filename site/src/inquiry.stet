@@ -1,10 +1,10 @@
 // The key to the parade, which also shows what led the textbook astray.
 import extra/data_table
 import ./ledgers { figures }
+import ./rules/catches
 import ./rules/census { Census }
 import ./rules/roll_call { Group, Sorting }
 import ./rules/squares { Square }
-import ./rules/textbook
 import ./session
 import ./words { percent }
 
@@ -44,7 +44,7 @@ pub view Inquiry() {
 
 fn findings(game: Census) -> List<Text> {
   var found = List<Text>()
-  recaptures = textbook.recapture_count(game.days)
+  recaptures = catches.recapture_count(game.days)
   if recaptures > 0 {
     for group in [Group.greedy, Group.wary] {
       count = roll_call.headcount(game.town.birds, group)

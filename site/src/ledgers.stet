@@ -4,8 +4,8 @@ import extra/data_table
 import ./rules/birds { Band }
 import ./rules/catches { Day }
 import ./rules/clues { ColorShare, Suggestion }
+import ./rules/estimates
 import ./rules/spotters { Watch }
-import ./rules/textbook
 import ./swatch { Swatch }
 import ./words
 
@@ -22,8 +22,8 @@ fn day_row(days: [Day], index: Int) -> DayRow {
     day: words.weekdays[index],
     band: day.plan.band,
     caught: day.captures.size,
-    again: textbook.recapture_count([day]),
-    estimate: textbook.estimate(days[..=index]).map(found => "{found.best}") else "–",
+    again: catches.recapture_count([day]),
+    estimate: estimates.estimate(days[..=index], :textbook).map(found => "{found.best}") else "–",
   }
 }
 

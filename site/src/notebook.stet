@@ -5,8 +5,8 @@ import ./ledgers { ColorLedger, DayLedger, WatchLedger }
 import ./portrait { Portrait }
 import ./rules/catches { Day }
 import ./rules/clues
+import ./rules/estimates { Estimate }
 import ./rules/spotters
-import ./rules/textbook { Estimate }
 import ./session
 import ./words
 
@@ -52,12 +52,15 @@ view Headline(days: List<Day>) {
   <dl class="figures" class.paired={spotters.went_out(days)}>
     <div>
       <dt>"Birds banded"</dt>
-      <dd id="banded">{textbook.banded_count(days)}</dd>
+      <dd id="banded">{catches.banded_count(days)}</dd>
     </div>
     <div>
       <dt>"The textbook says"</dt>
       <dd id="estimate">
-        <Guess estimate={textbook.estimate(days)} excuse="No number until a bird is caught again."/>
+        <Guess
+          estimate={estimates.estimate(days, :textbook)}
+          excuse="No number until a bird is caught again."
+        />
       </dd>
     </div>
     if spotters.went_out(days) {
@@ -65,7 +68,7 @@ view Headline(days: List<Day>) {
         <dt>"The spotters say"</dt>
         <dd id="spotters-estimate">
           <Guess
-            estimate={spotters.estimate(days)}
+            estimate={estimates.estimate(days, :spotters)}
             excuse="No number until a banded bird is seen."
           />
         </dd>
@@ -96,7 +99,7 @@ view Regulars(days: List<Day>) {
     }
   </ul>
   <p id="frequencies">
-    "Caught once: {textbook.banded_count(days) - @regulars.size}. Twice: {@twice}. More often: {@regulars.size - @twice}."
+    "Caught once: {catches.banded_count(days) - @regulars.size}. Twice: {@twice}. More often: {@regulars.size - @twice}."
   </p>
   <p class="hint">"When the same few birds keep coming back, the town looks smaller than it is."</p>
 }

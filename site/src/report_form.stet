@@ -1,11 +1,11 @@
 // The form on which the player gives the council a range.
 import widgets/range_slider { Range, Slider }
+import ./rules/catches
 import ./rules/scoring { Answer, Report, largest_answer }
-import ./rules/textbook
 import ./session
 
 pub view ReportForm(on.close) {
-  live banded = textbook.banded_count(session.game.days)
+  live banded = catches.banded_count(session.game.days)
 
   // The fields may be blank or out of order while they're typed in, which the slider can't be.
   var low: Answer? = @banded.clamp(1, largest_answer)

@@ -1,10 +1,10 @@
-// The truth, and how the player and the textbook each did.
+// The truth, and how the player, the textbook and the spotters each did.
 import browser
 import widgets/toasts
 import ./rules/census { Census }
+import ./rules/estimates { Estimate, Source }
 import ./rules/scoring { Report, largest_answer }
 import ./rules/spotters
-import ./rules/textbook { Estimate }
 import ./session
 import ./words
 
@@ -21,8 +21,8 @@ pub view Verdict() {
       <span id="rank">{scoring.rank(points)}</span>
     </p>
     <p id="yours">"You said {report.low} to {report.high}, {outcome(report, truth)}."</p>
-    <p id="textbooks">{textbook_outcome(game)}</p>
-    if spotters.went_out(game.days) { <p id="spotters">{spotters_outcome(game)}</p> }
+    <p id="textbooks">{rival_outcome(game, :textbook)}</p>
+    if spotters.went_out(game.days) { <p id="spotters">{rival_outcome(game, :spotters)}</p> }
     <footer>
       <button class="primary" on.click={session.visit_new_town()}>"Count another town"</button>
       <button on.click={await copy_challenge(points)}>"Challenge a friend"</button>
@@ -46,29 +46,23 @@ fn outcome(report: Report, truth: Int) -> Text {
   "and you were right"
 }
 
-fn textbook_outcome(game: Census) -> Text {
-  // The sentence gives the textbook's own points, and no others.
-  claim match game.textbook_points() {
-    none => result == "The textbook gave no number, since no bird was caught again."
-    some(points) => result.ends_with(" would have scored {points}.")
+fn rival_outcome(game: Census, source: Source) -> Text {
+  // The sentence gives the source's own points, and no others.
+  claim match (game.points_of(source), source) {
+    (none, :textbook) => result == "The textbook gave no number, since no bird was caught again."
+    (none, :spotters) => result == "The spotters gave no number, since they saw no banded bird."
+    (some(points), _) => result.ends_with(" would have scored {points}.")
   }
 
-  (some(found), some(points)) = (textbook.estimate(game.days), game.textbook_points())
-    else return "The textbook gave no number, since no bird was caught again."
-
-  "The textbook said {found.best}. Its {range_words(found)} would have scored {points}."
-}
-
-fn spotters_outcome(game: Census) -> Text {
-  claim match game.spotters_points() {
-    none => result == "The spotters gave no number, since they saw no banded bird."
-    some(points) => result.ends_with(" would have scored {points}.")
+  (who, whose, excuse) = match source {
+    :textbook => ("The textbook", "Its", "no bird was caught again")
+    :spotters => ("The spotters", "Their", "they saw no banded bird")
   }
 
-  (some(found), some(points)) = (spotters.estimate(game.days), game.spotters_points())
-    else return "The spotters gave no number, since they saw no banded bird."
+  (some(found), some(points)) = (estimates.estimate(game.days, source), game.points_of(source))
+    else return "{who} gave no number, since {excuse}."
 
-  "The spotters said {found.best}. Their {range_words(found)} would have scored {points}."
+  "{who} said {found.best}. {whose} {range_words(found)} would have scored {points}."
 }
 
 // Only the top of a range is ever cut, since its bottom is at least the number banded.

@@ -1,8 +1,7 @@
 // The last scene, in which every bird in town comes down to be counted.
 import ../rules/census { Census }
+import ../rules/estimates
 import ../rules/roll_call { Sorting, group_of }
-import ../rules/spotters
-import ../rules/textbook
 import ./brush { Pen, block }
 import ./figure { progress }
 import ./formation { Formation }
@@ -25,8 +24,8 @@ pub fn layout_for(game: Census, shape: Shape) -> Formation {
   claim game.town.birds.size <= result.ruler_end
   claim if game.report is some(report) { report.high <= result.ruler_end }
 
-  guess = textbook.estimate(game.days)?.best else 0
-  spotted = spotters.estimate(game.days)
+  guess = estimates.estimate(game.days, :textbook)?.best else 0
+  spotted = estimates.estimate(game.days, :spotters)
   numbers = [game.town.birds.size, game.report?.high else 0, guess, spotted?.best else 0]
   Formation(shape, numbers, has_spotters_bar: spotted is not none)
 }
@@ -62,7 +61,10 @@ pub fn paint(pen: Pen, shape: Shape, game: Census, sorting: Sorting, seconds: F6
     if done > 0.0 { pigeon.paint(pen, bird.arriving(sky, done, seconds)) }
   }
 
-  ruler.paint_textbook(pen, layout, textbook.estimate(game.days))
-  if spotters.estimate(game.days) is some(found) { ruler.paint_spotters(pen, layout, found) }
+  ruler.paint_textbook(pen, layout, estimates.estimate(game.days, :textbook))
+  if estimates.estimate(game.days, :spotters) is some(found) {
+    ruler.paint_spotters(pen, layout, found)
+  }
+
   ruler.paint_count(pen, layout, landed)
 }

@@ -1,7 +1,7 @@
 // The parade's ruler, and the answers that are marked along it.
 import browser
+import ../rules/estimates { Estimate }
 import ../rules/scoring { Report }
-import ../rules/textbook { Estimate }
 import ./brush { Pen, block, ink, line, paper }
 import ./formation { Formation, margin, top }
 

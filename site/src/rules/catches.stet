@@ -79,3 +79,21 @@ pub fn Day.met_in(self, square: Square) -> List<Encounter> {
   @captures.filter(capture => capture.square == square)
     + @sightings.filter(sighting => sighting.square == square)
 }
+
+pub spec fn first_catches(days: [Day]) -> Int {
+  days.sum(day => day.captures.count(capture => capture.worn.size == 0))
+}
+
+// How many different birds have been caught.
+pub fn banded_count(days: [Day]) -> Int {
+  claim result == first_catches(days)
+
+  days.sum(day => day.captures.count(capture => not capture.had_band()))
+}
+
+pub fn recapture_count(days: [Day]) -> Int {
+  // Every other catch is a recapture.
+  claim result == days.sum(day => day.captures.size) - first_catches(days)
+
+  days.sum(day => banded_among(day.captures))
+}

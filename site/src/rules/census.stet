@@ -1,11 +1,10 @@
 // A whole game: up to six days of trapping, and then one report.
 import ./birds { Band }
 import ./catches { Day, Plan, spotter_count }
+import ./estimates { Estimate, Source }
 import ./history
 import ./scoring { Report }
-import ./spotters
 import ./squares { Square }
-import ./textbook { Estimate }
 import ./town { Town, TownNumber }
 
 pub const week_length = 6
@@ -43,7 +42,7 @@ pub type Census {
   }
 
   // The notebook's count of banded birds is the number that really wear a band.
-  claim textbook.first_catches(@days) == @town.birds.count(bird => bird.bands.size > 0)
+  claim catches.first_catches(@days) == @town.birds.count(bird => bird.bands.size > 0)
 
 spec fn bands_given(days: [Day], bird: Int) -> [Band] {
   days.filter(day => day.has_caught(bird)).map(day => day.plan.band)
@@ -140,31 +139,22 @@ pub proof fn narrow_game_wins_only_when_right(
 
 // The textbook gives a number exactly when some bird has really been caught on two days.
 pub proof fn estimate_needs_a_second_catch(game: Census) {
-  claim (textbook.estimate(game.days) is not none) == any later, day in game.days {
+  claim (estimates.estimate(game.days, :textbook) is not none) == any later, day in game.days {
     any capture in day.captures {
       any earlier in 0..later { game.days[earlier].has_caught(capture.bird) }
     }
   }
 }
 
-// The textbook gets the points of its own range, and none without one.
-pub fn Census.textbook_points(self) -> Int? {
-  claim match textbook.estimate(@days) {
+// The textbook and the spotters each get the points of their own range, and none without one.
+pub fn Census.points_of(self, source: Source) -> Int? {
+  claim match estimates.estimate(@days, source) {
     none => result is none
     some(range) => result is some(points) and @is_due(range, points)
   }
 
-  @points_for(try textbook.estimate(@days))
-}
-
-// So do the spotters.
-pub fn Census.spotters_points(self) -> Int? {
-  claim match spotters.estimate(@days) {
-    none => result is none
-    some(range) => result is some(points) and @is_due(range, points)
-  }
-
-  @points_for(try spotters.estimate(@days))
+  range = try estimates.estimate(@days, source)
+  scoring.score(Report.nearest(range.low, range.high), @town.birds.size)
 }
 
 // Whether a range would have earned these points, if it had been cut to fit the form and filed.
@@ -176,11 +166,4 @@ spec fn Census.is_due(self, range: Estimate, points: Int) -> Bool {
   } else {
     points == 0
   }
-}
-
-// This is private, so that a view can't score some other range.
-fn Census.points_for(self, range: Estimate) -> Int {
-  claim @is_due(range, result)
-
-  scoring.score(Report.nearest(range.low, range.high), @town.birds.size)
 }

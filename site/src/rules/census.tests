@@ -31,7 +31,7 @@ fn textbook_percent(is_wanted: fn(Character) -> Bool, plan_for: fn(Int) -> Plan)
     var count = Census(number)
     if not is_wanted(count.town.character) { continue }
     for day in 0..week_length { count.run_day(plan_for(day)) }
-    estimate = textbook.estimate(count.days) else panic("a whole week had no recapture")
+    estimate = estimates.estimate(count.days, :textbook) else panic("a whole week had no recapture")
     percents.push(100 * estimate.best / count.town.birds.size)
     if percents.size == 12 { break }
   }
@@ -65,7 +65,7 @@ test "a spotter counts the birds in its square, and their bands" {
   count.run_day(Plan { baited: [:hall, :statue], band: :blue, watched: [:market, :park] })
   seen = [Square.market, :park].map(square => count.days[1].met_in(square))
   expect seen.map(birds => (birds.size, birds.count(bird => bird.had_band()))) == [(18, 6), (41, 1)]
-  expect count.days[1].captures.size == 36 and textbook.banded_count(count.days) == 74
+  expect count.days[1].captures.size == 36 and catches.banded_count(count.days) == 74
 }
 
 test "a week goes the same way with spotters as without" (number: TownNumber, plans: List<Plan>) {

@@ -1,7 +1,6 @@
 // Other ways to read the catches, which show where the textbook's assumptions are breaking down.
 import ./birds { Band, Plumage }
 import ./catches { Day }
-import ./textbook
 
 // How many birds wear a color, how many catches there have been since it was last used, and how
 // many of those wore it.
@@ -29,16 +28,16 @@ pub fn ColorShare.suggests(self, days: [Day]) -> Suggestion? {
   claim (result is none) == (@recaptures == 0)
 
   // The player is never told that there are fewer birds than they've banded, in all colors.
-  claim if result is some(found) { found.total >= textbook.first_catches(days) }
+  claim if result is some(found) { found.total >= catches.first_catches(days) }
 
   // It's raised no further than that, and one that's equal hasn't been raised.
   claim if result is some(found) and @ratio() is some(own) {
-    found.total == max(own, textbook.first_catches(days))
+    found.total == max(own, catches.first_catches(days))
       and found.raised_from == if own < found.total { some(own) } else { none }
   }
 
   own = try @ratio()
-  banded = textbook.banded_count(days)
+  banded = catches.banded_count(days)
   if own < banded {
     Suggestion { total: banded, raised_from: own }
   } else {

@@ -3,7 +3,7 @@ import ./birds { Bird }
 import ./catches { Day, Plan }
 import ./census { Census }
 import ./clues
-import ./textbook
+import ./estimates
 import ./town { TownNumber }
 
 // The game that comes of playing these plans in turn.
@@ -78,9 +78,9 @@ pub proof fn spotters_change_nothing(number: TownNumber, plans: [Plan], others: 
 pub proof fn spotters_leave_the_textbook_alone(days: [Day], others: [Day]) {
   require days.size == others.size
   require every i, day in days { day.captures == others[i].captures }
-  claim textbook.estimate(days) == textbook.estimate(others)
+  claim estimates.estimate(days, :textbook) == estimates.estimate(others, :textbook)
 
-  textbook.only_tallies_count(days, others)
+  estimates.only_tallies_count(days, others, :textbook)
 }
 
 // And so are the colors' rows, and their totals.

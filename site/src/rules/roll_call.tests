@@ -1,6 +1,5 @@
 import ./catches { Plan }
 import ./samples { game_of }
-import ./textbook
 import ./town { TownNumber }
 
 test "the parade agrees with the notebook, whatever the player did" (
@@ -11,6 +10,6 @@ test "the parade agrees with the notebook, whatever the player did" (
   game = game_of(number, plans)
   counts = headcounts(game.town.birds, sorting)
   expect counts.sum(count => count.birds) == town.population(number)
-  expect counts.sum(count => count.banded) == textbook.banded_count(game.days)
-  expect counts.sum(count => count.recaptures) == textbook.recapture_count(game.days)
+  expect counts.sum(count => count.banded) == catches.banded_count(game.days)
+  expect counts.sum(count => count.recaptures) == catches.recapture_count(game.days)
 }

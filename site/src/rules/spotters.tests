@@ -1,22 +1,22 @@
 import ./catches { Plan }
 import ./character { Character }
+import ./estimates { Estimate, estimate }
 import ./samples { game_of, wary_week, watched_week }
 import ./town { Town, TownNumber }
 
 test "each day's sightings are set against the bands of that morning" {
   days = game_of(7, watched_week).days
-  expect estimate(days[..1]) is none and not went_out(days[..1])
-  expect pairings(days[..2]) == 51 * 59 and banded_sightings(days[..2]) == 7
-  expect estimate(days[..2]) == Estimate { low: 208, best: 430, high: 888 }
-  expect estimate(days[..3]) == Estimate { low: 275, best: 447, high: 726 }
-  expect estimate(days) == Estimate { low: 247, best: 375, high: 567 }
+  expect estimate(days[..1], :spotters) is none and not went_out(days[..1])
+  expect estimate(days[..2], :spotters) == Estimate { low: 208, best: 430, high: 888 }
+  expect estimate(days[..3], :spotters) == Estimate { low: 275, best: 447, high: 726 }
+  expect estimate(days, :spotters) == Estimate { low: 247, best: 375, high: 567 }
 }
 
 test "there's no number until a banded bird has been seen" {
   tuesday = Plan { baited: [:hall, :statue], band: :blue, watched: [:observatory] }
   days = game_of(7, [watched_week[0], tuesday]).days
   expect watches(days) == [Watch { day: 1, square: :observatory, seen: 20, banded: 0 }]
-  expect went_out(days) and estimate(days) is none
+  expect went_out(days) and estimate(days, :spotters) is none
 }
 
 test "birds that are banded after the last watch raise the range, but not the ratio" {
@@ -25,8 +25,8 @@ test "birds that are banded after the last watch raise the range, but not the ra
     Plan { baited: [:bakery, :park, :school], band: :blue, watched: [:hall] },
     Plan { baited: [:mill, :station, :cinema, :lighthouse], band: :red },
   ]).days
-  expect estimate(days[..2]) == Estimate { low: 92, best: 176, high: 334 }
-  expect estimate(days) == Estimate { low: 116, best: 176, high: 334 }
+  expect estimate(days[..2], :spotters) == Estimate { low: 92, best: 176, high: 334 }
+  expect estimate(days, :spotters) == Estimate { low: 116, best: 176, high: 334 }
 }
 
 // README.md's rule, worked out from the town's own birds and not from the days' records of bands.
@@ -45,8 +45,8 @@ test "the figure and the watches agree with a plain model" (number: TownNumber, 
   }
 
   expect watches(game.days) == rows
-  expect (estimate(game.days) is none) == (hits == 0.0)
-  found = estimate(game.days) else return
+  expect (estimate(game.days, :spotters) is none) == (hits == 0.0)
+  found = estimate(game.days, :spotters) else return
   by_now = F64(game.town.birds.count(bird => not bird.bands.is_empty()))
   spread = 1.96 * (hits + 0.96).sqrt()
   expect [found.low, found.best, found.high].map(figure => F64(figure))
@@ -63,7 +63,8 @@ fn usual_percent(plans: [Plan], is_wanted: fn(Character) -> Bool) -> Int {
     if not is_wanted(Town(number).character) { continue }
     game = game_of(number, plans)
     percents.push(
-      estimate(game.days).map(found => 100 * found.best / game.town.birds.size) else Int.max_value()
+      estimate(game.days, :spotters).map(found => 100 * found.best / game.town.birds.size)
+        else Int.max_value()
     )
     if percents.size == 25 { break }
   }
