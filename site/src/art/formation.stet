@@ -10,6 +10,15 @@ pub const top = 222.0
 // A wild estimate runs off the ruler, so that it doesn't shrink the birds to specks.
 const longest_ruler = 600
 
+// The bars that lie below the ruler, from the top down. Each has a label under it.
+pub type Bar = report | textbook | spotters
+
+// These are in letters: from the ruler to the first bar, from one bar to the next, and from a bar
+// to the middle of its label.
+const first_bar_drop = 2.9
+const bar_spacing = 3.3
+pub const label_drop = 1.4
+
 pub data Formation { shape: Shape, ruler_end: Int, has_spotters_bar: Bool }
 
 // Makes the ruler long enough for all of `numbers`.
@@ -24,14 +33,20 @@ fn Formation.depth(self) -> Int {
   if @shape == :wide { 10 } else { 20 }
 }
 
-pub fn Formation.bottom(self) -> F64 { @shape.height - footer_height(@shape, @has_spotters_bar) }
+// A phone shows the picture at about half size, so its lettering has to be larger.
+pub fn Formation.letter_size(self) -> F64 {
+  if @shape == :wide { 17.0 } else { 24.0 }
+}
 
-// The room that's left below the ruler, for the bars and their labels.
-table footer_height(shape: Shape, has_spotters_bar: Bool) -> F64 {
-  :wide | false => 165.0
-  :wide | true  => 221.0
-  :tall | false => 215.0
-  :tall | true  => 294.0
+fn drop_to(bar: Bar) -> F64 { first_bar_drop + bar_spacing * F64(Int(bar)) }
+
+pub fn Formation.y_of(self, bar: Bar) -> F64 { @bottom() + drop_to(bar) * @letter_size() }
+
+// Where the ruler lies. That leaves room for the last bar's label, and a margin below it.
+pub fn Formation.bottom(self) -> F64 {
+  last_bar: Bar = if @has_spotters_bar { :spotters } else { :textbook }
+  below_label = if @shape == :wide { 36.0 } else { 33.0 }
+  @shape.height - ((drop_to(last_bar) + label_drop) * @letter_size() + below_label).floor()
 }
 
 pub fn Formation.column_width(self) -> F64 { @x_of(@depth()) - margin }

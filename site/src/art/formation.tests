@@ -21,3 +21,15 @@ test "two hundred birds reach the ruler's 200" (shape: Shape) {
   expect formation.x_of(200) == shape.width / 2.0
   expect (formation.tile(199).x + formation.column_width()).is_near(shape.width / 2.0, 0.001)
 }
+
+test "the ruler leaves room for two bars or three, and the last one's label is in the picture" {
+  (shape, last_bar, room) = each(
+    (Shape.wide, Bar.textbook, 165.0),
+    (Shape.wide, Bar.spotters, 221.0),
+    (Shape.tall, Bar.textbook, 215.0),
+    (Shape.tall, Bar.spotters, 294.0),
+  )
+  formation = Formation(shape, [400], has_spotters_bar: last_bar == :spotters)
+  expect shape.height - formation.bottom() == room
+  expect formation.y_of(last_bar) + (label_drop + 1.0) * formation.letter_size() < shape.height
+}

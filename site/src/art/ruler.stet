@@ -3,20 +3,15 @@ import browser
 import ../rules/estimates { Estimate }
 import ../rules/scoring { Report }
 import ./brush { Pen, block, ink, line, paper }
-import ./formation { Formation, margin, top }
+import ./formation { Formation, label_drop, margin, top }
 
 const player_color = "#b23f2c"
 const textbook_color = "#2c5fa8"
 const spotters_color = "#176b56"
 
-// A phone shows the picture at about half size, so its lettering has to be larger.
-fn letter_size(layout: Formation) -> F64 {
-  if layout.shape == :wide { 17.0 } else { 24.0 }
-}
-
 pub fn paint(pen: Pen, layout: Formation) {
   bottom = layout.bottom()
-  size = letter_size(layout)
+  size = layout.letter_size()
   line(pen, ink, 2, "M{margin} {bottom}H{layout.x_of(layout.ruler_end)}")
   for number in 0..=layout.ruler_end by 10 {
     is_major = number % 50 == 0
@@ -37,39 +32,28 @@ pub fn paint_report(pen: Pen, layout: Formation, report: Report) {
     layout.x_of(report.high) - left + 2.0,
     layout.bottom() - top + 18.0,
   )
-  y = layout.bottom() + 2.9 * letter_size(layout)
   paint_span(
     pen,
     layout,
     "You: {report.low} to {report.high}",
     player_color,
     (report.low, report.high),
-    y,
+    layout.y_of(:report),
   )
 }
 
 pub fn paint_textbook(pen: Pen, layout: Formation, estimate: Estimate?) {
-  size = letter_size(layout)
-  y = layout.bottom() + 6.2 * size
-  found = estimate else {
-    write(
-      pen,
-      layout,
-      "Textbook: no recapture, so no number",
-      textbook_color,
-      layout.ruler_end / 2,
-      y,
-      size,
-    )
-    return
+  y = layout.y_of(:textbook)
+  if estimate is some(found) {
+    paint_estimate(pen, layout, "Textbook", textbook_color, found, y)
+  } else {
+    excuse = "Textbook: no recapture, so no number"
+    write(pen, layout, excuse, textbook_color, layout.ruler_end / 2, y, layout.letter_size())
   }
-
-  paint_estimate(pen, layout, "Textbook", textbook_color, found, y)
 }
 
 pub fn paint_spotters(pen: Pen, layout: Formation, found: Estimate) {
-  y = layout.bottom() + 9.5 * letter_size(layout)
-  paint_estimate(pen, layout, "Spotters", spotters_color, found, y)
+  paint_estimate(pen, layout, "Spotters", spotters_color, found, layout.y_of(:spotters))
 }
 
 fn paint_estimate(pen: Pen, layout: Formation, name: Str, color: Str, found: Estimate, y: F64) {
@@ -95,12 +79,12 @@ pub fn paint_count(pen: Pen, layout: Formation, count: Int) {
 
 fn paint_span(pen: Pen, layout: Formation, label: Str, color: Str, span: (Int, Int), y: F64) {
   (low, high) = span
-  size = letter_size(layout)
+  size = layout.letter_size()
 
   // A range that's all beyond the picture still gets a stub, past the ruler's end.
   left = min(layout.x_of(low), layout.shape.width - margin / 2.0)
   block(pen, color, left - 2.0, y - 5.0, layout.x_of(high) - left + 4.0, 10, rounding: 3)
-  write(pen, layout, label, color, (low + high) / 2, y + 1.4 * size, size)
+  write(pen, layout, label, color, (low + high) / 2, y + label_drop * size, size)
 }
 
 // Centers text on one of the ruler's numbers, or as near to it as the picture's edges allow.
