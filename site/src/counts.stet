@@ -6,12 +6,13 @@ import ./ledgers { figures }
 import ./rules/census { week_length }
 import ./rules/listing { Count }
 import ./rules/town { TownNumber }
+import ./saving
 import ./session
 import ./timeline
 import ./words
 
 live parading: TownNumber? = if timeline.is_counting { session.number } else { none }
-live saved_counts = session.counts(@parading)
+live saved_counts = listing.counts(saving.career, @parading)
 
 pub view CountsButton(on.open) {
   live unfinished = @saved_counts.count(count => count.standing is :unfinished(_))

@@ -226,7 +226,7 @@ fn career(moves: [(Place, Move)]) -> (Archive, List<Model>) {
 
 test "the rows are the model's, in its order" (moves: List<(Place, Move)>) {
   (saved, counts) = career(moves)
-  rows = saved.counts(none).map(count_row)
+  rows = listing.counts(saved, none).map(count_row)
   expect rows.map(row => copy "{row.name} Town {row.number} {row.progress} {row.outcome}".trim())
     == counts.map(count => count.row())
 }

@@ -6,6 +6,7 @@ import ./playing {
   watched_morning,
 }
 import ./rules/catches { Plan }
+import ./rules/listing
 import ./rules/samples { archive_of, watched_week, week }
 import ./rules/squares { Square }
 import ./rules/town { TownNumber }
@@ -161,7 +162,7 @@ test "if two tabs went on in one town, both show the count that was saved" {
 
   first.click("Count another town")
   trap(first, :market)
-  expect stored.counts(first).counts(none).size == 2
+  expect listing.counts(stored.counts(first), none).size == 2
     and stored.plans(first, 7) == one_trap_days([:market, :station])
 }
 

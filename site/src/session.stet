@@ -1,9 +1,10 @@
 // The game that's being played, and the choices that the player hasn't yet committed to.
 import router
 import ./rules/birds { Band }
+import ./rules/career
 import ./rules/catches { Plan, trap_count }
 import ./rules/gossip
-import ./rules/listing { Count }
+import ./rules/new_town
 import ./rules/roll_call { Sorting }
 import ./rules/scoring { Report }
 import ./rules/squares { Square }
@@ -38,7 +39,7 @@ pub var sorting = Sorting.catches
 
 pub live number: TownNumber = requested_town() else @home_town
 pub live game = saving.career.replay(@number)
-pub live scores = saving.career.scores()
+pub live scores = career.scores(saving.career)
 pub live rumors = gossip.heard(@game.town.character, @game.days.size)
 
 live draft: Draft? = match @last_draft {
@@ -123,10 +124,8 @@ pub fn file_report(report: Report) { saving.save(@number, :report(report)) }
 
 pub fn sort_parade(choice: Sorting) { @sorting = choice }
 
-pub fn counts(parading: TownNumber?) -> List<Count> { saving.career.counts(parading) }
-
 pub fn visit(chosen: TownNumber) {
   if chosen != @number { router.push("?town={chosen}") }
 }
 
-pub fn visit_new_town() { visit(saving.career.new_town(@number, random_town())) }
+pub fn visit_new_town() { visit(new_town.pick(saving.career, @number, random_town())) }

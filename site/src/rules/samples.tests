@@ -28,6 +28,9 @@ pub fn ids(first: Size, last: Size) -> List<Size> {
   found
 }
 
+// A day with one trap.
+pub const market = Plan { baited: [:market], band: :red }
+
 // The usual week, which has no spotters.
 pub const week: List<Plan> = [
   Plan { baited: [:hall, :statue, :market, :church], band: :red },
