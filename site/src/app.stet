@@ -1,18 +1,24 @@
 import widgets/toasts
+import ./address
 import ./calendar { Calendar }
 import ./counts { CountList, CountsButton }
+import ./draft
 import ./handbook { Handbook, Trick }
 import ./inquiry { Inquiry }
 import ./notebook { Notebook }
 import ./orders { Orders }
 import ./portrait { Portrait }
+import ./rules/career
+import ./saving
 import ./session
 import ./stage { Stage }
 import ./timeline
 import ./words
 
 // No handler, now or later, saves anything but a day's plan or a report.
-claim never uses Storage.set except [session.spring_traps, session.file_report]
+claim never uses Storage.set except [draft.spring_traps, session.file_report]
+
+live scores = career.scores(saving.career)
 
 view Page() {
   var shows_counts = false
@@ -24,7 +30,7 @@ view Page() {
       <hgroup>
         <h1>"The Official Pigeon Count"</h1>
         <p>
-          "Town {session.number}: {words.town_name(session.number)} Council wants a number. "
+          "Town {address.number}: {words.town_name(address.number)} Council wants a number. "
           "The pigeons will not hold still."
         </p>
       </hgroup>
@@ -32,13 +38,13 @@ view Page() {
         <Career/>
         <CountsButton on.open={@shows_counts = true}/>
         <button class="small" on.click={@shows_handbook = true}>"How to play"</button>
-        <button class="small" on.click={session.visit_new_town()}>"New town"</button>
+        <button class="small" on.click={address.visit_new_town()}>"New town"</button>
       </div>
     </header>
     <Stage/>
     <div class="desk">
       <Calendar/>
-      <Orders key={session.number}/>
+      <Orders key={address.number}/>
       if timeline.is_counted {
         <Inquiry/>
       } else if session.game.days.is_empty() {
@@ -57,9 +63,9 @@ view Career() {
   // A new best score would spoil the parade's ending.
   if timeline.is_counting { return }
 
-  best = session.scores.max() else return
+  best = @scores.max() else return
 
   <span class="muted" id="career">
-    "{session.scores.size.with_noun("town", "towns")} counted, best {best}"
+    "{@scores.size.with_noun("town", "towns")} counted, best {best}"
   </span>
 }

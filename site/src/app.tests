@@ -142,3 +142,22 @@ test "random use never breaks a morning that has spotters posted" {
   playing.lay_out(tab, watched_week[3])
   tab.run_random_steps(40)
 }
+
+test "the best score doesn't give the result away during the parade" {
+  tab = playing.play(1)
+  playing.file(tab, 230, 330, skips_parade: false)
+  expect playing.text_of(tab, "#career") == ""
+}
+
+test "the career counts each town that has a report, and gives the best score" {
+  tab = playing.open_town()
+  for (counted, low, high) in [(7, 230, 330), (1, 300, 340), (2, 151, 160)] {
+    tab.visit("/?town={counted}")
+    playing.spring(tab, week[0])
+    playing.file(tab, low, high)
+  }
+
+  tab.visit("/?town=3")
+  playing.spring(tab, week[0])
+  expect playing.text_of(tab, "#career") == "3 towns counted, best 849"
+}

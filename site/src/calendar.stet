@@ -1,10 +1,11 @@
 // The week at a glance, with the band that each day used.
 import ./session
 import ./swatch { Swatch }
+import ./timeline
 import ./words { weekdays }
 
 pub view Calendar() {
-  live today = match session.scene {
+  live today = match timeline.scene {
     :morning(day) | :evening(day) => day
     :parade => weekdays.size
   }

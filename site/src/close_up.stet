@@ -4,6 +4,7 @@ import ./art/crowd
 import ./art/figure { Figure }
 import ./art/geometry { Point, Shape }
 import ./art/parade
+import ./parade_order
 import ./portrait { Portrait }
 import ./session
 import ./timeline { settled_time }
@@ -12,10 +13,10 @@ import ./words
 // The birds that are standing still enough to be looked at.
 fn on_show(shape: Shape, is_caged: Bool) -> List<Figure> {
   game = session.game
-  match session.scene {
+  match timeline.scene {
     :evening(day) if is_caged => crowd.arriving(game.days[day], shape, settled_time)
     :parade if timeline.is_counted =>
-      parade.layout_for(game, shape).figures(game.town.birds, session.sorting, settled_time)
+      parade.layout_for(game, shape).figures(game.town.birds, parade_order.sorting, settled_time)
     else => []
   }
 }

@@ -2,16 +2,16 @@
 import fields
 import extra/data_table
 import widgets/dialog { Dialog }
+import ./address
 import ./ledgers { figures }
 import ./rules/census { week_length }
 import ./rules/listing { Count }
 import ./rules/town { TownNumber }
 import ./saving
-import ./session
 import ./timeline
 import ./words
 
-live parading: TownNumber? = if timeline.is_counting { session.number } else { none }
+live parading: TownNumber? = if timeline.is_counting { address.number } else { none }
 live saved_counts = listing.counts(saving.career, @parading)
 
 pub view CountsButton(on.open) {
@@ -51,7 +51,7 @@ pub view CountList(on.close) {
   live table = data_table.table(@rows, row => "{row.number}", @columns, is_paged: false)
 
   fn choose(number: TownNumber) {
-    session.visit(number)
+    address.visit(number)
     on.close()
   }
 

@@ -1,6 +1,7 @@
 // The key to the parade, which also shows what led the textbook astray.
 import extra/data_table
 import ./ledgers { figures }
+import ./parade_order
 import ./rules/catches
 import ./rules/census { Census }
 import ./rules/roll_call { Group, Sorting }
@@ -15,13 +16,16 @@ pub view Inquiry() {
     figures("banded", "Banded"),
     figures("recaptures", "Recaptures"),
   ]
-  live rows = roll_call.headcounts(session.game.town.birds, session.sorting)
+  live rows = roll_call.headcounts(session.game.town.birds, parade_order.sorting)
   live table = data_table.table(@rows, row => row.group.name, @columns)
 
   <section class="paper" aria-label="Who was out there">
     <div class="segmented" role="group" aria-label="Line the birds up">
       for sorting in Sorting.all {
-        <button aria-pressed={session.sorting == sorting} on.click={session.sort_parade(sorting)}>
+        <button
+          aria-pressed={parade_order.sorting == sorting}
+          on.click={parade_order.choose(sorting)}
+        >
           {sorting.title}
         </button>
       }

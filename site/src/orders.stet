@@ -1,9 +1,10 @@
 // The card that says what to do next.
+import ./draft { Tool }
 import ./hearsay { Hearsay }
 import ./report_form { ReportForm }
 import ./rules/birds { Band }
 import ./rules/catches { Day, Encounter, banded_among, trap_count }
-import ./session { Tool }
+import ./session
 import ./timeline
 import ./verdict { Verdict }
 import ./words { weekdays }
@@ -12,7 +13,7 @@ pub view Orders() {
   var is_reporting = false
 
   <div id="orders" tabindex="-1">
-    match session.scene {
+    match timeline.scene {
       :morning(day) => <section class="paper orders"><Morning day={day}/></section>
       :evening(_) if @is_reporting => <ReportForm on.close={@is_reporting = false}/>
       :evening(day) => <section class="paper orders">
@@ -35,25 +36,25 @@ view Morning(day: Int) {
   <p>{advice(day)}</p>
   <Tools/>
   <fieldset class="bands">
-    <legend>"Today's band: " <b>{session.band.title}</b></legend>
+    <legend>"Today's band: " <b>{draft.band.title}</b></legend>
     for band in Band.all {
       <input
         type="radio"
         name="band"
         aria-label="{band.title} band"
         style.border-color={band.color}
-        checked={session.band == band}
-        on.change={session.choose_band(band)}
+        checked={draft.band == band}
+        on.change={draft.choose_band(band)}
       />
     }
   </fieldset>
   <footer>
-    <button class="primary" disabled={session.baited.is_empty()} on.click={session.spring_traps()}>
+    <button class="primary" disabled={draft.baited.is_empty()} on.click={draft.spring_traps()}>
       "Spring the traps"
     </button>
     <span class="muted" id="traps-set" role="status">
-      "{session.baited.size + session.watched.size} of {trap_count} set"
-      if session.baited.is_empty() and not session.watched.is_empty() {
+      "{draft.baited.size + draft.watched.size} of {trap_count} set"
+      if draft.baited.is_empty() and not draft.watched.is_empty() {
         ", but a day needs at least one trap"
       }
     </span>
@@ -71,14 +72,14 @@ view Tools() {
   <div class="tools">
     <div class="segmented" role="group" aria-label="What to put in a square">
       for tool in Tool.all {
-        <button aria-pressed={session.tool == tool} on.click={session.choose_tool(tool)}>
+        <button aria-pressed={draft.tool == tool} on.click={draft.choose_tool(tool)}>
           {tool.title}
         </button>
       }
     </div>
     <span class="muted" id="spotters-left" role="status">
       if @left == 0 { "No spotters left" } else { "{@left.with_noun("spotter", "spotters")} left" }
-      if not session.watched.is_empty() { ", {session.watched.size} posted" }
+      if not draft.watched.is_empty() { ", {draft.watched.size} posted" }
     </span>
   </div>
 }
@@ -98,7 +99,7 @@ view Evening(day: Int, on.report) {
   <footer>
     if session.game.can_trap() {
       // The second half of a double click on "Spring the traps" mustn't skip the evening.
-      <button class="primary" autofocus on.click={if event.click_count < 2 { session.wake() }}>
+      <button class="primary" autofocus on.click={if event.click_count < 2 { draft.wake() }}>
         "On to {weekdays[day + 1]}"
       </button>
       <button class="ghost" on.click={on.report()}>"Report early"</button>

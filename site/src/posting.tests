@@ -1,12 +1,11 @@
 // Posting spotters in the morning.
-import test_tabs { BrowserTab, css, role, wait }
+import test_tabs { css, wait }
 import ./playing {
   color_at, laid_out, lay_out, open_town, resume_after, spring, text_of, watched_morning,
 }
 import ./rules/catches { Plan }
-import ./rules/samples { archive_of, watched_week, week }
+import ./rules/samples { watched_week, week }
 import ./stored
-import ./words { weekdays }
 
 with test_tabs
 

@@ -1,17 +1,19 @@
 // The buttons and street signs that lie over the picture of the town.
 import icons { Icon }
 import widgets/toasts
+import ./draft { Refusal }
 import ./rules/catches { Day, banded_among, spotter_count, trap_count }
 import ./rules/squares { Square }
-import ./session { Refusal }
+import ./session
 import ./swatch { Swatch }
+import ./timeline
 import ./words
 
 pub view Signs() {
-  if session.scene is :morning(_) { <p class="prompt">{prompt()}</p> }
+  if timeline.scene is :morning(_) { <p class="prompt">{prompt()}</p> }
   <div class="squares" role="group" aria-label="The town's squares">
     for square in Square.all {
-      match session.scene {
+      match timeline.scene {
         :morning(_) => <SquareButton square={square}/>
         :evening(day) => <CatchSign square={square} day={day}/>
         :parade => {}
@@ -21,20 +23,20 @@ pub view Signs() {
 }
 
 fn prompt() -> Text {
-  spare = trap_count - session.baited.size - session.watched.size
+  spare = trap_count - draft.baited.size - draft.watched.size
   if spare == 0 {
-    return if session.baited.is_empty() {
+    return if draft.baited.is_empty() {
       "Swap a spotter for a trap."
     } else {
       "All set. Now spring the traps."
     }
   }
 
-  if session.tool == :trap {
+  if draft.tool == :trap {
     return "Pick a square to bait: {spare.with_noun("trap", "traps")} left"
   }
 
-  if session.game.can_send(session.watched.size + 1) {
+  if session.game.can_send(draft.watched.size + 1) {
     "Pick a square to watch"
   } else {
     "No more spotters this week"
@@ -42,14 +44,14 @@ fn prompt() -> Text {
 }
 
 fn toggle(square: Square) {
-  if session.toggle(square) is some(refusal) { toasts.show(reason(refusal), duration: 3s) }
+  if draft.toggle(square) is some(refusal) { toasts.show(reason(refusal), duration: 3s) }
 }
 
 fn reason(refusal: Refusal) -> Text {
   match refusal {
     :no_spotter_left =>
       "The council pays for only {spotter_count} spotters a week. Set a trap instead."
-    :no_square_left if session.tool == :trap and session.watched.is_empty() =>
+    :no_square_left if draft.tool == :trap and draft.watched.is_empty() =>
       "The budget covers only {trap_count} traps. Pick one up first."
     :no_square_left => "Traps and spotters can cover only {trap_count} squares. Pick one up first."
   }
@@ -66,8 +68,8 @@ fn tally(day: Day, square: Square) -> Text? {
 }
 
 view SquareButton(square: Square) {
-  live is_watched = session.watched.has(square)
-  live is_taken = @is_watched or session.baited.has(square)
+  live is_watched = draft.watched.has(square)
+  live is_taken = @is_watched or draft.baited.has(square)
 
   <button
     class="square plain"

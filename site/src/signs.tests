@@ -1,4 +1,4 @@
-import test_tabs { BrowserTab, css }
+import test_tabs { BrowserTab }
 import ./playing { open_town, play, spring, text_of }
 import ./rules/catches { Plan }
 import ./rules/samples { week }

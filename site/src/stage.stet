@@ -1,11 +1,14 @@
 // The picture, on two canvases: a backdrop that seldom changes, and the action in front of it.
 import browser
+import ./address
 import ./art/brush { Pen }
 import ./art/geometry { Point, Shape }
 import ./art/parade
 import ./art/scenery
 import ./art/trapping
 import ./close_up { CloseUp }
+import ./draft
+import ./parade_order
 import ./session
 import ./signs { Signs }
 import ./timeline
@@ -37,20 +40,20 @@ fn fresh_pen(canvas: HTMLCanvasElement) -> Pen? {
 
 fn paint_scene(pen: Pen) {
   game = session.game
-  match session.scene {
+  match timeline.scene {
     :morning(_) => {
-      trapping.paint_set_traps(pen, @shape, session.baited, session.band)
-      trapping.paint_posted_spotters(pen, @shape, session.watched)
+      trapping.paint_set_traps(pen, @shape, draft.baited, draft.band)
+      trapping.paint_posted_spotters(pen, @shape, draft.watched)
       trapping.paint_morning_birds(pen, @shape, game.busy_squares, game.days, timeline.seconds)
     }
     :evening(day) => trapping.paint_evening(pen, @shape, game.days[day], timeline.seconds)
-    :parade => parade.paint(pen, @shape, game, session.sorting, timeline.seconds)
+    :parade => parade.paint(pen, @shape, game, parade_order.sorting, timeline.seconds)
   }
 }
 
 pub view Stage() {
   var pointer: Point? = none
-  live is_parade = session.scene == :parade
+  live is_parade = timeline.scene == :parade
 
   fn follow(event: PointerEvent) {
     scale = @shape.width / event.width
@@ -59,7 +62,7 @@ pub view Stage() {
 
   // On a phone the buttons are below the stage, so a new scene would otherwise play out of sight.
   task begin_scene {
-    restart on session.number, session.scene
+    restart on address.number, timeline.scene
 
     @pointer = none
     await next_draw()
@@ -84,11 +87,11 @@ pub view Stage() {
       @wipes,
       timeline.seconds,
       session.game,
-      session.scene,
-      session.baited,
-      session.watched,
-      session.band,
-      session.sorting
+      timeline.scene,
+      draft.baited,
+      draft.watched,
+      draft.band,
+      parade_order.sorting
 
     await next_draw()
     paint_scene(fresh_pen(document.element("canvas#action")) else return)

@@ -1,7 +1,21 @@
-// How long the present scene has been playing. Every animation is a function of that.
+// Which scene is on show, and how long it has been playing. Every animation is a function of that.
+import ./address
 import ./art/parade
+import ./draft
 import ./rules/town { TownNumber }
-import ./session { Scene }
+import ./session
+
+// Days count from 0, which is Monday.
+pub type Scene = morning(day: Int) | evening(day: Int) | parade
+
+// Last evening's catch stays on show until the player starts on the next day.
+pub live scene: Scene = if session.game.report is not none {
+  :parade
+} else if draft.is_begun or session.game.days.is_empty() {
+  :morning(session.game.days.size)
+} else {
+  :evening(session.game.days.size - 1)
+}
 
 // Someone who has asked for less motion sees each scene at this time, when all of it has settled.
 pub const settled_time = 60.0
@@ -10,7 +24,7 @@ var is_still = prefers_stillness()
 var timed_scene: (TownNumber, Scene)? = none
 var elapsed = 0.0
 
-live present_scene = (session.number, session.scene)
+live present_scene = (address.number, @scene)
 
 pub live seconds = if @is_still {
   settled_time
@@ -20,8 +34,8 @@ pub live seconds = if @is_still {
   0.0
 }
 
-pub live is_counted = session.scene == :parade and @seconds >= parade.duration
-pub live is_counting = session.scene == :parade and not @is_counted
+pub live is_counted = @scene == :parade and @seconds >= parade.duration
+pub live is_counting = @scene == :parade and not @is_counted
 
 fn prefers_stillness() -> Bool { Window.matches_media("(prefers-reduced-motion: reduce)") }
 

@@ -1,6 +1,7 @@
 // The truth, and how the player, the textbook and the spotters each did.
 import browser
 import widgets/toasts
+import ./address
 import ./rules/census { Census }
 import ./rules/estimates { Estimate, Source }
 import ./rules/scoring { Report, largest_answer }
@@ -24,15 +25,15 @@ pub view Verdict() {
     <p id="textbooks">{rival_outcome(game, :textbook)}</p>
     if spotters.went_out(game.days) { <p id="spotters">{rival_outcome(game, :spotters)}</p> }
     <footer>
-      <button class="primary" on.click={session.visit_new_town()}>"Count another town"</button>
+      <button class="primary" on.click={address.visit_new_town()}>"Count another town"</button>
       <button on.click={await copy_challenge(points)}>"Challenge a friend"</button>
     </footer>
   </section>
 }
 
 fn copy_challenge(points: Int) {
-  link = "{window.location.origin}{window.location.pathname}?town={session.number}"
-  boast = "I scored {points} counting the pigeons of {words.town_name(session.number)}."
+  link = "{window.location.origin}{window.location.pathname}?town={address.number}"
+  boast = "I scored {points} counting the pigeons of {words.town_name(address.number)}."
   if await Clipboard.write("{boast} Your turn: {link}") {
     toasts.show("Copied a link to this town.", kind: :success)
   } else {

@@ -1,5 +1,5 @@
-import test_tabs { TabStorageArea, css, open_tab, role, wait }
-import ./playing { file, open_town, play, resume, spring, text_of }
+import test_tabs { open_tab, role }
+import ./playing { file, open_town, play, spring, text_of }
 import ./rules/samples { week }
 import ./stored
 
@@ -54,30 +54,11 @@ test "however two counts were come to, the address of each leads back to it" {
   }
 }
 
-test "the best score doesn't give the result away during the parade" {
-  tab = play(1)
-  file(tab, 230, 330, skips_parade: false)
-  expect text_of(tab, "#career") == ""
-}
-
 test "traps that were set in one town don't follow the player to the next" {
   tab = open_town()
   tab.click("Market")
   tab.click("New town")
   expect text_of(tab, "#traps-set") == "0 of 4 set"
-}
-
-test "the career counts each town that has a report, and gives the best score" {
-  tab = open_town()
-  for (counted, low, high) in [(7, 230, 330), (1, 300, 340), (2, 151, 160)] {
-    tab.visit("/?town={counted}")
-    spring(tab, week[0])
-    file(tab, low, high)
-  }
-
-  tab.visit("/?town=3")
-  spring(tab, week[0])
-  expect text_of(tab, "#career") == "3 towns counted, best 849"
 }
 
 // This is as many towns as there can be, and so each has the shortest count that can be saved.
