@@ -3,11 +3,11 @@ import fields
 import extra/data_table
 import widgets/dialog { Dialog }
 import ./address
-import ./ledgers { figures }
 import ./rules/census { week_length }
 import ./rules/listing { Count }
 import ./rules/town { TownNumber }
 import ./saving
+import ./table_columns { number_column, text_column }
 import ./timeline
 import ./words
 
@@ -44,8 +44,8 @@ fn count_row(count: Count) -> CountRow {
 
 pub view CountList(on.close) {
   live columns = [
-    data_table.column("name", "Town", sortable: false),
-    figures("progress", "Your count"),
+    text_column("name", "Town"),
+    number_column("progress", "Your count"),
   ]
   live rows = @saved_counts.map(count_row)
   live table = data_table.table(@rows, row => "{row.number}", @columns, is_paged: false)

@@ -1,20 +1,20 @@
 // The key to the parade, which also shows what led the textbook astray.
 import extra/data_table
-import ./ledgers { figures }
 import ./parade_order
 import ./rules/catches
 import ./rules/census { Census }
 import ./rules/roll_call { Group, Sorting }
 import ./rules/squares { Square }
 import ./session
+import ./table_columns { number_column, text_column }
 import ./words { percent }
 
 pub view Inquiry() {
   live columns = [
-    data_table.column("group", "Group", sortable: false),
-    figures("birds", "Birds"),
-    figures("banded", "Banded"),
-    figures("recaptures", "Recaptures"),
+    text_column("group", "Group"),
+    number_column("birds", "Birds"),
+    number_column("banded", "Banded"),
+    number_column("recaptures", "Recaptures"),
   ]
   live rows = roll_call.headcounts(session.game.town.birds, parade_order.sorting)
   live table = data_table.table(@rows, row => row.group.name, @columns)

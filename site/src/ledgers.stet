@@ -7,11 +7,8 @@ import ./rules/clues { ColorShare, Suggestion }
 import ./rules/estimates
 import ./rules/spotters { Watch }
 import ./swatch { Swatch }
+import ./table_columns { number_column, text_column }
 import ./words
-
-pub fn figures(field: Str, label: Str) -> data_table.Column {
-  data_table.column(field, label, sortable: false, numeric: true)
-}
 
 data DayRow { day: Text, band: Band, caught: Int, again: Int, estimate: Text }
 DayRow is fields.Fields
@@ -29,10 +26,10 @@ fn day_row(days: [Day], index: Int) -> DayRow {
 
 pub view DayLedger(days: List<Day>) {
   live columns = [
-    data_table.column("day", "Day", sortable: false),
-    figures("caught", "Caught"),
-    figures("again", "Again"),
-    figures("estimate", "Textbook"),
+    text_column("day", "Day"),
+    number_column("caught", "Caught"),
+    number_column("again", "Again"),
+    number_column("estimate", "Textbook"),
   ]
   live rows = List.filled_by(days.size, i => day_row(days, i))
   live table = data_table.table(@rows, row => row.day, @columns)
@@ -69,11 +66,11 @@ fn ratio_if_raised(days: [Day], color: ColorShare) -> Text? {
 
 pub view ColorLedger(days: List<Day>) {
   live columns = [
-    data_table.column("band", "Color", sortable: false),
-    figures("wearers", "Worn by"),
-    figures("caught_since", "Caught since"),
-    figures("share", "Share"),
-    figures("suggests", "Suggests"),
+    text_column("band", "Color"),
+    number_column("wearers", "Worn by"),
+    number_column("caught_since", "Caught since"),
+    number_column("share", "Share"),
+    number_column("suggests", "Suggests"),
   ]
   live colors = clues.color_shares(days)
   live rows = @colors.map(color => color_row(days, color))
@@ -120,10 +117,10 @@ fn watch_row(watch: Watch) -> WatchRow {
 
 pub view WatchLedger(days: List<Day>) {
   live columns = [
-    data_table.column("day", "Day", sortable: false),
-    data_table.column("square", "Square", sortable: false),
-    figures("seen", "Seen"),
-    figures("banded", "Banded"),
+    text_column("day", "Day"),
+    text_column("square", "Square"),
+    number_column("seen", "Seen"),
+    number_column("banded", "Banded"),
   ]
   live rows = spotters.watches(days).map(watch_row)
   live table = data_table.table(@rows, row => "{row.day} {row.square}", @columns)
