@@ -59,20 +59,6 @@ test "at 320 px, starred totals are in view, and each row is still one line" {
   expect tab.bounding_boxes(css("tbody tr")).all(row => row.height < 35.0)
 }
 
-fn expect_whole_tabs(tab: BrowserTab) {
-  expect tab.count(css("[role=tab]")) == 5
-  expect_inside(tab, css("[role=tab]"), css("[role=tablist]"))
-  expect not tab.overflows_horizontally(css("[role=tablist], [role=tab]"))
-}
-
-test "the notebook's five tabs are whole on common phones" {
-  tab = resume(7, 1, has_touch: true)
-  for width in [381, 384, 390, 393, 396] {
-    tab.resize(width, 800)
-    expect_whole_tabs(tab)
-  }
-}
-
 test "the notebook's five tabs are whole at every phone's width, by touch and by mouse" {
   set_time_limit(120s)
   tab = resume(7, 1, has_touch: each(false, true))
@@ -82,7 +68,9 @@ test "the notebook's five tabs are whole at every phone's width, by touch and by
   tab.reload()
   for width in 320..=450 {
     tab.resize(width, 800)
-    expect_whole_tabs(tab)
+    expect tab.count(css("[role=tab]")) == 5
+    expect_inside(tab, css("[role=tab]"), css("[role=tablist]"))
+    expect not tab.overflows_horizontally(css("[role=tablist], [role=tab]"))
   }
 }
 

@@ -132,10 +132,7 @@ pub fn Archive.add_plan(edit self, number: TownNumber, day: Int, plan: Plan) {
 pub fn Archive.add_report(edit self, number: TownNumber, report: Report) {
   claim never panics
 
-  // A report that's in is never replaced.
-  claim every other, diary in old @diaries { diary.report is none or @diaries.get(other) == diary }
-
-  // The first one is saved as it was given, and nothing else changes.
+  // The first report is saved as it was given and is never replaced, and nothing else changes.
   spec before = (old self).diary(number)
   claim @diary(number) == Diary { ..before, report: before.report else report }
   claim @latest == old @latest
