@@ -49,23 +49,18 @@ pub fn color_shares(days: [Day]) -> List<ColorShare> {
   Band.all.map(band => color_share(days, band)).filter(share => share.wearers > 0)
 }
 
-fn color_share(days: [Day], band: Band) -> ColorShare {
-  claim result.wearers == wearers_after(days, band)
+internal fn color_share(days: [Day], band: Band) -> ColorShare {
+  claim result.band == band and result.wearers == wearers_after(days, band)
 
-  // The color's total is the wearers divided by the share, so that has only catches which were made
-  // while all of them had the color.
-  claim any first in 0..=days.size {
-    wearers_after(days[..first], band) == result.wearers
-      and result.later_catches == days[first..].sum(day => day.captures.size)
-      and result.recaptures
-        == days[first..].sum(day => day.captures.count(capture => capture.worn.has(band)))
-  }
-
-  // It has every catch since the color was last used.
-  claim result.band == band
-  claim result.later_catches == days[since(days, band)..].sum(day => day.captures.size)
+  // The share has every catch since the color was last used.
+  spec first = since(days, band)
+  claim result.later_catches == days[first..].sum(day => day.captures.size)
   claim result.recaptures
-    == days[since(days, band)..].sum(day => day.captures.count(capture => capture.worn.has(band)))
+    == days[first..].sum(day => day.captures.count(capture => capture.worn.has(band)))
+
+  // No bird got the color in that time, so the total, which divides its wearers by its share, is
+  // fair.
+  claim wearers_after(days[..first], band) == result.wearers
 
   var share = ColorShare { band }
   for day in days {
@@ -90,53 +85,13 @@ spec fn wearers_after(days: [Day], band: Band) -> Int {
 }
 
 // The day after the last one that used the color, or the first day if none did.
-spec fn since(days: [Day], band: Band) -> Int {
+internal spec fn since(days: [Day], band: Band) -> Int {
   claim 0 <= result <= days.size
   claim every i in result..days.size { days[i].plan.band != band }
   claim result == 0 or days[result - 1].plan.band == band
 
   last = days.last() else return 0
   if last.plan.band == band { days.size } else { since(days[..days.size - 1], band) }
-}
-
-// The rows, and so their totals, go by each day's color and catches alone.
-pub proof fn only_traps_count(days: [Day], others: [Day]) {
-  require days.size == others.size
-  require every i, day in days {
-    day.plan.band == others[i].plan.band and day.captures == others[i].captures
-  }
-
-  claim if color_shares(days) returns rows and color_shares(others) returns other_rows {
-    rows == other_rows
-  }
-
-  claim every color: ColorShare {
-    if color.suggests(days) returns found and color.suggests(others) returns other {
-      found == other
-    }
-  }
-
-  prove every band: Band {
-    if color_share(days, band) returns share and color_share(others, band) returns other {
-      share == other
-    }
-  } by {
-    same_catches_give_same_share(days, others, band)
-  }
-}
-
-proof fn same_catches_give_same_share(days: [Day], others: [Day], band: Band) {
-  require days.size == others.size
-  require every i, day in days {
-    day.plan.band == others[i].plan.band and day.captures == others[i].captures
-  }
-
-  claim if color_share(days, band) returns share and color_share(others, band) returns other {
-    share == other
-  }
-
-  first = since(days, band)
-  prove first == since(others, band)
 }
 
 // A bird as it was when the player last let it go.

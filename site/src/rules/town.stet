@@ -143,22 +143,6 @@ pub fn Town.trap(edit self, plan: Plan) -> Day {
   day
 }
 
-// The town and the day that come of a plan. This is for claims, which can't call `trap`.
-pub fn trapped(town: Town, plan: Plan) -> (Town, Day)? {
-  var after = copy town
-  day = after.trap(plan)
-  (after, day)
-}
-
-// A day with the same traps and color leaves the town the same, wherever the spotters stood.
-pub proof fn spotters_change_no_day(town: Town, plan: Plan, other: Plan) {
-  require plan.baited == other.baited and plan.band == other.band
-  claim if (trapped(town, plan), trapped(town, other))
-      is (some((first, day)), some((second, other_day))) {
-    identical(first, second) and day.captures == other_day.captures
-  }
-}
-
 // Where a bird spends its day, and whether it walks into a trap there.
 data Outing { square: Square, is_caught: Bool }
 
