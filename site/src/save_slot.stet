@@ -1,7 +1,6 @@
 // The one value in the browser's storage, which has all of the player's counts.
 import json
 import storage
-import widgets/toasts
 import ./rules/archive { Archive }
 
 pub const key = "pigeon-count"
@@ -15,7 +14,11 @@ var found_damage = false
 
 // After a write that has failed, these are the counts that it tried to save.
 pub live counts: Archive = @slot.value
+
 pub live has_failed = @slot.has_failed
+
+pub live is_damaged =
+  @slot.is_unreadable or @found_damage or (@slot.found is none and @older.is_unreadable)
 
 // Edits the newest save, and writes it back.
 pub fn change(make_change: pure fn(edit Archive) -> Bool) -> Bool { @slot.change(make_change) }
@@ -30,13 +33,3 @@ pub fn read_afresh() -> Archive {
 }
 
 pub fn overwrite(newest: Archive) { @slot.set(newest) }
-
-task warn_of_damage {
-  run while @slot.is_unreadable or @found_damage or (@slot.found is none and @older.is_unreadable)
-
-  toasts.show(
-    "Your saved counts couldn't be read, and have been set aside.",
-    kind: :error,
-    duration: 0s,
-  )
-}

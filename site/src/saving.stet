@@ -1,8 +1,8 @@
 // Saves each day and report, and holds on to what can't be saved until there's room.
 import storage
-import widgets/toasts
 import ./rules/archive { Archive, Move }
 import ./rules/town { TownNumber }
+import ./save_notices
 import ./save_slot
 
 // While saving is failing, the tab keeps its own counts: all that it has played or heard of.
@@ -18,14 +18,9 @@ pub live career: Archive = match @status {
 
 // Saves a move in one town, along with anything that couldn't be saved before.
 pub fn save(number: TownNumber, move: Move) {
-  if not write(number, move) { warn_of_refusal(move) }
-  if save_slot.has_failed {
-    @status = :failing(save_slot.counts)
-    warn_of_failure()
-  } else {
-    @status = :working
-    warn_of_failure.stop()
-  }
+  if not write(number, move) { save_notices.warn_of_refusal(move) }
+  @status = if save_slot.has_failed { :failing(save_slot.counts) } else { :working }
+  save_notices.count_write(save_slot.has_failed)
 }
 
 // Returns whether the move stands, which it can even if the write fails.
@@ -48,26 +43,4 @@ fn catch_up() {
   var newest = save_slot.read_afresh()
   newest.add_unsaved(own)
   @status = :failing(newest)
-}
-
-// A toast with a button goes when its action is stopped, so there's one at most.
-action warn_of_failure() {
-  restart if running
-
-  _ = await toasts.show_with_button(
-    "Your changes couldn't be saved on this device.",
-    "OK",
-    kind: :error,
-    duration: 0s,
-  )
-}
-
-// This takes a tab that had missed the other's save, as a frozen one can.
-fn warn_of_refusal(move: Move) {
-  refused = if move is :report(_) { "report" } else { "day" }
-  toasts.show(
-    "That {refused} couldn't be saved, since another tab had already gone on in this town.",
-    kind: :warning,
-    duration: 0s,
-  )
 }

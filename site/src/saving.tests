@@ -266,6 +266,16 @@ test "a save that's damaged after a failure is told of and set aside, and this t
   expect tab.stored(:unsent, "{stored.key}.unread") == "pigeon"
 }
 
+test "if a save fails as it finds damage, the player is told of one and then the other" {
+  tab = fail_on_tuesday()
+  wait(1s)
+  stored.put_text(tab, "pigeon", is_heard: false)
+  trap(tab, :station)
+  expect becomes_true(2s, () => tab.count(css(".toast")) == 2)
+  notices = tab.texts(css(".toast"))
+  expect notices[0].contains(notice) and notices[1].contains("saved counts couldn't be read")
+}
+
 // A count, as README.md describes it. The model shares nothing with the code.
 data Played { traps: List<Square> = [:market], top: Int? = none }
 
